@@ -1,0 +1,3 @@
+# surveys
+
+A file-based store for house survey records. `surveys --help` lists its commands.

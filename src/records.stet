@@ -1,0 +1,26 @@
+// A survey record, its name, and the JSON that it's typed, printed and stored as.
+import json { Json, Tree }
+
+// An id is the name of a file, which has at most 255 bytes with its ".json".
+pub type Id = Text
+  where is_id(it), "must be 1 to 250 letters, digits, '-', '_' or '.', and not begin with '.'"
+
+// How many steps a record has been through, which is also the number of the last one.
+pub type Version = Int where it >= 0
+
+// The version and the fields are one value in one file, so neither is ever saved without the other.
+pub data Record { version: Version, fields: Tree }
+  where fields is :object(_), "must have an object as its fields"
+
+pub Record is Json { is_saved = true }
+
+fn is_id(text: Str) -> Bool {
+  1 <= text.size <= 250
+    and not text.starts_with(".")
+    and text.bytes.all(byte => byte.is_letter() or byte.is_digit() or byte is '-' | '_' | '.')
+}
+
+// Reading is strict, since a repeated or unknown name would be lost when the record is next saved.
+pub fn parse(text: [u8]) -> Record { json.decode_strict<Record>(text) }
+
+pub fn Record.line(self) -> Text { "{json.encode(self)}\n" }

@@ -1,0 +1,22 @@
+test "a record keeps its order and each number's digits" {
+  line = "\{\"version\":2,\"fields\":\{\"z\":1.50,\"a\":[12345678901234567890123,null,\"é\"]}}\n"
+  expect parse(line).line() == line
+}
+
+test "anything that would need a guess, or would lose data, isn't a record" {
+  text = each(
+    `{"fields":{}}`,
+    `{"version":-1,"fields":{}}`,
+    `{"version":0}`,
+    `{"version":0,"fields":[]}`,
+    `{"version":0,"fields":{},"notes":"x"}`,
+    `{"version":0,"fields":{"depth":1,"depth":2}}`,
+    `{"version":0,"fields":{"name":"\ud83d"}}`,
+    `{"version":0,"fields":{}} {}`,
+    "",
+  )
+  expect parse(text) fails json.Error { .. }
+}
+
+expect is_id("12-Mill_Lane.2019") and is_id("a".repeat(250))
+expect not is_id(each("", ".hidden", "..", "a/b", "a b", "a".repeat(251)))
