@@ -1,0 +1,38 @@
+fn step(field: Str, change: Change, if_present: Bool = false) -> Step {
+  Step { field: Field.read(field) else panic("not a field"), change, if_present }
+}
+
+// Returns the fields after the step, or why they don't fit it.
+fn outcome(step: Step, fields: Str) -> Text {
+  tree = Tree.read_json(fields) else panic("not JSON")
+  step.apply(tree).json() catch misfit { "{misfit}" }
+}
+
+test "rename moves a value, whatever it is" {
+  value = each("4.50", "null", `"x"`, `{"a":[1]}`)
+  expect outcome(step("loft.a", :rename("b")), "\{\"loft\":\{\"a\":{value}},\"a\":1}")
+    == "\{\"loft\":\{\"b\":{value}},\"a\":1}"
+}
+
+test "rename never overwrites a field, even a null one" {
+  expect outcome(step("a", :rename("b"), if_present: each(false, true)), `{"a":1,"b":null}`)
+    == "a can't be renamed, since b is already there"
+}
+
+test "a step reaches every item of a list, and a misfit says which one it's in" {
+  rename = step("walls[].a", :rename("b"))
+  expect outcome(rename, `{"walls":[{"a":1},{"a":2}]}`) == `{"walls":[{"b":1},{"b":2}]}`
+  expect outcome(rename, `{"walls":[]}`) == `{"walls":[]}`
+  expect outcome(rename, `{"walls":[{"a":1},{}]}`) == "walls[1].a is missing"
+  expect outcome(rename, `{"walls":[null]}`) == "walls[0] is null, not an object"
+  expect outcome(rename, `{"walls":{"a":1}}`) == "walls is an object, not a list"
+  expect outcome(rename, `{}`) == "walls is missing"
+}
+
+test "if_present passes over what's missing or null, but not what's of another kind" {
+  rename = step("walls[].a", :rename("b"), if_present: true)
+  expect outcome(rename, `{"walls":[null,{},{"a":1}]}`) == `{"walls":[null,{},{"b":1}]}`
+  expect outcome(rename, `{"walls":null}`) == `{"walls":null}`
+  expect outcome(rename, `{}`) == `{}`
+  expect outcome(rename, `{"walls":"none"}`) == `walls is the text "none", not a list`
+}
