@@ -3,7 +3,10 @@ import cli
 import io
 import json
 import system
+import ./fields { Field, Name }
 import ./records { Id }
+import ./schema { Schema, StepNumber }
+import ./steps { Change, Step }
 import ./store
 
 // Keeps house survey records, and upgrades each one through numbered steps when it's read.
@@ -13,11 +16,25 @@ data Options {
 }
 
 type Command =
-  | init                           // make an empty store
-  | save(id: Id, file: cli.File?)  // add or replace a record, from FILE or standard input
-  | inspect(id: Id)                // print a record as it's stored
+  | init                                   // make an empty store
+  | save(id: Id, file: cli.File?)          // add or replace a record, from FILE or standard input
+  | inspect(id: Id)                        // print a record as it's stored
+  | add_step(number: StepNumber, NewStep)  // register the next schema step
+  | steps                                  // list the registered steps
+
+data NewStep {
+  if_present: Bool,  // pass over a record or an item that doesn't have the field
+  kind: StepKind,
+}
+
+type StepKind =
+  | rename(field: Field, to: Name)  // give a field another name
 
 Options is cli.Cli { store as "--store DIR", command as "COMMAND" }
+NewStep is cli.Cli { kind as "COMMAND" }
+
+// A step that the command line describes, but that could never be applied.
+data BadStep { reason: Text }
 
 table Exit  | code: u8 {
   refused   | 1
@@ -39,7 +56,30 @@ fn run(folder: Path, command: Command) -> Text {
       "saved {id} at version {record.version}\n"
     }
     :inspect(id) => store.open(folder).inspect(id).line()
+    :add_step(number, described) => {
+      step = described.step()
+      match store.open(folder).add_step(number, step) {
+        :added => "registered step {number}: {step}\n"
+        :already_there => "step {number} was already registered: {step}\n"
+      }
+    }
+    :steps => step_lines(store.open(folder).schema)
   }
+}
+
+fn NewStep.step(self) -> Step {
+  (field, change) = match @kind {
+    :rename(field, to) => (field, Change.rename(to))
+  }
+
+  if steps.flaw(field, change) is some(reason) { fail BadStep { reason } }
+  Step { field, change, if_present: @if_present }
+}
+
+fn step_lines(registered: Schema) -> Text {
+  var lines = ""
+  for index, step in registered.steps { lines.add("{index + 1}: {step}\n") }
+  lines
 }
 
 fn exit_for(problem: store.Problem) -> Exit {
@@ -59,6 +99,8 @@ fn main() -> u8 {
   output = run(folder, options.command) catch failure {
     return match failure {
       store.Problem(problem) => report(exit_for(problem), "{problem}")
+      schema.Refusal(refusal) => report(:refused, "{refusal}")
+      BadStep(e) => report(:bad_input, e.reason)
       json.Error(e) => report(:bad_input, "that isn't a record: {e.public_message()}")
       io.Error(e) => report(:storage, "{e}")
     }

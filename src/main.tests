@@ -1,5 +1,5 @@
 // These tests run the real main on a simulated machine.
-import server/scenarios { CommandResult, read_file, run_command, write_file }
+import server/scenarios { CommandResult, read_file, remove_file, run_command, write_file }
 
 // Runs a test's commands on a machine that has an empty store.
 fn with_store(scene: fn()) {
@@ -14,6 +14,12 @@ fn record(version: Int, fields: Str) -> Text { "\{\"version\":{version},\"fields
 fn save(id: Str, version: Int, fields: Str) {
   expect run_command("save {id}", input: record(version, fields))
     == printed("saved {id} at version {version}\n")
+}
+
+fn add_steps(steps: [Str]) {
+  for index, step in steps {
+    expect run_command("add-step {index + 1} {step}").exit_code == 0
+  }
 }
 
 fn stored(id: Str) -> Text? { read_file("survey-store/records/{id}.json") }
@@ -63,5 +69,54 @@ test "a damaged record is reported" with scenarios {
     write_file("survey-store/records/mill.json", `{"version":0}`)
     expect run_command("inspect mill")
       == failed(4, `survey-store/records/mill.json is damaged: "fields": is needed`)
+  })
+}
+
+test "steps are registered in order, and once each" with scenarios {
+  with_store(() => {
+    expect run_command("add-step 2 rename a b") == failed(1, "the next step is 1, not 2")
+    expect run_command("add-step 1 rename a b") == printed("registered step 1: rename a to b\n")
+    expect run_command("add-step 1 rename a b")
+      == printed("step 1 was already registered: rename a to b\n")
+    expect run_command("add-step 1 rename a c")
+      == failed(1, "step 1 is already registered, as: rename a to b")
+    expect run_command("add-step 2 rename 'walls[].a' b --if-present").exit_code == 0
+    expect run_command("init") == CommandResult {}
+    expect run_command("steps")
+      == printed("1: rename a to b\n2: rename walls[].a to b, if present\n")
+  })
+}
+
+test "a step that could never be applied isn't registered" with scenarios {
+  with_store(() => {
+    expect run_command("add-step 1 rename loft.a a") == failed(2, "the field already has that name")
+    expect run_command("add-step 1 rename 'walls[]' a")
+      == failed(2, "the field has to end in a name, not in []")
+    expect run_command("add-step 1 rename a..b c").exit_code == 2
+    expect run_command("add-step 0 rename a b").exit_code == 2
+    expect run_command("steps") == printed("")
+  })
+}
+
+test "a record may be saved at any version that the store has" with scenarios {
+  with_store(() => {
+    add_steps(["rename a b"])
+    save("old", 0, `{"a":1}`)
+    save("new", 1, `{"b":1}`)
+    expect run_command("save next", input: record(2, `{}`))
+      == failed(1, "next is at version 2, but the store's latest version is 1")
+  })
+}
+
+test "damaged or lost steps are never replaced by none" with scenarios {
+  with_store(() => {
+    save("mill", 0, `{}`)
+    write_file("survey-store/steps.json", `{}`)
+    expect run_command("add-step 1 rename a b")
+      == failed(4, `survey-store/steps.json is damaged: "steps": is needed`)
+
+    remove_file("survey-store/steps.json")
+    expect run_command("init")
+      == failed(4, "survey-store is damaged: it has records, but no steps.json")
   })
 }

@@ -7,7 +7,7 @@ pub type Change = rename(to: Name)
 // With `if_present`, the step passes over a place where the field is missing, or where what would
 // hold it is missing or null.
 pub data Step { field: Field, change: Change, if_present: Bool = false }
-  where field.hops.last() is some(:member(_)), "the field has to end in a name"
+  where flaw(field, change) is none, "isn't a step that can be applied"
 
 pub Step is Json
 
@@ -34,6 +34,12 @@ pub Misfit is Shown {
       :name_taken(name) => "{@place} can't be renamed, since {name} is already there"
     }
   }
+}
+
+// Says why a change could never be made to a field.
+pub fn flaw(field: Field, change: Change) -> Str? {
+  some(:member(name)) = field.hops.last() else return "the field has to end in a name, not in []"
+  if change is :rename(to) and to == name { "the field already has that name" } else { none }
 }
 
 // Returns the fields as they are after this step, or fails with the first Misfit.

@@ -1,11 +1,15 @@
-// The storage engine. A store is a folder with a file for each record:
+// The storage engine. A store is a folder with a file for the steps, and one for each record:
 //
+//     steps.json
 //     records/ID.json
 //
 // Every change replaces one whole file by a rename, so a crash leaves the old file or the new one,
 // and there's nothing to recover.
 import io
+import json
 import ./records { Id, Record, Version }
+import ./schema { Registration, Schema, StepNumber }
+import ./steps { Step }
 
 pub type Problem =
   | not_a_store(folder: Text)
@@ -26,19 +30,44 @@ pub Problem is Shown {
 }
 
 // Other runs wait for as long as a Store is kept.
-pub type Store { folder: Path, lock: io.Lock }
+pub type Store { folder: Path, lock: io.Lock, pub readonly schema: Schema }
 
 // Makes an empty store. One that's already there is left as it is.
-pub fn init(folder: Path) { io.make_folders("{folder}/records") }
+pub fn init(folder: Path) {
+  io.make_folders(records_folder(folder))
+  _lock = io.lock("{folder}/")
+  if io.exists(steps_file(folder)) { return io.sync(folder) }
+
+  // Numbering the steps afresh would give these records' versions another meaning.
+  if not io.list_names(records_folder(folder)).is_empty() {
+    fail Problem.damaged(folder.display(), "it has records, but no steps.json")
+  }
+
+  write_schema(folder, Schema.empty())
+}
 
 pub fn open(folder: Path) -> Store {
-  if not io.exists("{folder}/records") { fail Problem.not_a_store(folder.display()) }
-  Store { folder, lock: io.lock("{folder}/") }
+  file = steps_file(folder)
+  if not io.exists(file) { fail Problem.not_a_store(folder.display()) }
+  lock = io.lock("{folder}/")
+  schema = json.decode_saved<Schema>(io.read(file)) catch json.Error(e) {
+    fail Problem.damaged(file.display(), e.public_message())
+  }
+
+  Store { folder, lock, schema }
+}
+
+// Registers a step. No record changes until it's read.
+pub fn Store.add_step(take self, number: StepNumber, step: Step) -> Registration {
+  registration = @schema.register(number, step)
+  write_schema(@folder, @schema)
+  registration
 }
 
 // Adds a record or replaces it. It's stored at the version that it names.
 pub fn Store.save(self, id: Id, record: Record) {
-  if record.version > 0 { fail Problem.unknown_version(id, record.version, 0) }
+  latest = @schema.latest()
+  if record.version > latest { fail Problem.unknown_version(id, record.version, latest) }
   io.save(@record_file(id), record.line())
 }
 
@@ -49,4 +78,10 @@ pub fn Store.inspect(self, id: Id) -> Record {
   records.parse(saved) catch e { fail Problem.damaged(file.display(), e.public_message()) }
 }
 
-fn Store.record_file(self, id: Id) -> Path { "{@folder}/records/{id}.json" }
+fn write_schema(folder: Path, schema: Schema) {
+  io.save(steps_file(folder), "{json.pretty(json.encode(schema))}\n")
+}
+
+fn steps_file(folder: Path) -> Path { "{folder}/steps.json" }
+fn records_folder(folder: Path) -> Path { "{folder}/records" }
+fn Store.record_file(self, id: Id) -> Path { "{records_folder(@folder)}/{id}.json" }

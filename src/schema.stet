@@ -1,0 +1,42 @@
+// The registered steps, in order. Step n takes a record from version n - 1 to version n.
+import json { Json }
+import ./records { Version }
+import ./steps { Step }
+
+pub type StepNumber = Int where it >= 1
+
+pub type Schema { pub readonly steps: List<Step> }
+
+pub Schema is Json { is_saved = true }
+
+pub type Registration = added | already_there
+
+pub type Refusal =
+  | number_taken(number: StepNumber, by: Step)
+  | out_of_order(number: StepNumber, next: StepNumber)
+
+pub Refusal is Shown {
+  fn text(self) -> Text {
+    match self {
+      :number_taken(number, by) => "step {number} is already registered, as: {by}"
+      :out_of_order(number, next) => "the next step is {next}, not {number}"
+    }
+  }
+}
+
+pub fn Schema.empty() -> Schema { Schema { steps: [] } }
+
+pub fn Schema.latest(self) -> Version { @steps.size }
+
+// The caller gives the number, so that a registration which may have been cut off can be repeated
+// without adding the step again.
+pub fn Schema.register(edit self, number: StepNumber, step: Step) -> Registration {
+  if @steps.get(number - 1) is some(registered) {
+    if registered != step { fail Refusal.number_taken(number, registered) }
+    return :already_there
+  }
+
+  if number != @latest() + 1 { fail Refusal.out_of_order(number, @latest() + 1) }
+  @steps.push(step)
+  :added
+}
