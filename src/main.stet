@@ -16,11 +16,12 @@ data Options {
 }
 
 type Command =
-  | init                                   // make an empty store
-  | save(id: Id, file: cli.File?)          // add or replace a record, from FILE or standard input
-  | inspect(id: Id)                        // print a record as it's stored
+  | init  // make an empty store
+  | save(id: Id, file: cli.File?)  // add or replace a record, from FILE or standard input
+  | read(id: Id)  // upgrade a record to the latest version, save it and print it
+  | inspect(id: Id)  // print a record as it's stored, and change nothing
   | add_step(number: StepNumber, NewStep)  // register the next schema step
-  | steps                                  // list the registered steps
+  | steps  // list the registered steps
 
 data NewStep {
   if_present: Bool,  // pass over a record or an item that doesn't have the field
@@ -39,6 +40,7 @@ data BadStep { reason: Text }
 table Exit  | code: u8 {
   refused   | 1
   bad_input | 2
+  misfit    | 3
   storage   | 4
 }
 
@@ -55,6 +57,7 @@ fn run(folder: Path, command: Command) -> Text {
       store.open(folder).save(id, record)
       "saved {id} at version {record.version}\n"
     }
+    :read(id) => store.open(folder).read(id).line()
     :inspect(id) => store.open(folder).inspect(id).line()
     :add_step(number, described) => {
       step = described.step()
@@ -85,6 +88,7 @@ fn step_lines(registered: Schema) -> Text {
 fn exit_for(problem: store.Problem) -> Exit {
   match problem {
     :not_a_store(_) | :no_record(_) | :unknown_version(_, _, _) => :refused
+    :stuck(_, _, _) => :misfit
     :damaged(_, _) => :storage
   }
 }

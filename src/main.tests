@@ -120,3 +120,47 @@ test "damaged or lost steps are never replaced by none" with scenarios {
       == failed(4, "survey-store is damaged: it has records, but no steps.json")
   })
 }
+
+test "reading takes a record through just its missing steps, and leaves the others" with scenarios {
+  with_store(() => {
+    add_steps(["rename a b", "rename b c", "rename c a"])
+    save("first", 0, `{"a":1}`)
+    save("later", 2, `{"b":0,"c":2}`)
+    save("unread", 0, `{"a":3}`)
+    expect run_command("inspect first") == printed(record(0, `{"a":1}`))
+
+    for _ in 0..2 {
+      expect run_command("read first") == printed(record(3, `{"a":1}`))
+      expect run_command("read later") == printed(record(3, `{"b":0,"a":2}`))
+    }
+
+    expect stored("first") == record(3, `{"a":1}`)
+    expect stored("unread") == record(0, `{"a":3}`)
+    expect run_command("read nobody") == failed(1, "there's no record nobody")
+  })
+}
+
+test "a record that doesn't fit a step is untouched, until someone mends it" with scenarios {
+  with_store(() => {
+    add_steps(["rename a b", "rename walls[].x y"])
+    by_hand = `{ "version": 0, "fields": { "a": 1, "walls": [{ "x": 1 }, { "z": 2 }] } }`
+    write_file("survey-store/records/mill.json", by_hand)
+    expect run_command("read mill") == failed(
+      3,
+      "mill is left at version 0: step 2 (rename walls[].x to y) failed: walls[1].x is missing",
+    )
+    expect stored("mill") == by_hand
+
+    save("mill", 0, `{"a":1,"walls":[{"x":1}]}`)
+    expect run_command("read mill") == printed(record(2, `{"walls":[{"y":1}],"b":1}`))
+  })
+}
+
+test "a record from beyond the last step isn't passed off as the latest" with scenarios {
+  with_store(() => {
+    write_file("survey-store/records/mill.json", record(1, `{}`))
+    expect run_command("read mill")
+      == failed(1, "mill is at version 1, but the store's latest version is 0")
+    expect stored("mill") == record(1, `{}`)
+  })
+}

@@ -1,7 +1,7 @@
 // The registered steps, in order. Step n takes a record from version n - 1 to version n.
 import json { Json }
-import ./records { Version }
-import ./steps { Step }
+import ./records { Record, Version }
+import ./steps { Misfit, Step }
 
 pub type StepNumber = Int where it >= 1
 
@@ -24,6 +24,13 @@ pub Refusal is Shown {
   }
 }
 
+// The step that a record's data doesn't fit.
+pub data Stuck { number: StepNumber, step: Step, misfit: Misfit }
+
+pub Stuck is Shown {
+  fn text(self) -> Text { "step {@number} ({@step}) failed: {@misfit}" }
+}
+
 pub fn Schema.empty() -> Schema { Schema { steps: [] } }
 
 pub fn Schema.latest(self) -> Version { @steps.size }
@@ -39,4 +46,17 @@ pub fn Schema.register(edit self, number: StepNumber, step: Step) -> Registratio
   if number != @latest() + 1 { fail Refusal.out_of_order(number, @latest() + 1) }
   @steps.push(step)
   :added
+}
+
+// Takes a record through the steps that it's missing, or fails with Stuck.
+pub fn Schema.upgrade(self, record: Record) -> Record {
+  require record.version <= @latest()
+
+  var fields = record.fields
+  for index in record.version..@steps.size {
+    step = @steps[index]
+    fields = step.apply(fields) catch misfit { fail Stuck { number: index + 1, step, misfit } }
+  }
+
+  Record { version: @latest(), fields }
 }

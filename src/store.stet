@@ -8,7 +8,7 @@
 import io
 import json
 import ./records { Id, Record, Version }
-import ./schema { Registration, Schema, StepNumber }
+import ./schema { Registration, Schema, StepNumber, Stuck }
 import ./steps { Step }
 
 pub type Problem =
@@ -16,6 +16,7 @@ pub type Problem =
   | no_record(id: Id)
   | damaged(file: Text, reason: Text)
   | unknown_version(id: Id, version: Version, latest: Version)
+  | stuck(id: Id, version: Version, at: Stuck)
 
 pub Problem is Shown {
   fn text(self) -> Text {
@@ -25,6 +26,7 @@ pub Problem is Shown {
       :damaged(file, reason) => "{file} is damaged: {reason}"
       :unknown_version(id, version, latest) =>
         "{id} is at version {version}, but the store's latest version is {latest}"
+      :stuck(id, version, at) => "{id} is left at version {version}: {at}"
     }
   }
 }
@@ -66,9 +68,17 @@ pub fn Store.add_step(take self, number: StepNumber, step: Step) -> Registration
 
 // Adds a record or replaces it. It's stored at the version that it names.
 pub fn Store.save(self, id: Id, record: Record) {
-  latest = @schema.latest()
-  if record.version > latest { fail Problem.unknown_version(id, record.version, latest) }
-  io.save(@record_file(id), record.line())
+  @check_version(id, record)
+  @write_record(id, record)
+}
+
+// Returns a record at the latest version, and saves it if it wasn't there yet. All of its missing
+// steps are applied in memory and saved at once, so it never rests between two of them.
+pub fn Store.read(self, id: Id) -> Record {
+  stored = @inspect(id)
+  upgraded = @upgrade(id, stored)
+  if upgraded.version != stored.version { @write_record(id, upgraded) }
+  upgraded
 }
 
 // Returns a record as it's stored.
@@ -77,6 +87,18 @@ pub fn Store.inspect(self, id: Id) -> Record {
   saved = io.read(file) catch io.Error { reason: :missing, .. } { fail Problem.no_record(id) }
   records.parse(saved) catch e { fail Problem.damaged(file.display(), e.public_message()) }
 }
+
+fn Store.upgrade(self, id: Id, stored: Record) -> Record {
+  @check_version(id, stored)
+  @schema.upgrade(stored) catch at { fail Problem.stuck(id, stored.version, at) }
+}
+
+fn Store.check_version(self, id: Id, record: Record) {
+  latest = @schema.latest()
+  if record.version > latest { fail Problem.unknown_version(id, record.version, latest) }
+}
+
+fn Store.write_record(self, id: Id, record: Record) { io.save(@record_file(id), record.line()) }
 
 fn write_schema(folder: Path, schema: Schema) {
   io.save(steps_file(folder), "{json.pretty(json.encode(schema))}\n")
