@@ -29,7 +29,9 @@ data NewStep {
 }
 
 type StepKind =
-  | rename(field: Field, to: Name)  // give a field another name
+  | rename(field: Field, to: Name)      // give a field another name
+  | default(field: Field, value: Text)  // set a field, where it's missing, to a JSON value
+  | remove(field: Field)                // drop a field
 
 Options is cli.Cli { store as "--store DIR", command as "COMMAND" }
 NewStep is cli.Cli { kind as "COMMAND" }
@@ -73,10 +75,18 @@ fn run(folder: Path, command: Command) -> Text {
 fn NewStep.step(self) -> Step {
   (field, change) = match @kind {
     :rename(field, to) => (field, Change.rename(to))
+    :default(field, value) => (field, Change.default(parse_value(value)))
+    :remove(field) => (field, Change.remove)
   }
 
   if steps.flaw(field, change) is some(reason) { fail BadStep { reason } }
   Step { field, change, if_present: @if_present }
+}
+
+fn parse_value(text: Str) -> json.Tree {
+  json.decode_strict<json.Tree>(text) catch _ {
+    fail BadStep { reason: `the value has to be JSON, such as 0, false or '"unknown"'` }
+  }
 }
 
 fn step_lines(registered: Schema) -> Text {

@@ -164,3 +164,31 @@ test "a record from beyond the last step isn't passed off as the latest" with sc
     expect stored("mill") == record(1, `{}`)
   })
 }
+
+test "any JSON value can be a default" with scenarios {
+  value = each("null", "-1.50", `"né"`, `[]`, `{"b":1,"a":[true]}`)
+  with_store(() => {
+    save("mill", 0, `{"old":1}`)
+    add_steps(["default x '{value}'", "remove old"])
+    expect run_command("add-step 1 default x '{value}'")
+      == printed("step 1 was already registered: default x to {value}\n")
+    expect run_command("read mill") == printed(record(2, "\{\"x\":{value}}"))
+    expect run_command("add-step 3 default y unknown")
+      == failed(2, `the value has to be JSON, such as 0, false or '"unknown"'`)
+  })
+}
+
+fn nested_lists(levels: Size) -> Text { "[".repeat(levels) + "]".repeat(levels) }
+
+test "a default can't make a record too deep to read back" with scenarios {
+  with_store(() => {
+    save("mill", 0, `{}`)
+    expect run_command("add-step 1 default x {nested_lists(100)}")
+      == failed(2, "the value would be nested too deeply")
+    add_steps(["default x {nested_lists(99)}"])
+
+    deepest = printed(record(1, "\{\"x\":{nested_lists(99)}}"))
+    expect run_command("read mill") == deepest
+    expect run_command("inspect mill") == deepest
+  })
+}

@@ -2,7 +2,10 @@
 import json { Json, Tree }
 import ./fields { Field, Hop, Name, member_place }
 
-pub type Change = rename(to: Name)
+// How deep a record's fields may nest and still be read as JSON.
+const max_levels = 100
+
+pub type Change = rename(to: Name) | default(value: Tree) | remove
 
 // With `if_present`, the step passes over a place where the field is missing, or where what would
 // hold it is missing or null.
@@ -20,6 +23,8 @@ pub Step is Shown {
   fn text(self) -> Text {
     action = match @change {
       :rename(to) => "rename {@field} to {to}"
+      :default(value) => "default {@field} to {value.json()}"
+      :remove => "remove {@field}"
     }
 
     if @if_present { "{action}, if present" } else { action }
@@ -39,7 +44,15 @@ pub Misfit is Shown {
 // Says why a change could never be made to a field.
 pub fn flaw(field: Field, change: Change) -> Str? {
   some(:member(name)) = field.hops.last() else return "the field has to end in a name, not in []"
-  if change is :rename(to) and to == name { "the field already has that name" } else { none }
+  match change {
+    :rename(to) if to == name => "the field already has that name"
+    :default(value) if not can_be_stored(value, field) => "the value would be nested too deeply"
+    else => none
+  }
+}
+
+fn can_be_stored(value: Tree, field: Field) -> Bool {
+  field.hops.size <= max_levels and value.is_within(json.max_size, max_levels - field.hops.size)
 }
 
 // Returns the fields as they are after this step, or fails with the first Misfit.
@@ -58,21 +71,26 @@ fn Step.apply_below(self, edit value: Tree, place: Str, hops: [Hop]) {
     }
     :member(name) => {
       if value is not :object(_) { fail wrong_kind(place, "an object", value) }
-      inner_place = member_place(place, name)
-      if value.get(name) is none {
-        if not @if_present { fail Misfit { place: inner_place, reason: :missing } }
-      } else if hops.size == 1 and @change is :rename(to) {
-        rename(edit value, name, to, inner_place)
-      } else {
-        _ = value.edit_at([name], inner => @apply_below(edit inner, inner_place, hops[1..]))
-      }
+      @apply_to_member(edit value, name, member_place(place, name), hops[1..])
     }
+  }
+}
+
+// `place` is the member's, and `below` leads on from it to the field.
+fn Step.apply_to_member(self, edit object: Tree, name: Str, place: Str, below: [Hop]) {
+  is_field = below.is_empty()
+  match @change {
+    :default(value) if is_field => if object.get(name) is none { _ = object.put(name, value) }
+    _ if object.get(name) is none => if not @if_present { fail Misfit { place, reason: :missing } }
+    :rename(to) if is_field => rename(edit object, name, to, place)
+    :remove if is_field => _ = object.remove(name)
+    else => _ = object.edit_at([name], inner => @apply_below(edit inner, place, below))
   }
 }
 
 fn rename(edit object: Tree, name: Str, to: Name, place: Str) {
   if object.get(to) is not none { fail Misfit { place, reason: :name_taken(to) } }
-  value = object.remove(name) else fail Misfit { place, reason: :missing }
+  value = object.remove(name) else panic("the caller found this member")
   _ = object.put(to, value)
 }
 

@@ -36,3 +36,21 @@ test "if_present passes over what's missing or null, but not what's of another k
   expect outcome(rename, `{}`) == `{}`
   expect outcome(rename, `{"walls":"none"}`) == `walls is the text "none", not a list`
 }
+
+test "default fills a gap, and never replaces a value" {
+  default = step("walls[].cavity", :default(:bool(false)))
+  expect outcome(default, `{"walls":[{},{"cavity":true},{"cavity":null}]}`)
+    == `{"walls":[{"cavity":false},{"cavity":true},{"cavity":null}]}`
+}
+
+test "default doesn't make up the object that would hold the field" {
+  expect outcome(step("loft.boarded", :default(:null)), `{}`) == "loft is missing"
+  expect outcome(step("loft.boarded", :default(:null), if_present: true), `{}`) == `{}`
+}
+
+test "remove drops just its field" {
+  expect outcome(step("loft.a", :remove), `{"a":1,"loft":{"a":2,"b":3}}`)
+    == `{"a":1,"loft":{"b":3}}`
+  expect outcome(step("a", :remove), `{"b":1}`) == "a is missing"
+  expect outcome(step("a", :remove, if_present: true), `{"b":1}`) == `{"b":1}`
+}
