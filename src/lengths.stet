@@ -1,0 +1,87 @@
+// Converts lengths between units in exact decimal arithmetic, so 3 inches is 76.2 mm and not the
+// 76.19999999999999 that floats give.
+import big { Integer }
+import json { Json, Number }
+
+// The limit on a number's digits and on its exponent, since 1e999999999 would fill the memory.
+pub const max_digits = 1000
+
+// Every unit is a whole number of tenths of a millimeter.
+pub table Unit | tenths: Int {
+  mm           | 10
+  cm           | 100
+  m            | 10_000
+  inch         | 254
+  foot         | 3_048
+}
+
+// An exact result never needs more extra decimal places than this, which is for mm to m or to feet.
+const max_extra_places = 4
+
+pub type Places = Int where 0 <= it <= max_digits
+
+// Without `round`, only an exact result will do. With it, a half is rounded away from zero.
+pub data Conversion { from: Unit, to: Unit, round: Places? = none }
+
+pub Conversion is Json
+
+pub type Refusal = too_long | inexact
+
+// The number `units` / 10^`places`.
+data Amount { units: Integer, places: Size }
+
+pub fn Conversion.apply(self, number: Number) -> Number {
+  amount = parse(number) else fail Refusal.too_long
+  converted = if @round is some(places) {
+    convert_rounded(amount, @from, @to, places)
+  } else {
+    convert_exactly(amount, @from, @to) else fail Refusal.inexact
+  }
+
+  Number.of(converted.text()) else panic("an amount is written as a JSON number")
+}
+
+fn convert_exactly(amount: Amount, from: Unit, to: Unit) -> Amount? {
+  scaled = amount.units.mul_int(from.tenths).mul(power_of_ten(max_extra_places))
+  division = scaled.div_rem_truncated(Integer.from_int(to.tenths)) else panic("no unit is 0 long")
+  if not division.remainder.is_zero() { return none }
+  Amount { units: division.quotient, places: amount.places + max_extra_places }
+}
+
+fn convert_rounded(amount: Amount, from: Unit, to: Unit, places: Places) -> Amount {
+  scaled = amount.units.mul_int(from.tenths).mul(power_of_ten(places))
+  divisor = power_of_ten(amount.places).mul_int(to.tenths)
+  units = scaled.div_rounded(divisor, :half_up) else panic("no unit is 0 long")
+  Amount { units, places }
+}
+
+fn power_of_ten(exponent: Size) -> Integer { Integer.from_int(10).pow(exponent) }
+
+// Returns none if the number is beyond `max_digits`.
+fn parse(number: Number) -> Amount? {
+  source = number.source.lower_ascii()
+  (mantissa, written_exponent) = source.cut('e')
+  exponent = if written_exponent is some(digits) { try digits.to_int() } else { 0 }
+  if exponent < -max_digits or exponent > max_digits { return none }
+
+  (whole, written_fraction) = mantissa.cut('.')
+  fraction = written_fraction else ""
+  units = try Integer.parse_decimal("{whole}{fraction}", max_digits)
+  places = fraction.size - exponent
+  if places >= 0 { return Amount { units, places } }
+  Amount { units: units.mul(power_of_ten(-places)), places: 0 }
+}
+
+// Writes the amount with no exponent and no trailing zeros.
+fn Amount.text(self) -> Text {
+  sign = if @units.negative { "-" } else { "" }
+  digits = @units.magnitude.decimal().pad_start(@places + 1, '0')
+  point = digits.size - @places
+  var end = digits.size
+  while end > point and digits[end - 1] == '0' { end -= 1 }
+  if end == point {
+    "{sign}{digits[..point]}"
+  } else {
+    "{sign}{digits[..point]}.{digits[point..end]}"
+  }
+}
