@@ -25,6 +25,17 @@ pub data Conversion { from: Unit, to: Unit, round: Places? = none }
 
 pub Conversion is Json
 
+pub Conversion is Shown {
+  fn text(self) -> Text {
+    units = "from {@from.name} to {@to.name}"
+    if @round is some(places) {
+      "{units}, rounded to {places.with_noun("place", "places")}"
+    } else {
+      units
+    }
+  }
+}
+
 pub type Refusal = too_long | inexact
 
 // The number `units` / 10^`places`.

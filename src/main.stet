@@ -4,6 +4,7 @@ import io
 import json
 import system
 import ./fields { Field, Name }
+import ./lengths { Conversion, Places, Unit }
 import ./records { Id }
 import ./schema { Schema, StepNumber }
 import ./steps { Change, Step }
@@ -29,12 +30,18 @@ data NewStep {
 }
 
 type StepKind =
-  | rename(field: Field, to: Name)      // give a field another name
+  | rename(field: Field, to: Name)  // give a field another name
   | default(field: Field, value: Text)  // set a field, where it's missing, to a JSON value
-  | remove(field: Field)                // drop a field
+  | remove(field: Field)  // drop a field
+  | convert(field: Field, from: Unit, to: Unit, Rounding)  // change a length's unit
+
+data Rounding {
+  round: Places?,  // round to this many decimal places; without it, a result has to be exact
+}
 
 Options is cli.Cli { store as "--store DIR", command as "COMMAND" }
 NewStep is cli.Cli { kind as "COMMAND" }
+Rounding is cli.Cli { round as "--round PLACES" }
 
 // A step that the command line describes, but that could never be applied.
 data BadStep { reason: Text }
@@ -77,6 +84,8 @@ fn NewStep.step(self) -> Step {
     :rename(field, to) => (field, Change.rename(to))
     :default(field, value) => (field, Change.default(parse_value(value)))
     :remove(field) => (field, Change.remove)
+    :convert(field, from, to, rounding) =>
+      (field, Change.convert(Conversion { from, to, round: rounding.round }))
   }
 
   if steps.flaw(field, change) is some(reason) { fail BadStep { reason } }

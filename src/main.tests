@@ -192,3 +192,35 @@ test "a default can't make a record too deep to read back" with scenarios {
     expect run_command("inspect mill") == deepest
   })
 }
+
+test "a depth is converted once, however often it's read and saved again" with scenarios {
+  with_store(() => {
+    save("mill", 0, `{"depth":4}`)
+    add_steps(["convert depth inch mm"])
+    taken_away = run_command("read mill").stdout
+    expect taken_away == record(1, `{"depth":101.6}`)
+
+    // The copy names its own version, so it's still right after the schema has moved on.
+    expect run_command("add-step 2 convert depth mm cm").exit_code == 0
+    expect run_command("read mill") == printed(record(2, `{"depth":10.16}`))
+    expect run_command("save mill", input: taken_away).exit_code == 0
+    expect run_command("read mill") == printed(record(2, `{"depth":10.16}`))
+  })
+}
+
+test "a conversion rounds only where its step says so" with scenarios {
+  with_store(() => {
+    add_steps(["convert a mm inch --round 1", "convert b mm inch"])
+    save("fits", 0, `{"a":100,"b":127}`)
+    save("mill", 0, `{"a":100,"b":100}`)
+    expect run_command("read fits") == printed(record(2, `{"a":3.9,"b":5}`))
+    expect run_command("read mill") == failed(
+      3,
+      "mill is left at version 0: step 2 (convert b from mm to inch) failed: "
+        + "b is 100, which can't be converted without rounding",
+    )
+    expect run_command("steps")
+      == printed("1: convert a from mm to inch, rounded to 1 place\n2: convert b from mm to inch\n")
+    expect run_command("add-step 3 convert a mm mm") == failed(2, "the two units are the same")
+  })
+}

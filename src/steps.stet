@@ -1,14 +1,15 @@
 // A schema step, and what it does to a record's fields.
 import json { Json, Tree }
 import ./fields { Field, Hop, Name, member_place }
+import ./lengths { Conversion }
 
 // How deep a record's fields may nest and still be read as JSON.
 const max_levels = 100
 
-pub type Change = rename(to: Name) | default(value: Tree) | remove
+pub type Change = rename(to: Name) | default(value: Tree) | remove | convert(Conversion)
 
 // With `if_present`, the step passes over a place where the field is missing, or where what would
-// hold it is missing or null.
+// hold it is missing or null. A conversion then passes over a null length too.
 pub data Step { field: Field, change: Change, if_present: Bool = false }
   where flaw(field, change) is none, "isn't a step that can be applied"
 
@@ -17,7 +18,12 @@ pub Step is Json
 // Where and why a record's data doesn't fit a step.
 pub data Misfit { place: Text, reason: Reason }
 
-pub type Reason = missing | wrong_kind(expected: Text, found: Text) | name_taken(Name)
+pub type Reason =
+  | missing
+  | wrong_kind(expected: Text, found: Text)
+  | name_taken(Name)
+  | inexact(length: Text)
+  | too_long
 
 pub Step is Shown {
   fn text(self) -> Text {
@@ -25,6 +31,7 @@ pub Step is Shown {
       :rename(to) => "rename {@field} to {to}"
       :default(value) => "default {@field} to {value.json()}"
       :remove => "remove {@field}"
+      :convert(conversion) => "convert {@field} {conversion}"
     }
 
     if @if_present { "{action}, if present" } else { action }
@@ -37,12 +44,18 @@ pub Misfit is Shown {
       :missing => "{@place} is missing"
       :wrong_kind(expected, found) => "{@place} is {found}, not {expected}"
       :name_taken(name) => "{@place} can't be renamed, since {name} is already there"
+      :inexact(length) => "{@place} is {length}, which can't be converted without rounding"
+      :too_long => "{@place} has more than {lengths.max_digits} digits, or an exponent beyond that"
     }
   }
 }
 
 // Says why a change could never be made to a field.
 pub fn flaw(field: Field, change: Change) -> Str? {
+  if change is :convert(conversion) {
+    return if conversion.from == conversion.to { "the two units are the same" } else { none }
+  }
+
   some(:member(name)) = field.hops.last() else return "the field has to end in a name, not in []"
   match change {
     :rename(to) if to == name => "the field already has that name"
@@ -64,7 +77,12 @@ pub fn Step.apply(self, take fields: Tree) -> Tree {
 // Follows the remaining hops down from `value`, which is at `place`.
 fn Step.apply_below(self, edit value: Tree, place: Str, hops: [Hop]) {
   if @if_present and value is :null { return }
-  match hops[0] {
+  hop = hops.first() else {
+    :convert(conversion) = @change else panic("every other change is made to the field's object")
+    return convert(edit value, conversion, place)
+  }
+
+  match hop {
     :each_item => {
       :list(items) = edit value else fail wrong_kind(place, "a list", value)
       for index, edit item in items { @apply_below(edit item, "{place}[{index}]", hops[1..]) }
@@ -92,6 +110,18 @@ fn rename(edit object: Tree, name: Str, to: Name, place: Str) {
   if object.get(to) is not none { fail Misfit { place, reason: :name_taken(to) } }
   value = object.remove(name) else panic("the caller found this member")
   _ = object.put(to, value)
+}
+
+fn convert(edit value: Tree, conversion: Conversion, place: Str) {
+  :number(length) = value else fail wrong_kind(place, "a number", value)
+  converted = conversion.apply(length) catch refusal {
+    match refusal {
+      :inexact => fail Misfit { place, reason: :inexact(length.source) }
+      :too_long => fail Misfit { place, reason: :too_long }
+    }
+  }
+
+  value = :number(converted)
 }
 
 fn wrong_kind(place: Str, expected: Str, value: Tree) -> Misfit {

@@ -54,3 +54,22 @@ test "remove drops just its field" {
   expect outcome(step("a", :remove), `{"b":1}`) == "a is missing"
   expect outcome(step("a", :remove, if_present: true), `{"b":1}`) == `{"b":1}`
 }
+
+const inches_to_mm = Change.convert(Conversion { from: :inch, to: :mm })
+
+test "convert changes a length where it stands, or each one in a list" {
+  expect outcome(step("a", inches_to_mm), `{"a":3,"b":3}`) == `{"a":76.2,"b":3}`
+  expect outcome(step("a[]", inches_to_mm), `{"a":[1,10]}`) == `{"a":[25.4,254]}`
+  expect outcome(step("a[]", inches_to_mm, if_present: true), `{"a":[null,10]}`)
+    == `{"a":[null,254]}`
+}
+
+test "convert doesn't guess a length" {
+  convert = step("a", inches_to_mm)
+  expect outcome(convert, `{"a":"4"}`) == `a is the text "4", not a number`
+  expect outcome(convert, `{"a":null}`) == "a is null, not a number"
+  expect outcome(convert, `{"a":[4]}`) == "a is a list, not a number"
+  expect outcome(convert, `{}`) == "a is missing"
+  expect outcome(convert, `{"a":1e9999}`)
+    == "a has more than 1000 digits, or an exponent beyond that"
+}
