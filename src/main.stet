@@ -2,6 +2,7 @@
 import cli
 import io
 import json
+import printf
 import system
 import ./fields { Field, Name }
 import ./lengths { Conversion, Places, Unit }
@@ -21,6 +22,7 @@ type Command =
   | save(id: Id, file: cli.File?)  // add or replace a record, from FILE or standard input
   | read(id: Id)  // upgrade a record to the latest version, save it and print it
   | inspect(id: Id)  // print a record as it's stored, and change nothing
+  | list  // show each record's version and any step that it doesn't fit, and change nothing
   | add_step(number: StepNumber, NewStep)  // register the next schema step
   | steps  // list the registered steps
 
@@ -47,16 +49,19 @@ Rounding is cli.Cli { round as "--round PLACES" }
 data BadStep { reason: Text }
 
 table Exit  | code: u8 {
+  success   | 0
   refused   | 1
   bad_input | 2
   misfit    | 3
   storage   | 4
 }
 
-// Returns what to print. The store is only held in here, and never while waiting for input or for
-// a reader, so one run can be piped into another.
-fn run(folder: Path, command: Command) -> Text {
-  match command {
+data Reply { output: Text, exit: Exit = :success }
+
+// The store is only held in here, and never while waiting for input or for a reader, so one run can
+// be piped into another.
+fn run(folder: Path, command: Command) -> Reply {
+  output = match command {
     :init => {
       store.init(folder)
       ""
@@ -68,6 +73,7 @@ fn run(folder: Path, command: Command) -> Text {
     }
     :read(id) => store.open(folder).read(id).line()
     :inspect(id) => store.open(folder).inspect(id).line()
+    :list => return list(store.open(folder))
     :add_step(number, described) => {
       step = described.step()
       match store.open(folder).add_step(number, step) {
@@ -77,6 +83,26 @@ fn run(folder: Path, command: Command) -> Text {
     }
     :steps => step_lines(store.open(folder).schema)
   }
+
+  Reply { output }
+}
+
+// Goes on past a record that can't be read, and ends with the gravest exit code.
+fn list(surveys: store.Store) -> Reply {
+  var reply = Reply { output: "" }
+  for id in surveys.ids() {
+    line = match surveys.status(id) {
+      :readable(version) => "{id} is at version {version} of {surveys.schema.latest()}"
+      :unreadable(problem) => {
+        if exit_for(problem).code > reply.exit.code { reply.exit = exit_for(problem) }
+        "{problem}"
+      }
+    }
+
+    reply.output.add("{printf.replace_control_chars(line)}\n")
+  }
+
+  reply
 }
 
 fn NewStep.step(self) -> Step {
@@ -119,7 +145,7 @@ fn report(exit: Exit, message: Str) -> u8 {
 fn main() -> u8 {
   options = cli.read<Options>("surveys") catch e { return cli.report(e) }
   folder: Path = if options.store is some(named) { named.path() } else { "survey-store" }
-  output = run(folder, options.command) catch failure {
+  reply = run(folder, options.command) catch failure {
     return match failure {
       store.Problem(problem) => report(exit_for(problem), "{problem}")
       schema.Refusal(refusal) => report(:refused, "{refusal}")
@@ -129,6 +155,6 @@ fn main() -> u8 {
     }
   }
 
-  io.write_stdout(output) catch e { return report(:storage, "the output was lost: {e}") }
-  0
+  io.write_stdout(reply.output) catch e { return report(:storage, "the output was lost: {e}") }
+  reply.exit.code
 }

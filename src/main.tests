@@ -224,3 +224,24 @@ test "a conversion rounds only where its step says so" with scenarios {
     expect run_command("add-step 3 convert a mm mm") == failed(2, "the two units are the same")
   })
 }
+
+test "list says where each record stands, and upgrades none" with scenarios {
+  with_store(() => {
+    expect run_command("list") == printed("")
+    add_steps(["rename a b"])
+    save("mill-2", 1, `{"b":1}`)
+    save("mill", 0, `{"a":1}`)
+    write_file("survey-store/records/.half-written.json", `{`)
+    readable = "mill is at version 0 of 1\nmill-2 is at version 1 of 1\n"
+    expect run_command("list") == printed(readable)
+    expect stored("mill") == record(0, `{"a":1}`)
+
+    save("yard", 0, `{}`)
+    stuck = "yard is left at version 0: step 1 (rename a to b) failed: a is missing\n"
+    expect run_command("list") == CommandResult { exit_code: 3, stdout: readable + stuck }
+
+    write_file("survey-store/records/barn.json", `{"version":0}`)
+    damaged = "survey-store/records/barn.json is damaged: \"fields\": is needed\n"
+    expect run_command("list") == CommandResult { exit_code: 4, stdout: damaged + readable + stuck }
+  })
+}

@@ -31,6 +31,9 @@ pub Problem is Shown {
   }
 }
 
+// What reading a record would come to.
+pub type Status = readable(Version) | unreadable(Problem)
+
 // Other runs wait for as long as a Store is kept.
 pub type Store { folder: Path, lock: io.Lock, pub readonly schema: Schema }
 
@@ -86,6 +89,19 @@ pub fn Store.inspect(self, id: Id) -> Record {
   file = @record_file(id)
   saved = io.read(file) catch io.Error { reason: :missing, .. } { fail Problem.no_record(id) }
   records.parse(saved) catch e { fail Problem.damaged(file.display(), e.public_message()) }
+}
+
+// Returns the ids in order. It leaves out other files, such as the hidden one from a killed save.
+pub fn Store.ids(self) -> List<Id> {
+  names = io.list_names(records_folder(@folder))
+  names.filter_map(name => Id.of(try name.strip_suffix(".json"))).sorted()
+}
+
+// Tries a record's missing steps, and saves nothing.
+pub fn Store.status(self, id: Id) -> Status {
+  stored = @inspect(id) catch Problem(problem) { return :unreadable(problem) }
+  _ = @upgrade(id, stored) catch problem { return :unreadable(problem) }
+  :readable(stored.version)
 }
 
 fn Store.upgrade(self, id: Id, stored: Record) -> Record {
