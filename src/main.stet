@@ -24,6 +24,7 @@ type Command =
   | inspect(id: Id)  // print a record as it's stored, and change nothing
   | list  // show each record's version and any step that it doesn't fit, and change nothing
   | add_step(number: StepNumber, NewStep)  // register the next schema step
+  | withdraw_step(number: StepNumber)  // take back the last step, if no record has been through it
   | steps  // list the registered steps
 
 data NewStep {
@@ -80,6 +81,10 @@ fn run(folder: Path, command: Command) -> Reply {
         :added => "registered step {number}: {step}\n"
         :already_there => "step {number} was already registered: {step}\n"
       }
+    }
+    :withdraw_step(number) => {
+      store.open(folder).withdraw_step(number)
+      "withdrew step {number}\n"
     }
     :steps => step_lines(store.open(folder).schema)
   }

@@ -245,3 +245,25 @@ test "list says where each record stands, and upgrades none" with scenarios {
     expect run_command("list") == CommandResult { exit_code: 4, stdout: damaged + readable + stuck }
   })
 }
+
+test "a mistaken step can be withdrawn, until a record has been through it" with scenarios {
+  with_store(() => {
+    add_steps(["default wall 0", "rename dpeth depth_mm"])
+    save("mill", 0, `{"depth":4}`)
+    expect run_command("read mill").exit_code == 3
+    expect run_command("withdraw-step 1")
+      == failed(1, "only the last step, which is 2, can be withdrawn")
+    expect run_command("withdraw-step 2") == printed("withdrew step 2\n")
+    expect run_command("withdraw-step 2") == failed(1, "there's no step 2")
+
+    expect run_command("add-step 2 rename depth depth_mm").exit_code == 0
+    expect run_command("read mill") == printed(record(2, `{"wall":0,"depth_mm":4}`))
+    expect run_command("withdraw-step 2")
+      == failed(1, "step 2 has to stay, since a record has been through it")
+
+    write_file("survey-store/records/mill.json", `{"version":2}`)
+    expect run_command("withdraw-step 2")
+      == failed(4, `survey-store/records/mill.json is damaged: "fields": is needed`)
+    expect run_command("steps") == printed("1: default wall to 0\n2: rename depth to depth_mm\n")
+  })
+}

@@ -14,12 +14,17 @@ pub type Registration = added | already_there
 pub type Refusal =
   | number_taken(number: StepNumber, by: Step)
   | out_of_order(number: StepNumber, next: StepNumber)
+  | not_last(number: StepNumber, latest: Version)
+  | in_use(number: StepNumber)
 
 pub Refusal is Shown {
   fn text(self) -> Text {
     match self {
       :number_taken(number, by) => "step {number} is already registered, as: {by}"
       :out_of_order(number, next) => "the next step is {next}, not {number}"
+      :not_last(number, latest) if number > latest => "there's no step {number}"
+      :not_last(_, latest) => "only the last step, which is {latest}, can be withdrawn"
+      :in_use(number) => "step {number} has to stay, since a record has been through it"
     }
   }
 }
@@ -46,6 +51,14 @@ pub fn Schema.register(edit self, number: StepNumber, step: Step) -> Registratio
   if number != @latest() + 1 { fail Refusal.out_of_order(number, @latest() + 1) }
   @steps.push(step)
   :added
+}
+
+// Takes back the last step, as long as none of the stored records' `versions` depends on it.
+// Otherwise one misspelled field would stop every record for good.
+pub fn Schema.withdraw(edit self, number: StepNumber, versions: [Version]) {
+  if number != @latest() { fail Refusal.not_last(number, @latest()) }
+  if versions.any(version => version >= number) { fail Refusal.in_use(number) }
+  @steps.truncate(number - 1)
 }
 
 // Takes a record through the steps that it's missing, or fails with Stuck.

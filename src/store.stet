@@ -69,6 +69,13 @@ pub fn Store.add_step(take self, number: StepNumber, step: Step) -> Registration
   registration
 }
 
+// Fails if any record can't be inspected, since that one may have been through the step.
+pub fn Store.withdraw_step(take self, number: StepNumber) {
+  versions = @ids().map(id => @inspect(id).version)
+  @schema.withdraw(number, versions)
+  write_schema(@folder, @schema)
+}
+
 // Adds a record or replaces it. It's stored at the version that it names.
 pub fn Store.save(self, id: Id, record: Record) {
   @check_version(id, record)
