@@ -1,5 +1,9 @@
 // These tests run the real main on a simulated machine.
-import server/scenarios { CommandResult, read_file, remove_file, run_command, write_file }
+import tasks
+import server/scenarios {
+  CommandResult, check_all_or_nothing, check_concurrent, power_loss, read_file, remove_file,
+  run_command, write_file,
+}
 
 // Runs a test's commands on a machine that has an empty store.
 fn with_store(scene: fn()) {
@@ -265,5 +269,75 @@ test "a mistaken step can be withdrawn, until a record has been through it" with
     expect run_command("withdraw-step 2")
       == failed(4, `survey-store/records/mill.json is damaged: "fields": is needed`)
     expect run_command("steps") == printed("1: default wall to 0\n2: rename depth to depth_mm\n")
+  })
+}
+
+// Runs a test on a store whose one record is two steps behind. Either step would show if it were
+// applied twice.
+fn with_old_record(scene: fn()) {
+  with_store(() => {
+    save("mill", 0, `{"depth":4}`)
+    add_steps(["convert depth inch mm", "convert depth mm cm"])
+    write_file("new.json", record(1, `{"depth":50}`))
+    scene()
+  })
+}
+
+table StoreCommand | arguments: Str {
+  read             | "read mill"
+  replace          | "save mill new.json"
+  add              | "save barn new.json"
+  add_step         | "add-step 3 convert depth cm m"
+  withdraw_step    | "withdraw-step 2"
+  list             | "list"
+}
+
+const state: List<Text> = ["steps", "list", "inspect mill"]
+
+test "whatever fails, a command happens completely or not at all" with scenarios {
+  command: StoreCommand = each(:read, :replace, :add, :add_step, :withdraw_step)
+  with_old_record(() => check_all_or_nothing(command.arguments, reads: state))
+}
+
+test "whatever fails in init, running it again makes a store" with scenarios {
+  scenarios.run(main, autostart: false, () => check_all_or_nothing("init", reads: ["list"]))
+}
+
+test "two commands at once act as if one ran after the other" with scenarios {
+  set_time_limit(120s)
+  first = each(StoreCommand.all)
+  second = each(StoreCommand.all)
+  with_old_record(() => check_concurrent(first.arguments, second.arguments, reads: state))
+}
+
+test "whatever fails while three runs read a record, its depth is converted once" with scenarios {
+  upgraded = record(2, `{"depth":10.16}`)
+  with_old_record(() => {
+    for reader in simulate(() => tasks.map_index(3, _ => run_command("read mill"))) {
+      if reader.exit_code == 0 { expect reader.stdout == upgraded }
+    }
+
+    expect stored("mill") == record(0, `{"depth":4}`) or stored("mill") == upgraded
+    expect run_command("read mill") == printed(upgraded)
+  })
+}
+
+test "a record never outlasts a step whose registration was cut off" with scenarios {
+  with_old_record(() => {
+    _ = simulate(() => run_command("add-step 3 convert depth cm m"))
+    reader = run_command("read mill")
+    expect reader.exit_code == 0
+    power_loss()
+    expect run_command("read mill") == reader
+  })
+}
+
+test "a record never comes back at the version of a withdrawn step" with scenarios {
+  with_old_record(() => {
+    expect run_command("read mill").exit_code == 0
+    _ = simulate(() => run_command("save mill new.json"))
+    _ = run_command("withdraw-step 2")
+    power_loss()
+    expect run_command("read mill").exit_code == 0
   })
 }

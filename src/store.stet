@@ -64,6 +64,7 @@ pub fn open(folder: Path) -> Store {
 
 // Registers a step. No record changes until it's read.
 pub fn Store.add_step(take self, number: StepNumber, step: Step) -> Registration {
+  @settle()
   registration = @schema.register(number, step)
   write_schema(@folder, @schema)
   registration
@@ -71,6 +72,7 @@ pub fn Store.add_step(take self, number: StepNumber, step: Step) -> Registration
 
 // Fails if any record can't be inspected, since that one may have been through the step.
 pub fn Store.withdraw_step(take self, number: StepNumber) {
+  @settle()
   versions = @ids().map(id => @inspect(id).version)
   @schema.withdraw(number, versions)
   write_schema(@folder, @schema)
@@ -78,6 +80,7 @@ pub fn Store.withdraw_step(take self, number: StepNumber) {
 
 // Adds a record or replaces it. It's stored at the version that it names.
 pub fn Store.save(self, id: Id, record: Record) {
+  @settle()
   @check_version(id, record)
   @write_record(id, record)
 }
@@ -85,6 +88,7 @@ pub fn Store.save(self, id: Id, record: Record) {
 // Returns a record at the latest version, and saves it if it wasn't there yet. All of its missing
 // steps are applied in memory and saved at once, so it never rests between two of them.
 pub fn Store.read(self, id: Id) -> Record {
+  @settle()
   stored = @inspect(id)
   upgraded = @upgrade(id, stored)
   if upgraded.version != stored.version { @write_record(id, upgraded) }
@@ -109,6 +113,14 @@ pub fn Store.status(self, id: Id) -> Status {
   stored = @inspect(id) catch Problem(problem) { return :unreadable(problem) }
   _ = @upgrade(id, stored) catch problem { return :unreadable(problem) }
   :readable(stored.version)
+}
+
+// A run that was cut off may have renamed a file and not synced its folder. We'd see the new file,
+// but a power cut could still take it away, and leave a record at a version that has no step. So
+// this comes before anything that builds on what's there.
+fn Store.settle(self) {
+  io.sync(@folder)
+  io.sync(records_folder(@folder))
 }
 
 fn Store.upgrade(self, id: Id, stored: Record) -> Record {
