@@ -4,6 +4,7 @@ import server/scenarios {
   CommandResult, check_all_or_nothing, check_concurrent, power_loss, read_file, remove_file,
   run_command, write_file,
 }
+import ./model { House, Key, ModelRecord, ModelStep }
 
 // Runs a test's commands on a machine that has an empty store.
 fn with_store(scene: fn()) {
@@ -339,5 +340,51 @@ test "a record never comes back at the version of a withdrawn step" with scenari
     _ = run_command("withdraw-step 2")
     power_loss()
     expect run_command("read mill").exit_code == 0
+  })
+}
+
+type Event =
+  | save(House, steps_behind: u8, walls: List<Map<Key, u8>>)
+  | add_step(ModelStep)
+  | read(House)
+
+// So few steps can't take the model's numbers beyond an Int.
+type History = List<Event> where it.size <= 16
+
+test "any history of saves, steps and reads matches the model" (history: History) with scenarios {
+  with_store(() => {
+    var registered = List<ModelStep>(), houses = Map<House, ModelRecord>()
+    for event in history + House.all.map(house => Event.read(house)) {
+      match event {
+        :save(house, steps_behind, walls) => {
+          saved = ModelRecord {
+            version: max(registered.size - steps_behind, 0),
+            walls: walls.map(wall => Map.of_pairs(wall.map((key, n) => (key, Int(n))))),
+          }
+
+          save(house.name, saved.version, saved.fields())
+          houses[house] = saved
+        }
+        :add_step(step) => {
+          reply = run_command("add-step {registered.size + 1} {step.arguments()}")
+          expect reply.exit_code == if step.is_pointless() { 2 } else { 0 }
+          if not step.is_pointless() { registered.push(step) }
+        }
+        :read(house) => {
+          edit expected = houses.get(house) else continue
+          reply = run_command("read {house.name}")
+          if expected.catch_up(registered) is some(number) {
+            expect reply.exit_code == 3 and reply.stdout == ""
+            expect reply.stderr.contains(": step {number} (")
+          } else {
+            expect reply == printed(record(expected.version, expected.fields()))
+          }
+        }
+      }
+
+      for house in House.all {
+        expect stored(house.name) == houses.get(house).map(it => record(it.version, it.fields()))
+      }
+    }
   })
 }
