@@ -1,0 +1,43 @@
+#!/usr/bin/env python3
+"""Runs the built program, $PROGRAM, on many records and steps, and on one very large record."""
+import json
+import os
+import subprocess
+
+PROGRAM = os.environ["PROGRAM"]
+RECORDS = 50_000
+STEPS = 50
+WALLS = 200_000
+
+
+def run(*arguments, stdin=None):
+    return subprocess.run([PROGRAM, *arguments], input=stdin, capture_output=True, check=True).stdout
+
+
+def house(version, depths):
+    return {"version": version, "fields": {"walls": [{"depth": depth} for depth in depths]}}
+
+
+# The steps convert back and forth, so after an even number of them each depth is as it began.
+run("init")
+for number in range(1, STEPS + 1):
+    units = ("inch", "mm") if number % 2 else ("mm", "inch")
+    run("add-step", str(number), "convert", "walls[].depth", *units)
+
+# These are written directly, since a durable save of each would take minutes.
+for n in range(RECORDS):
+    with open(f"survey-store/records/house-{n}.json", "w") as file:
+        json.dump(house(0, [n]), file)
+
+assert json.loads(run("read", "house-7")) == house(STEPS, [7])
+lines = run("list").decode().splitlines()
+assert len(lines) == RECORDS
+assert [line for line in lines if " version 0 " not in line] == [
+    f"house-7 is at version {STEPS} of {STEPS}"
+]
+
+run("add-step", str(STEPS + 1), "remove", "walls")
+run("withdraw-step", str(STEPS + 1))
+
+run("save", "estate", stdin=json.dumps(house(STEPS - 2, range(WALLS))).encode())
+assert json.loads(run("read", "estate")) == house(STEPS, range(WALLS))
