@@ -43,6 +43,13 @@ pub fn Schema.latest(self) -> Version { @steps.size }
 // The caller gives the number, so that a registration which may have been cut off can be repeated
 // without adding the step again.
 pub fn Schema.register(edit self, number: StepNumber, step: Step) -> Registration {
+  claim fails == not (number == old @steps.size + 1 or (old @steps).get(number - 1) == step)
+  claim if succeeds { @steps.get(number - 1) == step }
+  claim identical(
+    @steps,
+    if number == old @steps.size + 1 { old @steps + [step] } else { old @steps },
+  )
+
   if @steps.get(number - 1) is some(registered) {
     if registered != step { fail Refusal.number_taken(number, registered) }
     return :already_there
@@ -56,6 +63,14 @@ pub fn Schema.register(edit self, number: StepNumber, step: Step) -> Registratio
 // Takes back the last step, as long as none of the stored records' `versions` depends on it.
 // Otherwise one misspelled field would stop every record for good.
 pub fn Schema.withdraw(edit self, number: StepNumber, versions: [Version]) {
+  claim succeeds == (number == old @steps.size and every version in versions { version < number })
+  claim identical(@steps[..], if succeeds { (old @steps)[..number - 1] } else { (old @steps)[..] })
+
+  // Every record's version still has its steps.
+  claim if succeeds {
+    every version in versions { version <= @steps.size }
+  }
+
   if number != @latest() { fail Refusal.not_last(number, @latest()) }
   if versions.any(version => version >= number) { fail Refusal.in_use(number) }
   @steps.truncate(number - 1)
@@ -64,6 +79,33 @@ pub fn Schema.withdraw(edit self, number: StepNumber, versions: [Version]) {
 // Takes a record through the steps that it's missing, or fails with Stuck.
 pub fn Schema.upgrade(self, record: Record) -> Record {
   require record.version <= @latest()
+
+  // Each step that's applied is the next one that the record is missing, and is given what the one
+  // before it returned.
+  claim before Step.apply(step, given) {
+    done = Step.apply.calls.size
+    record.version + done < @steps.size
+      and identical(step, @steps[record.version + done])
+      and if done == 0 { identical(given, record.fields) } else { last Step.apply returned given }
+  }
+
+  claim if succeeds {
+    result.version == @steps.size
+      and Step.apply.calls.size == @steps.size - record.version
+      and Step.apply never failed
+      and if record.version == @steps.size {
+        identical(result, record)
+      } else {
+        last Step.apply returned made and identical(made, result.fields)
+      }
+  }
+
+  // A failure names the step that failed, with that step's own reason.
+  claim if fails stuck {
+    stuck.number == record.version + Step.apply.calls.size
+      and identical(stuck.step, @steps[stuck.number - 1])
+      and any Step.apply failed misfit { misfit == stuck.misfit }
+  }
 
   var fields = record.fields
   for index in record.version..@steps.size {
