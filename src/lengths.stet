@@ -1,6 +1,6 @@
 // Converts lengths between units in exact decimal arithmetic, so 3 inches is 76.2 mm and not the
 // 76.19999999999999 that floats give.
-import big { Integer }
+import big { Integer, power }
 import json { Json, Number }
 
 // The limit on a number's digits and on its exponent, since 1e999999999 would fill the memory.
@@ -53,6 +53,12 @@ pub fn Conversion.apply(self, number: Number) -> Number {
 }
 
 fn convert_exactly(amount: Amount, from: Unit, to: Unit) -> Amount? {
+  // It's the same length, with the fractions on both sides multiplied out.
+  claim if result is some(converted) {
+    converted.units.value() * to.tenths * power(10, amount.places)
+      == amount.units.value() * from.tenths * power(10, converted.places)
+  }
+
   scaled = amount.units.mul_int(from.tenths).mul(power_of_ten(max_extra_places))
   division = scaled.div_rem_truncated(Integer.from_int(to.tenths)) else panic("no unit is 0 long")
   if not division.remainder.is_zero() { return none }
@@ -60,6 +66,15 @@ fn convert_exactly(amount: Amount, from: Unit, to: Unit) -> Amount? {
 }
 
 fn convert_rounded(amount: Amount, from: Unit, to: Unit, places: Places) -> Amount {
+  // It's off by at most half of its last place.
+  claim result.places == places
+  claim {
+    last_place = to.tenths * power(10, amount.places)
+    error =
+      result.units.value() * last_place - amount.units.value() * from.tenths * power(10, places)
+    -last_place <= 2 * error <= last_place
+  }
+
   scaled = amount.units.mul_int(from.tenths).mul(power_of_ten(places))
   divisor = power_of_ten(amount.places).mul_int(to.tenths)
   units = scaled.div_rounded(divisor, :half_up) else panic("no unit is 0 long")

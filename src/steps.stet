@@ -70,12 +70,16 @@ fn can_be_stored(value: Tree, field: Field) -> Bool {
 
 // Returns the fields as they are after this step, or fails with the first Misfit.
 pub fn Step.apply(self, take fields: Tree) -> Tree {
+  claim if succeeds { @keeps_the_rest(old fields, result, @field.hops) }
+
   @apply_below(edit fields, "", @field.hops)
   fields
 }
 
 // Follows the remaining hops down from `value`, which is at `place`.
 fn Step.apply_below(self, edit value: Tree, place: Str, hops: [Hop]) {
+  claim if succeeds { @keeps_the_rest(old value, value, hops) }
+
   if @if_present and value is :null { return }
   hop = hops.first() else {
     :convert(conversion) = @change else panic("every other change is made to the field's object")
@@ -96,6 +100,9 @@ fn Step.apply_below(self, edit value: Tree, place: Str, hops: [Hop]) {
 
 // `place` is the member's, and `below` leads on from it to the field.
 fn Step.apply_to_member(self, edit object: Tree, name: Str, place: Str, below: [Hop]) {
+  require object is :object(_)
+  claim if succeeds { @keeps_other_members(old object, object, name, below) }
+
   is_field = below.is_empty()
   match @change {
     :default(value) if is_field => if object.get(name) is none { _ = object.put(name, value) }
@@ -133,4 +140,45 @@ fn wrong_kind(place: Str, expected: Str, value: Tree) -> Misfit {
   }
 
   Misfit { place, reason: :wrong_kind(expected, found) }
+}
+
+// Whether all that a value held is still there, apart from the field at the end of `hops`.
+spec fn Step.keeps_the_rest(self, before: Tree, after: Tree, hops: [Hop]) -> Bool {
+  decreases (hops.size, 0)
+
+  if before is :null { return after is :null }
+  hop = hops.first() else return before is :number(_) and after is :number(_)
+  match hop {
+    :member(name) => @keeps_other_members(before, after, name, hops[1..])
+    :each_item => before is :list(was)
+      and after is :list(now)
+      and was.size == now.size
+      and every i in 0..was.size { @keeps_the_rest(was[i], now[i], hops[1..]) }
+  }
+}
+
+// The same of an object, where the way to the field goes through its member `name`.
+spec fn Step.keeps_other_members(self, before: Tree, after: Tree, name: Str, below: [Hop]) -> Bool {
+  decreases (below.size, 1)
+
+  was = before.member_named(name)
+  now = after.member_named(name)
+  new_name = if below.is_empty() and was is not none and @change is :rename(to) {
+    to[..]
+  } else {
+    name
+  }
+
+  after is :object(_)
+    and (every other: Text {
+      other == name or other == new_name or after.member_named(other) == before.member_named(other)
+    })
+    and match @change {
+      :default(value) if below.is_empty() => now == if was is none { some(value) } else { was }
+      _ if was is none => now is none and @if_present
+      :rename(to) if below.is_empty() =>
+        now is none and before.member_named(to) is none and after.member_named(to) == was
+      :remove if below.is_empty() => now is none
+      else => was is some(inner) and now is some(changed) and @keeps_the_rest(inner, changed, below)
+    }
 }
