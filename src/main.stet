@@ -11,6 +11,12 @@ import ./schema { Schema, StepNumber }
 import ./steps { Change, Step }
 import ./store
 
+// A file only changes by an atomic save, and a run makes at most one, so no crash comes between
+// two.
+claim never uses files except [files.read, io.lock, io.sync, io.make_folders, io.save]
+claim never uses io.save except [store.Store.write_record, store.write_schema]
+claim before io.save(_, _, durable) { durable and not io.save called }
+
 // Keeps house survey records, and upgrades each one through numbered steps when it's read.
 data Options {
   store: cli.File?,  // the store's folder (default: survey-store)
@@ -62,6 +68,11 @@ data Reply { output: Text, exit: Exit = :success }
 // The store is only held in here, and never while waiting for input or for a reader, so one run can
 // be piped into another.
 fn run(folder: Path, command: Command) -> Reply {
+  // A record is only written by a command that reads or saves that very record.
+  claim before store.Store.write_record(_, id, _) {
+    command is :read(named) | :save(named, _) and named == id
+  }
+
   output = match command {
     :init => {
       store.init(folder)

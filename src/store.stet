@@ -88,6 +88,22 @@ pub fn Store.save(self, id: Id, record: Record) {
 // Returns a record at the latest version, and saves it if it wasn't there yet. All of its missing
 // steps are applied in memory and saved at once, so it never rests between two of them.
 pub fn Store.read(self, id: Id) -> Record {
+  // All that's saved is the stored record, upgraded once. So a misfit saves nothing.
+  claim before Schema.upgrade(by, given) {
+    identical(by, @schema) and last Store.inspect(id: id) returned given
+  }
+
+  claim Schema.upgrade.calls.size <= 1
+  claim before Store.write_record(_, _, record) { last Schema.upgrade returned record }
+
+  // What's returned is that upgrade, and it has been saved if it's new.
+  claim if succeeds {
+    last Schema.upgrade returned result
+      and result.version == @schema.latest()
+      and last Store.inspect returned was
+      and (was.version == result.version or Store.write_record returned _)
+  }
+
   @settle()
   stored = @inspect(id)
   upgraded = @upgrade(id, stored)
@@ -133,7 +149,12 @@ fn Store.check_version(self, id: Id, record: Record) {
   if record.version > latest { fail Problem.unknown_version(id, record.version, latest) }
 }
 
-fn Store.write_record(self, id: Id, record: Record) { io.save(@record_file(id), record.line()) }
+fn Store.write_record(self, id: Id, record: Record) {
+  // No record is stored at a version that has no step.
+  proved require record.version <= @schema.latest()
+
+  io.save(@record_file(id), record.line())
+}
 
 fn write_schema(folder: Path, schema: Schema) {
   io.save(steps_file(folder), "{json.pretty(json.encode(schema))}\n")
