@@ -39,7 +39,7 @@ data NewStep {
 }
 
 type StepKind =
-  | rename(field: Field, to: Name)  // give a field another name
+  | rename(field: Field, to: Field)  // give a field another name
   | default(field: Field, value: Text)  // set a field, where it's missing, to a JSON value
   | remove(field: Field)  // drop a field
   | convert(field: Field, from: Unit, to: Unit, Rounding)  // change a length's unit
@@ -123,7 +123,7 @@ fn list(surveys: store.Store) -> Reply {
 
 fn NewStep.step(self) -> Step {
   (field, change) = match @kind {
-    :rename(field, to) => (field, Change.rename(to))
+    :rename(field, to) => (field, Change.rename(new_name(to)))
     :default(field, value) => (field, Change.default(parse_value(value)))
     :remove(field) => (field, Change.remove)
     :convert(field, from, to, rounding) =>
@@ -132,6 +132,14 @@ fn NewStep.step(self) -> Step {
 
   if steps.flaw(field, change) is some(reason) { fail BadStep { reason } }
   Step { field, change, if_present: @if_present }
+}
+
+// Taken as it's typed, the second half of `rename loft.a loft.b` would name a field "loft.b".
+fn new_name(to: Field) -> Name {
+  [:member(name)] = to.hops
+    else fail BadStep { reason: "give just the new name, since a field stays in its object" }
+
+  name
 }
 
 fn parse_value(text: Str) -> json.Tree {

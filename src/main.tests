@@ -388,3 +388,14 @@ test "any history of saves, steps and reads matches the model" (history: History
     }
   })
 }
+
+test "a new name has a dot in it only on purpose" with scenarios {
+  with_store(() => {
+    expect run_command("add-step 1 rename loft.a loft.b")
+      == failed(2, "give just the new name, since a field stays in its object")
+    expect run_command(`add-step 1 rename 'no\.' 'ref\.'`)
+      == printed(`registered step 1: rename no\. to ref\.` + "\n")
+    save("mill", 0, `{"no.":1}`)
+    expect run_command("read mill") == printed(record(1, `{"ref.":1}`))
+  })
+}

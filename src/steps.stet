@@ -28,7 +28,7 @@ pub type Reason =
 pub Step is Shown {
   fn text(self) -> Text {
     action = match @change {
-      :rename(to) => "rename {@field} to {to}"
+      :rename(to) => "rename {@field} to {member_place("", to)}"
       :default(value) => "default {@field} to {value.json()}"
       :remove => "remove {@field}"
       :convert(conversion) => "convert {@field} {conversion}"
