@@ -52,8 +52,8 @@ Options is cli.Cli { store as "--store DIR", command as "COMMAND" }
 NewStep is cli.Cli { kind as "COMMAND" }
 Rounding is cli.Cli { round as "--round PLACES" }
 
-// A step that the command line describes, but that could never be applied.
-data BadStep { reason: Text }
+// What the user gave isn't a record, or isn't a step that could ever be applied.
+data BadInput { reason: Text }
 
 table Exit  | code: u8 {
   success   | 0
@@ -79,7 +79,7 @@ fn run(folder: Path, command: Command) -> Reply {
       ""
     }
     :save(id, file) => {
-      record = records.parse(io.reader_or_stdin(file?.path()).read_all())
+      record = input_record(file?.path())
       store.open(folder).save(id, record)
       "saved {id} at version {record.version}\n"
     }
@@ -101,6 +101,13 @@ fn run(folder: Path, command: Command) -> Reply {
   }
 
   Reply { output }
+}
+
+fn input_record(file: Path?) -> records.Record {
+  text = io.reader_or_stdin(file).read_all() catch e { fail BadInput { reason: "{e}" } }
+  records.parse(text) catch e {
+    fail BadInput { reason: "that isn't a record: {e.public_message()}" }
+  }
 }
 
 // Goes on past a record that can't be read, and ends with the gravest exit code.
@@ -130,21 +137,21 @@ fn NewStep.step(self) -> Step {
       (field, Change.convert(Conversion { from, to, round: rounding.round }))
   }
 
-  if steps.flaw(field, change) is some(reason) { fail BadStep { reason } }
+  if steps.flaw(field, change) is some(reason) { fail BadInput { reason } }
   Step { field, change, if_present: @if_present }
 }
 
 // Taken as it's typed, the second half of `rename loft.a loft.b` would name a field "loft.b".
 fn new_name(to: Field) -> Name {
   [:member(name)] = to.hops
-    else fail BadStep { reason: "give just the new name, since a field stays in its object" }
+    else fail BadInput { reason: "give just the new name, since a field stays in its object" }
 
   name
 }
 
 fn parse_value(text: Str) -> json.Tree {
   json.decode_strict<json.Tree>(text) catch _ {
-    fail BadStep { reason: `the value has to be JSON, such as 0, false or '"unknown"'` }
+    fail BadInput { reason: `the value has to be JSON, such as 0, false or '"unknown"'` }
   }
 }
 
@@ -158,7 +165,7 @@ fn exit_for(problem: store.Problem) -> Exit {
   match problem {
     :not_a_store(_) | :no_record(_) | :unknown_version(_, _, _) => :refused
     :stuck(_, _, _) => :misfit
-    :damaged(_, _) => :storage
+    :inaccessible(_) | :damaged(_, _) => :storage
   }
 }
 
@@ -173,8 +180,7 @@ fn main() -> u8 {
     return match failure {
       store.Problem(problem) => report(exit_for(problem), "{problem}")
       schema.Refusal(refusal) => report(:refused, "{refusal}")
-      BadStep(e) => report(:bad_input, e.reason)
-      json.Error(e) => report(:bad_input, "that isn't a record: {e.public_message()}")
+      BadInput(e) => report(:bad_input, e.reason)
       io.Error(e) => report(:storage, "{e}")
     }
   }

@@ -399,3 +399,18 @@ test "a new name has a dot in it only on purpose" with scenarios {
     expect run_command("read mill") == printed(record(1, `{"ref.":1}`))
   })
 }
+
+test "a file that can't be read is told from a missing record, and doesn't end a list"
+    with scenarios {
+  with_store(() => {
+    expect run_command("save mill nowhere.json")
+      == failed(2, `"nowhere.json": no such file or folder`)
+
+    save("mill", 0, `{}`)
+    write_file("survey-store/records/barn.json/inside", "")
+    problem = `"survey-store/records/barn.json": it's a folder`
+    expect run_command("read barn") == failed(4, problem)
+    expect run_command("list")
+      == CommandResult { exit_code: 4, stdout: "{problem}\nmill is at version 0 of 0\n" }
+  })
+}

@@ -14,6 +14,7 @@ import ./steps { Step }
 pub type Problem =
   | not_a_store(folder: Text)
   | no_record(id: Id)
+  | inaccessible(io.Error)
   | damaged(file: Text, reason: Text)
   | unknown_version(id: Id, version: Version, latest: Version)
   | stuck(id: Id, version: Version, at: Stuck)
@@ -23,6 +24,7 @@ pub Problem is Shown {
     match self {
       :not_a_store(folder) => "there's no store at {folder} (init makes one)"
       :no_record(id) => "there's no record {id}"
+      :inaccessible(error) => "{error}"
       :damaged(file, reason) => "{file} is damaged: {reason}"
       :unknown_version(id, version, latest) =>
         "{id} is at version {version}, but the store's latest version is {latest}"
@@ -114,7 +116,10 @@ pub fn Store.read(self, id: Id) -> Record {
 // Returns a record as it's stored.
 pub fn Store.inspect(self, id: Id) -> Record {
   file = @record_file(id)
-  saved = io.read(file) catch io.Error { reason: :missing, .. } { fail Problem.no_record(id) }
+  saved = io.read(file) catch e {
+    fail if e.reason is :missing { Problem.no_record(id) } else { Problem.inaccessible(e) }
+  }
+
   records.parse(saved) catch e { fail Problem.damaged(file.display(), e.public_message()) }
 }
 
@@ -126,7 +131,7 @@ pub fn Store.ids(self) -> List<Id> {
 
 // Tries a record's missing steps, and saves nothing.
 pub fn Store.status(self, id: Id) -> Status {
-  stored = @inspect(id) catch Problem(problem) { return :unreadable(problem) }
+  stored = @inspect(id) catch problem { return :unreadable(problem) }
   _ = @upgrade(id, stored) catch problem { return :unreadable(problem) }
   :readable(stored.version)
 }
