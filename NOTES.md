@@ -22,3 +22,23 @@
 5. Records that nobody reads stay as they are.
 6. A step can't change while any record in the store has been through it, and trying a
    registration again never registers the step twice.
+
+## Other rules
+- An id is 1 to 250 ASCII letters, digits, `-`, `_` or `.`, and doesn't begin with `.`. It's a file's
+  name, so on a disk that ignores case, so do ids.
+- `save` replaces a record without asking, even with one at an older version. The last save wins.
+- `save` refuses JSON that repeats a name, has anything beside `version` and `fields`, or has fields
+  nested over 100 levels deep. A default that would nest deeper than that is refused as a step.
+- A number keeps its digits as they were written, until it's converted. A converted one has no
+  exponent and no trailing zeros.
+- A number with over 1,000 digits, or an exponent beyond ±1,000, doesn't fit a conversion.
+- A null field is a value: a default leaves it, a rename moves it, and it doesn't fit a conversion.
+  With `--if-present`, a step passes over a null length, and a null in place of an object or a list.
+- A renamed or defaulted field goes at the end of its object.
+- `convert` takes a field that ends in `[]`, for a list of lengths. The other steps don't.
+- A step that renames a field to its own name, or converts a unit to itself, is refused.
+- `list` goes on past a record that can't be read, and exits with the highest code that `read` would
+  give for any. It ignores files in records/ that aren't named as an id and `.json`.
+- `withdraw-step` refuses while any record is damaged, since that one's version is unknown.
+- `init` leaves an existing store alone, and refuses a folder that has records but no steps.json.
+- A record whose version is beyond the last step can be inspected, but not read.
