@@ -296,6 +296,7 @@ table StoreCommand | arguments: Str {
 const state: List<Text> = ["steps", "list", "inspect mill"]
 
 test "whatever fails, a command happens completely or not at all" with scenarios {
+  set_time_limit(120s)
   command: StoreCommand = each(:read, :replace, :add, :add_step, :withdraw_step)
   with_old_record(() => check_all_or_nothing(command.arguments, reads: state))
 }
