@@ -29,6 +29,8 @@
 - `save` replaces a record without asking, even with one at an older version. The last save wins.
 - `save` refuses JSON that repeats a name, has anything beside `version` and `fields`, or has fields
   nested over 100 levels deep. A default that would nest deeper than that is refused as a step.
+- A record whose upgraded fields would take 1 GiB or more couldn't be read back. It's left as it
+  was, and `read` and `list` report it as they do a misfit, with the version and not one step.
 - A number keeps its digits as they were written, until it's converted. A converted one has no
   exponent and no trailing zeros.
 - A number with over 1,000 digits, or an exponent beyond ±1,000, doesn't fit a conversion.

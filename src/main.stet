@@ -164,7 +164,7 @@ fn step_lines(registered: Schema) -> Text {
 fn exit_for(problem: store.Problem) -> Exit {
   match problem {
     :not_a_store(_) | :no_record(_) | :unknown_version(_, _, _) => :refused
-    :stuck(_, _, _) => :misfit
+    :stuck(_, _, _) | :too_large(_, _) => :misfit
     :inaccessible(_) | :damaged(_, _) => :storage
   }
 }

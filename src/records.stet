@@ -1,6 +1,9 @@
 // A survey record, its name, and the JSON that it's typed, printed and stored as.
 import json { Json, Tree }
 
+// How deep a record's fields may nest and still be read as JSON.
+pub const max_levels = 100
+
 // An id is the name of a file, which has at most 255 bytes with its ".json".
 pub type Id = Text
   where is_id(it), "must be 1 to 250 letters, digits, '-', '_' or '.', and not begin with '.'"
@@ -22,5 +25,8 @@ fn is_id(text: Str) -> Bool {
 
 // Reading is strict, since a repeated or unknown name would be lost when the record is next saved.
 pub fn parse(text: [u8]) -> Record { json.decode_strict<Record>(text) }
+
+// JSON is written whatever its size, but is only read within these limits.
+pub fn Record.is_readable(self) -> Bool { @fields.is_within(json.max_size, max_levels) }
 
 pub fn Record.line(self) -> Text { "{json.encode(self)}\n" }

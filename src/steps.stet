@@ -2,9 +2,7 @@
 import json { Json, Tree }
 import ./fields { Field, Hop, Name, member_place }
 import ./lengths { Conversion }
-
-// How deep a record's fields may nest and still be read as JSON.
-const max_levels = 100
+import ./records { max_levels }
 
 pub type Change = rename(to: Name) | default(value: Tree) | remove | convert(Conversion)
 

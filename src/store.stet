@@ -18,6 +18,7 @@ pub type Problem =
   | damaged(file: Text, reason: Text)
   | unknown_version(id: Id, version: Version, latest: Version)
   | stuck(id: Id, version: Version, at: Stuck)
+  | too_large(id: Id, version: Version)
 
 pub Problem is Shown {
   fn text(self) -> Text {
@@ -29,6 +30,8 @@ pub Problem is Shown {
       :unknown_version(id, version, latest) =>
         "{id} is at version {version}, but the store's latest version is {latest}"
       :stuck(id, version, at) => "{id} is left at version {version}: {at}"
+      :too_large(id, version) =>
+        "{id} is left as it was: at version {version} it would be too large to read back"
     }
   }
 }
@@ -84,6 +87,7 @@ pub fn Store.withdraw_step(take self, number: StepNumber) {
 pub fn Store.save(self, id: Id, record: Record) {
   @settle()
   @check_version(id, record)
+  check_readable(id, record)
   @write_record(id, record)
 }
 
@@ -146,7 +150,9 @@ fn Store.settle(self) {
 
 fn Store.upgrade(self, id: Id, stored: Record) -> Record {
   @check_version(id, stored)
-  @schema.upgrade(stored) catch at { fail Problem.stuck(id, stored.version, at) }
+  upgraded = @schema.upgrade(stored) catch at { fail Problem.stuck(id, stored.version, at) }
+  check_readable(id, upgraded)
+  upgraded
 }
 
 fn Store.check_version(self, id: Id, record: Record) {
@@ -154,9 +160,14 @@ fn Store.check_version(self, id: Id, record: Record) {
   if record.version > latest { fail Problem.unknown_version(id, record.version, latest) }
 }
 
+// A small record can grow without limit, as when a long default goes into each item of a list.
+fn check_readable(id: Id, record: Record) {
+  if not record.is_readable() { fail Problem.too_large(id, record.version) }
+}
+
 fn Store.write_record(self, id: Id, record: Record) {
-  // No record is stored at a version that has no step.
-  proved require record.version <= @schema.latest()
+  // No record is stored at a version that has no step, or beyond what can be read back.
+  proved require record.version <= @schema.latest() and record.is_readable()
 
   io.save(@record_file(id), record.line())
 }

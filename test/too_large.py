@@ -1,0 +1,26 @@
+#!/usr/bin/env python3
+"""Has the built program, $PROGRAM, upgrade a small record to more than JSON's reader accepts."""
+import json
+import os
+import subprocess
+
+PROGRAM = os.environ["PROGRAM"]
+NOTE_BYTES = 100_000
+WALLS = 2**30 // NOTE_BYTES + 1
+
+
+def run(*arguments, stdin=None):
+    done = subprocess.run([PROGRAM, *arguments], input=stdin, capture_output=True, text=True)
+    return done.returncode, done.stdout, done.stderr
+
+
+record = {"version": 0, "fields": {"walls": [{}] * WALLS}}
+assert run("init")[0] == 0
+assert run("save", "mill", stdin=json.dumps(record))[0] == 0
+assert run("add-step", "1", "default", "walls[].note", json.dumps("x" * NOTE_BYTES))[0] == 0
+
+problem = "mill is left as it was: at version 1 it would be too large to read back\n"
+assert run("list") == (3, problem, "")
+assert run("read", "mill") == (3, "", f"surveys: {problem}")
+assert json.loads(run("inspect", "mill")[1]) == record
+assert run("withdraw-step", "1")[0] == 0
