@@ -42,5 +42,7 @@
 - `list` goes on past a record that can't be read, and exits with the highest code that `read` would
   give for any. It ignores files in records/ that aren't named as an id and `.json`.
 - `withdraw-step` refuses while any record is damaged, since that one's version is unknown.
+- Every command syncs the store before it looks, so what it shows outlasts a power cut. On a disk
+  whose syncs fail, even `inspect` fails, though the files can still be read as plain JSON.
 - `init` leaves an existing store alone, and refuses a folder that has records but no steps.json.
 - A record whose version is beyond the last step can be inspected, but not read.

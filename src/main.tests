@@ -1,8 +1,8 @@
 // These tests run the real main on a simulated machine.
 import tasks
 import server/scenarios {
-  CommandResult, check_all_or_nothing, check_concurrent, power_loss, read_file, remove_file,
-  run_command, write_file,
+  CommandResult, check_all_or_nothing, check_concurrent, main_host, power_loss, read_file,
+  remove_file, run_command, start_command, wait, write_file,
 }
 import ./model { House, Key, ModelRecord, ModelStep }
 
@@ -341,6 +341,67 @@ test "a record never comes back at the version of a withdrawn step" with scenari
     _ = run_command("withdraw-step 2")
     power_loss()
     expect run_command("read mill").exit_code == 0
+  })
+}
+
+test "a saved record never outlasts a step whose registration was cut off" with scenarios {
+  with_old_record(() => {
+    _ = simulate(() => run_command("add-step 3 convert depth cm m"))
+    newest = record(3, `{"depth":0.5}`)
+    reply = run_command("save barn", input: newest)
+    power_loss()
+    if run_command("steps").stdout.contains("3: ") {
+      expect reply == printed("saved barn at version 3\n")
+      expect run_command("read barn") == printed(newest)
+    } else {
+      expect reply == failed(1, "barn is at version 3, but the store's latest version is 2")
+      expect stored("barn") is none
+    }
+  })
+}
+
+// Someone whose command was cut off will look at the store, and take what they see as saved.
+test "what a command shows after one that was cut off outlasts a power cut" with scenarios {
+  set_time_limit(120s)
+  (cut_off, look) = each(
+    (StoreCommand.add_step, "steps"),
+    (StoreCommand.withdraw_step, "steps"),
+    (StoreCommand.replace, "inspect mill"),
+    (StoreCommand.replace, "read mill"),
+    (StoreCommand.add, "list"),
+    (StoreCommand.read, "inspect mill"),
+  )
+  with_old_record(() => {
+    _ = simulate(() => run_command(cut_off.arguments))
+    shown = run_command(look)
+    power_loss()
+    expect run_command(look) == shown
+  })
+}
+
+test "a store can be looked at on a disk that can't sync a folder" with scenarios {
+  with_old_record(() => {
+    main_host().edit_disk((edit disk) => disk.can_sync_folders = false)
+    expect run_command("inspect mill") == printed(record(0, `{"depth":4}`))
+  })
+}
+
+test "an init that waited for another, which was cut off, leaves a lasting store" with scenarios {
+  scenarios.run(main, autostart: false, () => {
+    // This plays the other init, which is killed between its rename and its last sync.
+    waiting = main_host().run_function(() => {
+      io.make_folders("survey-store/records")
+      _lock = io.lock("survey-store/")
+      second = start_command("init")
+      wait(1s)
+      io.save("survey-store/steps.json", `{"steps":[]}`, durable: false)
+      io.sync("survey-store/steps.json")
+      second
+    })
+
+    expect waiting.wait_for_exit(1s) == 0
+    power_loss()
+    expect run_command("steps") == printed("")
   })
 }
 

@@ -60,6 +60,13 @@ pub fn open(folder: Path) -> Store {
   file = steps_file(folder)
   if not io.exists(file) { fail Problem.not_a_store(folder.display()) }
   lock = io.lock("{folder}/")
+
+  // A run that was cut off may have renamed a file and not synced its folder. We'd see the new file
+  // and show it or build on it, but a power cut could still take it away, and so leave a record at
+  // a version that has no step.
+  io.sync(folder)
+  io.sync(records_folder(folder))
+
   schema = json.decode_saved<Schema>(io.read(file)) catch json.Error(e) {
     fail Problem.damaged(file.display(), e.public_message())
   }
@@ -69,7 +76,6 @@ pub fn open(folder: Path) -> Store {
 
 // Registers a step. No record changes until it's read.
 pub fn Store.add_step(take self, number: StepNumber, step: Step) -> Registration {
-  @settle()
   registration = @schema.register(number, step)
   write_schema(@folder, @schema)
   registration
@@ -77,7 +83,6 @@ pub fn Store.add_step(take self, number: StepNumber, step: Step) -> Registration
 
 // Fails if any record can't be inspected, since that one may have been through the step.
 pub fn Store.withdraw_step(take self, number: StepNumber) {
-  @settle()
   versions = @ids().map(id => @inspect(id).version)
   @schema.withdraw(number, versions)
   write_schema(@folder, @schema)
@@ -85,7 +90,6 @@ pub fn Store.withdraw_step(take self, number: StepNumber) {
 
 // Adds a record or replaces it. It's stored at the version that it names.
 pub fn Store.save(self, id: Id, record: Record) {
-  @settle()
   @check_version(id, record)
   check_readable(id, record)
   @write_record(id, record)
@@ -110,7 +114,6 @@ pub fn Store.read(self, id: Id) -> Record {
       and (was.version == result.version or Store.write_record returned _)
   }
 
-  @settle()
   stored = @inspect(id)
   upgraded = @upgrade(id, stored)
   if upgraded.version != stored.version { @write_record(id, upgraded) }
@@ -138,14 +141,6 @@ pub fn Store.status(self, id: Id) -> Status {
   stored = @inspect(id) catch problem { return :unreadable(problem) }
   _ = @upgrade(id, stored) catch problem { return :unreadable(problem) }
   :readable(stored.version)
-}
-
-// A run that was cut off may have renamed a file and not synced its folder. We'd see the new file,
-// but a power cut could still take it away, and leave a record at a version that has no step. So
-// this comes before anything that builds on what's there.
-fn Store.settle(self) {
-  io.sync(@folder)
-  io.sync(records_folder(@folder))
 }
 
 fn Store.upgrade(self, id: Id, stored: Record) -> Record {
