@@ -405,6 +405,19 @@ test "an init that waited for another, which was cut off, leaves a lasting store
   })
 }
 
+test "a slow init never empties the steps that another run has registered" with scenarios {
+  scenarios.run(main, autostart: false, () => {
+    replies = simulate(only: [], () => tasks.map_index(3, index => {
+      expect run_command("init") == CommandResult {}
+      run_command("add-step 1 remove field{index}")
+    }))
+
+    winner = replies.find_where(reply => reply.exit_code == 0) else panic("nobody registered one")
+    expect replies.map(reply => reply.exit_code).sorted() == [0, 1, 1]
+    expect run_command("steps") == printed("1: remove field{winner}\n")
+  })
+}
+
 type Event =
   | save(House, steps_behind: u8, walls: List<Map<Key, u8>>)
   | add_step(ModelStep)

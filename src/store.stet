@@ -44,8 +44,26 @@ pub type Store { folder: Path, lock: io.Lock, pub readonly schema: Schema }
 
 // Makes an empty store. One that's already there is left as it is.
 pub fn init(folder: Path) {
+  // It takes the lock, and only writes if it then finds no steps and no records.
+  claim before write_schema(at, schema) {
+    at == folder
+      and schema.steps.is_empty()
+      and last io.exists(steps_file(folder)) returned false
+      and last io.list_names(records_folder(folder)) returned names
+      and names.is_empty()
+  }
+
+  claim before io.exists(_) { is_locked(folder) }
+  claim before io.list_names(_) { is_locked(folder) }
+
+  // The store has reached the disk, whoever made it.
+  claim if succeeds {
+    io.make_folders(records_folder(folder), true) returned _
+      and (write_schema returned _ or io.sync(folder) returned _)
+  }
+
   io.make_folders(records_folder(folder))
-  _lock = io.lock("{folder}/")
+  _lock = io.lock(lock_path(folder))
   if io.exists(steps_file(folder)) { return io.sync(folder) }
 
   // Numbering the steps afresh would give these records' versions another meaning.
@@ -57,9 +75,21 @@ pub fn init(folder: Path) {
 }
 
 pub fn open(folder: Path) -> Store {
+  // It takes the lock, then syncs both folders, and only then reads the steps.
+  claim before io.sync(_) { is_locked(folder) }
+  claim before io.read(_, _) {
+    io.sync(folder) returned _ and io.sync(records_folder(folder)) returned _
+  }
+
+  claim if succeeds {
+    result.folder == folder
+      and last io.read(steps_file(folder)) returned saved
+      and identical(json.decode_saved<Schema>(saved), result.schema)
+  }
+
   file = steps_file(folder)
   if not io.exists(file) { fail Problem.not_a_store(folder.display()) }
-  lock = io.lock("{folder}/")
+  lock = io.lock(lock_path(folder))
 
   // A run that was cut off may have renamed a file and not synced its folder. We'd see the new file
   // and show it or build on it, but a power cut could still take it away, and so leave a record at
@@ -171,6 +201,11 @@ fn write_schema(folder: Path, schema: Schema) {
   io.save(steps_file(folder), "{json.pretty(json.encode(schema))}\n")
 }
 
+spec fn is_locked(folder: Path) -> Bool {
+  any io.lock(path, _, is_shared) returned _ { path == lock_path(folder) and not is_shared }
+}
+
+fn lock_path(folder: Path) -> Path { "{folder}/" }
 fn steps_file(folder: Path) -> Path { "{folder}/steps.json" }
 fn records_folder(folder: Path) -> Path { "{folder}/records" }
 fn Store.record_file(self, id: Id) -> Path { "{records_folder(@folder)}/{id}.json" }
