@@ -15,6 +15,7 @@ import ./store
 // two.
 claim never uses files except [files.read, io.lock, io.sync, io.make_folders, io.save]
 claim never uses io.save except [store.Store.write_record, store.write_schema]
+claim never uses io.save except [run]
 claim before io.save(_, _, durable) { durable and not io.save called }
 
 // Keeps house survey records, and upgrades each one through numbered steps when it's read.
@@ -68,9 +69,41 @@ data Reply { output: Text, exit: Exit = :success }
 // The store is only held in here, and never while waiting for input or for a reader, so one run can
 // be piped into another.
 fn run(folder: Path, command: Command) -> Reply {
+  claim before store.open(at) { at == folder }
+
   // A record is only written by a command that reads or saves that very record.
   claim before store.Store.write_record(_, id, _) {
     command is :read(named) | :save(named, _) and named == id
+  }
+
+  // What `save` writes is the record that it was given.
+  claim before store.Store.write_record(_, _, record) {
+    command is :read(_) or last input_record returned record
+  }
+
+  // Only these three write the steps, each by way of the function that checks its change.
+  claim never uses store.write_schema except [
+    store.init,
+    store.Store.add_step,
+    store.Store.withdraw_step,
+  ]
+  claim before store.init(at) { command is :init and at == folder }
+  claim before store.Store.add_step(_, number, step) {
+    command is :add_step(named, described) and number == named and identical(step, described.step())
+  }
+
+  claim before store.Store.withdraw_step(_, number) {
+    command is :withdraw_step(named) and number == named
+  }
+
+  // A command that succeeds has made its change, and `read` replies with what the store returned.
+  claim if succeeds {
+    match command {
+      :read(id) => last store.Store.read(id: id) returned record and result.output == record.line()
+      :save(_, _) => store.Store.write_record returned _
+      :add_step(_, _) | :withdraw_step(_) => store.write_schema returned _
+      else => true
+    }
   }
 
   output = match command {
@@ -104,6 +137,10 @@ fn run(folder: Path, command: Command) -> Reply {
 }
 
 fn input_record(file: Path?) -> records.Record {
+  claim if succeeds {
+    last io.Reader.read_all returned text and identical(records.parse(text), result)
+  }
+
   text = io.reader_or_stdin(file).read_all() catch e { fail BadInput { reason: "{e}" } }
   records.parse(text) catch e {
     fail BadInput { reason: "that isn't a record: {e.public_message()}" }

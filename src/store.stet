@@ -106,6 +106,18 @@ pub fn open(folder: Path) -> Store {
 
 // Registers a step. No record changes until it's read.
 pub fn Store.add_step(take self, number: StepNumber, step: Step) -> Registration {
+  // All that's saved is the steps that were there, with this one added unless it's a repeat.
+  claim before write_schema(at, saved) {
+    at == @folder
+      and saved.steps.get(number - 1) == step
+      and identical(
+        saved.steps,
+        if number == @schema.latest() + 1 { @schema.steps + [step] } else { @schema.steps },
+      )
+  }
+
+  claim if succeeds { write_schema returned _ }
+
   registration = @schema.register(number, step)
   write_schema(@folder, @schema)
   registration
@@ -113,6 +125,20 @@ pub fn Store.add_step(take self, number: StepNumber, step: Step) -> Registration
 
 // Fails if any record can't be inspected, since that one may have been through the step.
 pub fn Store.withdraw_step(take self, number: StepNumber) {
+  // All that's saved is the steps that were there without the last, once each record that was
+  // listed has been inspected and found not to have reached it.
+  claim before write_schema(at, saved) {
+    at == @folder
+      and number == @schema.latest()
+      and identical(saved.steps[..], @schema.steps[..number - 1])
+      and last Store.ids returned ids
+      and every id in ids {
+        any Store.inspect(_, seen) returned record { seen == id and record.version < number }
+      }
+  }
+
+  claim if succeeds { write_schema returned _ }
+
   versions = @ids().map(id => @inspect(id).version)
   @schema.withdraw(number, versions)
   write_schema(@folder, @schema)
@@ -120,6 +146,8 @@ pub fn Store.withdraw_step(take self, number: StepNumber) {
 
 // Adds a record or replaces it. It's stored at the version that it names.
 pub fn Store.save(self, id: Id, record: Record) {
+  claim if succeeds { Store.write_record(id: id, record: record) returned _ }
+
   @check_version(id, record)
   check_readable(id, record)
   @write_record(id, record)
@@ -152,6 +180,10 @@ pub fn Store.read(self, id: Id) -> Record {
 
 // Returns a record as it's stored.
 pub fn Store.inspect(self, id: Id) -> Record {
+  claim if succeeds {
+    last io.read(@record_file(id)) returned saved and identical(records.parse(saved), result)
+  }
+
   file = @record_file(id)
   saved = io.read(file) catch e {
     fail if e.reason is :missing { Problem.no_record(id) } else { Problem.inaccessible(e) }
@@ -162,6 +194,13 @@ pub fn Store.inspect(self, id: Id) -> Record {
 
 // Returns the ids in order. It leaves out other files, such as the hidden one from a killed save.
 pub fn Store.ids(self) -> List<Id> {
+  // No record's file is overlooked.
+  claim if succeeds {
+    last io.list_names(records_folder(@folder)) returned names and every name in names {
+      if name.strip_suffix(".json") is some(stem) and Id.of(stem) is some(id) { result.has(id) }
+    }
+  }
+
   names = io.list_names(records_folder(@folder))
   names.filter_map(name => Id.of(try name.strip_suffix(".json"))).sorted()
 }
@@ -193,12 +232,24 @@ fn check_readable(id: Id, record: Record) {
 fn Store.write_record(self, id: Id, record: Record) {
   // No record is stored at a version that has no step, or beyond what can be read back.
   proved require record.version <= @schema.latest() and record.is_readable()
+  claim before io.save(file, text, _) { file == @record_file(id) and text == record.line() }
+  claim if succeeds { io.save returned _ }
 
   io.save(@record_file(id), record.line())
 }
 
 fn write_schema(folder: Path, schema: Schema) {
-  io.save(steps_file(folder), "{json.pretty(json.encode(schema))}\n")
+  claim before io.save(file, text, _) {
+    file == steps_file(folder) and identical(json.decode_saved<Schema>(text), schema)
+  }
+
+  claim if succeeds { io.save returned _ }
+
+  // Steps that couldn't be read again would stop every command, so that's checked each time.
+  text = "{json.pretty(json.encode(schema))}\n"
+  read_back = json.decode_saved<Schema>(text) catch _ { panic("the steps can't be read back") }
+  if read_back != schema { panic("the steps read back differently") }
+  io.save(steps_file(folder), text)
 }
 
 spec fn is_locked(folder: Path) -> Bool {
