@@ -15,6 +15,9 @@ pub table Unit | tenths: Int {
   foot         | 3_048
 }
 
+claim Unit.cm.tenths == 10 * Unit.mm.tenths and Unit.m.tenths == 100 * Unit.cm.tenths
+claim 10 * Unit.inch.tenths == 254 * Unit.mm.tenths and Unit.foot.tenths == 12 * Unit.inch.tenths
+
 // An exact result never needs more extra decimal places than this, which is for mm to m or to feet.
 const max_extra_places = 4
 
@@ -42,6 +45,9 @@ pub type Refusal = too_long | inexact
 data Amount { units: Integer, places: Size }
 
 pub fn Conversion.apply(self, number: Number) -> Number {
+  claim if succeeds { @gives(number, result) and @refusal(number) is none }
+  claim if fails refusal { @refusal(number) == refusal }
+
   amount = parse(number) else fail Refusal.too_long
   converted = if @round is some(places) {
     convert_rounded(amount, @from, @to, places)
@@ -49,31 +55,33 @@ pub fn Conversion.apply(self, number: Number) -> Number {
     convert_exactly(amount, @from, @to) else fail Refusal.inexact
   }
 
-  Number.of(converted.text()) else panic("an amount is written as a JSON number")
+  converted.number() else panic("an amount is written as a JSON number")
 }
 
 fn convert_exactly(amount: Amount, from: Unit, to: Unit) -> Amount? {
-  // It's the same length, with the fractions on both sides multiplied out.
-  claim if result is some(converted) {
-    converted.units.value() * to.tenths * power(10, amount.places)
-      == amount.units.value() * from.tenths * power(10, converted.places)
-  }
+  claim if result is some(converted) { is_same_length(amount, from, converted, to) }
+  claim if result is none { not has_exact_length(amount, from, to) }
 
   scaled = amount.units.mul_int(from.tenths).mul(power_of_ten(max_extra_places))
   division = scaled.div_rem_truncated(Integer.from_int(to.tenths)) else panic("no unit is 0 long")
-  if not division.remainder.is_zero() { return none }
+  if not division.remainder.is_zero() {
+    spec tenths = amount.units.value() * from.tenths
+    prove tenths * power(10, max_extra_places) % to.tenths != 0 by { cases to }
+    prove every other: Amount { not is_same_length(amount, from, other, to) } by {
+      more_places_never_help(tenths, other.places, to)
+      prove other.units.value() * power(10, amount.places) * to.tenths % to.tenths == 0 by {
+        cases to
+      }
+    }
+
+    return none
+  }
+
   Amount { units: division.quotient, places: amount.places + max_extra_places }
 }
 
 fn convert_rounded(amount: Amount, from: Unit, to: Unit, places: Places) -> Amount {
-  // It's off by at most half of its last place.
-  claim result.places == places
-  claim {
-    last_place = to.tenths * power(10, amount.places)
-    error =
-      result.units.value() * last_place - amount.units.value() * from.tenths * power(10, places)
-    -last_place <= 2 * error <= last_place
-  }
+  claim result.places == places and is_nearest_length(amount, from, result, to)
 
   scaled = amount.units.mul_int(from.tenths).mul(power_of_ten(places))
   divisor = power_of_ten(amount.places).mul_int(to.tenths)
@@ -98,6 +106,8 @@ fn parse(number: Number) -> Amount? {
   Amount { units: units.mul(power_of_ten(-places)), places: 0 }
 }
 
+fn Amount.number(self) -> Number? { Number.of(@text()) }
+
 // Writes the amount with no exponent and no trailing zeros.
 fn Amount.text(self) -> Text {
   sign = if @units.negative { "-" } else { "" }
@@ -109,5 +119,73 @@ fn Amount.text(self) -> Text {
     "{sign}{digits[..point]}"
   } else {
     "{sign}{digits[..point]}.{digits[point..end]}"
+  }
+}
+
+// Whether `after` is the length `before`, converted once. Reading and writing the digits are only
+// tested.
+pub spec fn Conversion.gives(self, before: Number, after: Number) -> Bool {
+  opaque
+
+  parse(before) is some(amount) and any converted: Amount {
+    converted.number() == after
+      and if @round is some(places) {
+        converted.places == places and is_nearest_length(amount, @from, converted, @to)
+      } else {
+        is_same_length(amount, @from, converted, @to)
+      }
+  }
+}
+
+// The only reasons not to convert a number.
+pub spec fn Conversion.refusal(self, number: Number) -> Refusal? {
+  opaque
+
+  amount = parse(number) else return :too_long
+  if @round is none and not has_exact_length(amount, @from, @to) { :inexact } else { none }
+}
+
+// The fractions on both sides are multiplied out.
+spec fn is_same_length(amount: Amount, from: Unit, converted: Amount, to: Unit) -> Bool {
+  converted.units.value() * to.tenths * power(10, amount.places)
+    == amount.units.value() * from.tenths * power(10, converted.places)
+}
+
+// Whether any number of decimal places would hold the length exactly.
+spec fn has_exact_length(amount: Amount, from: Unit, to: Unit) -> Bool {
+  any converted: Amount { is_same_length(amount, from, converted, to) }
+}
+
+// It's off by at most half of its last place, and by just that much only away from zero.
+spec fn is_nearest_length(amount: Amount, from: Unit, converted: Amount, to: Unit) -> Bool {
+  last_place = to.tenths * power(10, amount.places)
+  error = converted.units.value() * last_place
+    - amount.units.value() * from.tenths * power(10, converted.places)
+
+  if amount.units.negative {
+    -last_place <= 2 * error < last_place
+  } else {
+    -last_place < 2 * error <= last_place
+  }
+}
+
+// If a unit divides `tenths` with any number of zeros added, it does with `max_extra_places`.
+proof fn more_places_never_help(tenths: Int, places: Int, unit: Unit) {
+  require places >= 0
+  decreases places
+  claim if tenths * power(10, places) % unit.tenths == 0 {
+    tenths * power(10, max_extra_places) % unit.tenths == 0
+  }
+
+  prove power(10, max_extra_places) == 10_000 by { unfold power(10, 4) 5 }
+
+  if places > 0 {
+    more_places_never_help(10 * tenths, places - 1, unit)
+    prove tenths * power(10, places) == 10 * tenths * power(10, places - 1)
+    prove if tenths * 100_000 % unit.tenths == 0 { tenths * 10_000 % unit.tenths == 0 } by {
+      cases unit
+    }
+  } else {
+    prove if tenths % unit.tenths == 0 { tenths * 10_000 % unit.tenths == 0 } by { cases unit }
   }
 }

@@ -52,3 +52,67 @@ test "a result is refused only if its decimals never end" (length: u16, from: Un
 
   expect is_accepted == ends
 }
+
+type Few = Int where 0 <= it <= 6
+
+// A number as someone might write it, such as -12.050E+3.
+data Spelling {
+  is_negative: Bool,
+  whole: u16,
+  fraction: List<Digit>,
+  exponent: (ExponentMark, Few)?,
+} where fraction.size <= 6
+
+type Digit = Int where 0 <= it <= 9
+
+table ExponentMark | text: Str | sign: Int {
+  plain            | "e"       | 1
+  plus             | "E+"      | 1
+  minus            | "e-0"     | -1
+}
+
+fn Spelling.text(self) -> Text {
+  var text = if @is_negative { "-{@whole}" } else { "{@whole}" }
+  if not @fraction.is_empty() { text.add("." + @fraction.map(digit => "{digit}").join("")) }
+  if @exponent is some((mark, size)) { text.add("{mark.text}{size}") }
+  text
+}
+
+// Returns the number's size as a numerator and a denominator.
+fn Spelling.ratio(self) -> (i128, i128) {
+  var above = i128(@whole), below = i128(1)
+  for digit in @fraction { (above, below) = (above * 10 + digit, below * 10) }
+  (mark, size) = @exponent else return (above, below)
+  scale = Int(10).pow(size)
+  if mark.sign > 0 { (above * scale, below) } else { (above, below * scale) }
+}
+
+// The proofs stop short of reading and writing the digits. Here the right answer comes from long
+// division, and JSON's own comparison reads what was written.
+test "a number in any spelling converts as it would on paper" (
+  number: Spelling,
+  from: Unit,
+  to: Unit,
+  round: Few?,
+) {
+  (above, below) = number.ratio()
+  divisor = below * to.tenths
+  var quotient = above * from.tenths / divisor, remainder = above * from.tenths % divisor
+  var places = 0
+  while remainder != 0 and places < (round else 20) {
+    (quotient, remainder) = (quotient * 10 + remainder * 10 / divisor, remainder * 10 % divisor)
+    places += 1
+  }
+
+  if remainder != 0 and round is none {
+    expect converted(number.text(), from, to) fails :inexact
+    return
+  }
+
+  if 2 * remainder >= divisor { quotient += 1 }
+  expected = Number.of("{if number.is_negative { -quotient } else { quotient }}e-{places}")
+  text = converted(number.text(), from, to, round)
+  expect Number.of(text) is some(got) and expected is some(right) and got.compare(right) == 0
+  expect text != "-0" and not text.lower_ascii().has('e')
+  expect not (text.has('.') and text.ends_with("0"))
+}

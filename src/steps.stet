@@ -145,7 +145,7 @@ spec fn Step.keeps_the_rest(self, before: Tree, after: Tree, hops: [Hop]) -> Boo
   decreases (hops.size, 0)
 
   if before is :null { return after is :null }
-  hop = hops.first() else return before is :number(_) and after is :number(_)
+  hop = hops.first() else return @is_converted(before, after)
   match hop {
     :member(name) => @keeps_other_members(before, after, name, hops[1..])
     :each_item => before is :list(was)
@@ -153,6 +153,13 @@ spec fn Step.keeps_the_rest(self, before: Tree, after: Tree, hops: [Hop]) -> Boo
       and was.size == now.size
       and every i in 0..was.size { @keeps_the_rest(was[i], now[i], hops[1..]) }
   }
+}
+
+spec fn Step.is_converted(self, before: Tree, after: Tree) -> Bool {
+  @change is :convert(conversion)
+    and before is :number(was)
+    and after is :number(now)
+    and conversion.gives(was, now)
 }
 
 // The same of an object, where the way to the field goes through its member `name`.
