@@ -41,8 +41,12 @@ pub Field is Shown, FromText {
 
 // Spells the place of an object's member. The record itself is at "".
 pub fn member_place(parent: Str, name: Str) -> Text {
+  claim result == place_of_member(parent, name)
+
   var place = if parent.is_empty() { "" } else { "{parent}." }
   for char in name.chars {
+    invariant place + escaped(_rest) == place_of_member(parent, name)
+
     if is_punctuation(char) or char == '\\' { place.push('\\') }
     place.push_char(char)
   }
@@ -64,4 +68,12 @@ fn split_name(text: Str) -> (Name, Str)? {
 
   if is_escaped { return none }
   (try Name.of(name), text[end..])
+}
+
+pub spec fn place_of_member(parent: [u8], name: [u8]) -> [u8] {
+  if parent.is_empty() { escaped(name) } else { parent + "." + escaped(name) }
+}
+
+spec fn escaped(name: [u8]) -> [u8] {
+  name.flat_map(byte => if byte is '.' | '[' | ']' | '\\' { ['\\', byte] } else { [byte] })
 }

@@ -1,6 +1,6 @@
 // A schema step, and what it does to a record's fields.
 import json { Json, Tree }
-import ./fields { Field, Hop, Name, member_place }
+import ./fields { Field, Hop, Name, member_place, place_of_member }
 import ./lengths { Conversion }
 import ./records { max_levels }
 
@@ -69,6 +69,8 @@ fn can_be_stored(value: Tree, field: Field) -> Bool {
 // Returns the fields as they are after this step, or fails with the first Misfit.
 pub fn Step.apply(self, take fields: Tree) -> Tree {
   claim if succeeds { @keeps_the_rest(old fields, result, @field.hops) }
+  claim succeeds == @fits(old fields, @field.hops)
+  claim if fails misfit { @is_first_misfit(misfit, old fields, "", @field.hops) }
 
   @apply_below(edit fields, "", @field.hops)
   fields
@@ -77,6 +79,8 @@ pub fn Step.apply(self, take fields: Tree) -> Tree {
 // Follows the remaining hops down from `value`, which is at `place`.
 fn Step.apply_below(self, edit value: Tree, place: Str, hops: [Hop]) {
   claim if succeeds { @keeps_the_rest(old value, value, hops) }
+  claim succeeds == @fits(old value, hops)
+  claim if fails misfit { @is_first_misfit(misfit, old value, place, hops) }
 
   if @if_present and value is :null { return }
   hop = hops.first() else {
@@ -100,6 +104,8 @@ fn Step.apply_below(self, edit value: Tree, place: Str, hops: [Hop]) {
 fn Step.apply_to_member(self, edit object: Tree, name: Str, place: Str, below: [Hop]) {
   require object is :object(_)
   claim if succeeds { @keeps_other_members(old object, object, name, below) }
+  claim succeeds == @member_fits(old object, name, below)
+  claim if fails misfit { @is_member_misfit(misfit, old object, name, place, below) }
 
   is_field = below.is_empty()
   match @change {
@@ -130,17 +136,20 @@ fn convert(edit value: Tree, conversion: Conversion, place: Str) {
 }
 
 fn wrong_kind(place: Str, expected: Str, value: Tree) -> Misfit {
-  found = match value {
+  Misfit { place, reason: :wrong_kind(expected, describe(value)) }
+}
+
+fn describe(value: Tree) -> Text {
+  match value {
     :object(_) => "an object"
     :list(_) => "a list"
     :text(_) => "the text {value.json()}"
     :null | :bool(_) | :number(_) => value.json()
   }
-
-  Misfit { place, reason: :wrong_kind(expected, found) }
 }
 
-// Whether all that a value held is still there, apart from the field at the end of `hops`.
+// Whether the field at the end of `hops` has changed as the step says, and all else that the value
+// held is still there.
 spec fn Step.keeps_the_rest(self, before: Tree, after: Tree, hops: [Hop]) -> Bool {
   decreases (hops.size, 0)
 
@@ -186,4 +195,82 @@ spec fn Step.keeps_other_members(self, before: Tree, after: Tree, name: Str, bel
       :remove if below.is_empty() => now is none
       else => was is some(inner) and now is some(changed) and @keeps_the_rest(inner, changed, below)
     }
+}
+
+// Whether a value has all that the step needs, on the way along `hops` and at their end.
+spec fn Step.fits(self, value: Tree, hops: [Hop]) -> Bool {
+  decreases (hops.size, 0)
+
+  if value is :null { return @if_present }
+  match hops.first() {
+    some(:member(name)) => value is :object(_) and @member_fits(value, name, hops[1..])
+    some(:each_item) => value is :list(items)
+      and every i in 0..items.size { @fits(items[i], hops[1..]) }
+    none => value is :number(length)
+      and @change is :convert(conversion)
+      and conversion.refusal(length) is none
+  }
+}
+
+spec fn Step.member_fits(self, object: Tree, name: Str, below: [Hop]) -> Bool {
+  decreases (below.size, 1)
+
+  if below.is_empty() and @change is :default(_) { return true }
+  member = object.member_named(name) else return @if_present
+  match @change {
+    :rename(to) if below.is_empty() => object.member_named(to) is none
+    :remove if below.is_empty() => true
+    else => @fits(member, below)
+  }
+}
+
+// Whether a misfit gives the first place that doesn't fit, at or below `place`, and what's wrong
+// there.
+spec fn Step.is_first_misfit(self, misfit: Misfit, value: Tree, place: [u8], hops: [Hop]) -> Bool {
+  decreases (hops.size, 0)
+
+  match (hops.first(), value) {
+    (some(:member(name)), :object(_)) =>
+      @is_member_misfit(misfit, value, name, place_of_member(place, name), hops[1..])
+    (some(:each_item), :list(items)) => any i in 0..items.size {
+      (every earlier in 0..i { @fits(items[earlier], hops[1..]) })
+        and not @fits(items[i], hops[1..])
+        and @is_first_misfit(misfit, items[i], place + "[{i}]", hops[1..])
+    }
+    (none, :number(length)) => misfit.place == place
+      and @change is :convert(conversion)
+      and match conversion.refusal(length) {
+        some(:inexact) => misfit.reason is :inexact(shown) and shown == length.source
+        some(:too_long) => misfit.reason is :too_long
+        none => false
+      }
+    (some(:member(_)), _) => misfit.is_wrong_kind(place, "an object", value)
+    (some(:each_item), _) => misfit.is_wrong_kind(place, "a list", value)
+    (none, _) => misfit.is_wrong_kind(place, "a number", value)
+  }
+}
+
+spec fn Step.is_member_misfit(
+  self,
+  misfit: Misfit,
+  object: Tree,
+  name: Str,
+  place: [u8],
+  below: [Hop],
+) -> Bool {
+  decreases (below.size, 1)
+
+  member = object.member_named(name) else return misfit.place == place and misfit.reason is :missing
+  if below.is_empty() and @change is :rename(to) {
+    misfit.place == place and misfit.reason is :name_taken(taken) and taken == to
+  } else {
+    @is_first_misfit(misfit, member, place, below)
+  }
+}
+
+spec fn Misfit.is_wrong_kind(self, place: [u8], needed: [u8], value: Tree) -> Bool {
+  @place == place
+    and @reason is :wrong_kind(expected, found)
+    and expected == needed
+    and found == describe(value)
 }

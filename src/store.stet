@@ -172,6 +172,13 @@ pub fn Store.read(self, id: Id) -> Record {
       and (was.version == result.version or Store.write_record returned _)
   }
 
+  // A misfit is reported just when a step fails, and is that step's.
+  claim every Schema.upgrade failed at {
+    fails Problem.stuck(named, _, told) and named == id and identical(told, at)
+  }
+
+  claim if fails Problem.stuck(_, _, _) { Schema.upgrade failed _ }
+
   stored = @inspect(id)
   upgraded = @upgrade(id, stored)
   if upgraded.version != stored.version { @write_record(id, upgraded) }
