@@ -4,7 +4,8 @@ import server/scenarios {
   CommandResult, check_all_or_nothing, check_concurrent, main_host, power_loss, read_file,
   remove_file, run_command, start_command, wait, write_file,
 }
-import ./model { House, Key, ModelRecord, ModelStep }
+import ./drawing { Draft, Sketch }
+import ./model { Key, ModelRecord, ModelStep }
 
 // Runs a test's commands on a machine that has an empty store.
 fn with_store(scene: fn()) {
@@ -418,52 +419,6 @@ test "a slow init never empties the steps that another run has registered" with 
   })
 }
 
-type Event =
-  | save(House, steps_behind: u8, walls: List<Map<Key, u8>>)
-  | add_step(ModelStep)
-  | read(House)
-
-// So few steps can't take the model's numbers beyond an Int.
-type History = List<Event> where it.size <= 16
-
-test "any history of saves, steps and reads matches the model" (history: History) with scenarios {
-  with_store(() => {
-    var registered = List<ModelStep>(), houses = Map<House, ModelRecord>()
-    for event in history + House.all.map(house => Event.read(house)) {
-      match event {
-        :save(house, steps_behind, walls) => {
-          saved = ModelRecord {
-            version: max(registered.size - steps_behind, 0),
-            walls: walls.map(wall => Map.of_pairs(wall.map((key, n) => (key, Int(n))))),
-          }
-
-          save(house.name, saved.version, saved.fields())
-          houses[house] = saved
-        }
-        :add_step(step) => {
-          reply = run_command("add-step {registered.size + 1} {step.arguments()}")
-          expect reply.exit_code == if step.is_pointless() { 2 } else { 0 }
-          if not step.is_pointless() { registered.push(step) }
-        }
-        :read(house) => {
-          edit expected = houses.get(house) else continue
-          reply = run_command("read {house.name}")
-          if expected.catch_up(registered) is some(number) {
-            expect reply.exit_code == 3 and reply.stdout == ""
-            expect reply.stderr.contains(": step {number} (")
-          } else {
-            expect reply == printed(record(expected.version, expected.fields()))
-          }
-        }
-      }
-
-      for house in House.all {
-        expect stored(house.name) == houses.get(house).map(it => record(it.version, it.fields()))
-      }
-    }
-  })
-}
-
 test "a new name has a dot in it only on purpose" with scenarios {
   with_store(() => {
     expect run_command("add-step 1 rename loft.a loft.b")
@@ -487,5 +442,80 @@ test "a file that can't be read is told from a missing record, and doesn't end a
     expect run_command("read barn") == failed(4, problem)
     expect run_command("list")
       == CommandResult { exit_code: 4, stdout: "{problem}\nmill is at version 0 of 0\n" }
+  })
+}
+
+// These ids come close to each other's files, and to steps.json. They're in order.
+table House | id: Str {
+  mill      | "mill"
+  twin      | "mill.json"
+  barn      | "steps"
+}
+
+type Event =
+  | save(House, steps_behind: u8, fields: Map<Key, Sketch>)
+  | add_step(Draft, aimed_at: House)
+  | read(House)
+
+// Each event runs a command, and that takes time.
+type History = List<Event> where it.size <= 16
+
+// What the model expects a store to hold. Its methods run a command, and check the whole reply.
+type Expected { steps: List<ModelStep> = [], houses: Map<House, ModelRecord> = Map() }
+
+fn ModelRecord.line(self) -> Text { record(@version, @fields.json()) }
+
+fn Expected.save(edit self, house: House, steps_behind: u8, fields: Map<Key, Sketch>) {
+  version = max(@steps.size - steps_behind, 0)
+  saved = ModelRecord { version, fields: Sketch.object(fields).value() }
+  save(house.id, version, saved.fields.json())
+  @houses[house] = saved
+}
+
+fn Expected.add_step(edit self, draft: Draft, aimed_at: House) {
+  was = @houses.get(aimed_at) else ModelRecord { version: 0, fields: :object(Map()) }
+  step = draft.aimed_at(was.upgraded(@steps).fields catch _ { was.fields })
+  number = @steps.size + 1
+  reply = run_command("add-step {number} {step.arguments()}")
+  if step.objection() is some(objection) {
+    expect reply == failed(2, objection)
+  } else {
+    expect reply == printed("registered step {number}: {step.described()}\n")
+    @steps.push(step)
+  }
+}
+
+fn Expected.read(edit self, house: House) {
+  reply = run_command("read {house.id}")
+  edit was = @houses.get(house) else {
+    expect reply == failed(1, "there's no record {house.id}")
+    return
+  }
+
+  was = was.upgraded(@steps) catch misfit {
+    expect reply == failed(3, "{house.id} is left at version {was.version}: {misfit.text}")
+    return
+  }
+
+  expect reply == printed(was.line())
+}
+
+test "any history of commands matches the model" (first: Map<Key, Sketch>, history: History)
+    with scenarios {
+  set_time_limit(120s)
+  opening = House.all.first_items(2).map(house => Event.save(house, 0, first))
+  with_store(() => {
+    var expected = Expected {}
+    for event in opening + history + House.all.map(house => Event.read(house)) {
+      match event {
+        :save(house, steps_behind, fields) => expected.save(house, steps_behind, fields)
+        :add_step(draft, aimed_at) => expected.add_step(draft, aimed_at)
+        :read(house) => expected.read(house)
+      }
+
+      for house in House.all {
+        expect stored(house.id) == expected.houses.get(house).map(it => it.line())
+      }
+    }
   })
 }

@@ -1,62 +1,189 @@
-// A slow, plain model of the store, written from the spec and sharing no code with it. A record is
-// a list of walls, and each wall has whole numbers under a few names.
+// A slow, plain model of records and steps, written from README.md and NOTES.md, and sharing no
+// code with the program.
+import big { Integer }
 
-pub type Key = a | b | c
-pub type House = mill | barn
+// With so few names, steps often meet one that's taken or missing.
+pub table Key | member: Str | typed: Str {
+  a           | "a"         | "a"
+  b           | "b"         | "b"
+  dotted      | "c.["       | `c\.\[`
+}
 
-pub type Action = rename(Key, Key) | default(Key, u8) | remove(Key) | cm_to_mm(Key)
+pub table Measure | micrometers: Int {
+  mm              | 1_000
+  cm              | 10_000
+  m               | 1_000_000
+  inch            | 25_400
+  foot            | 304_800
+}
 
-pub data ModelStep { action: Action, if_present: Bool }
+// A number or an atom, such as null, is kept as its JSON.
+pub type Value = number(Text) | atom(Text) | list(List<Value>) | object(Map<Key, Value>)
 
-pub type Wall = Map<Key, Int>
+pub fn Value.json(self) -> Text {
+  match self {
+    :number(text) | :atom(text) => text
+    :list(items) => "[" + items.map(item => item.json()).join(",") + "]"
+    :object(members) =>
+      "\{" + members.map((key, value) => "\"{key.member}\":{value.json()}").join(",") + "}"
+  }
+}
 
-pub data ModelRecord { version: Size, walls: List<Wall> }
+fn Value.described(self) -> Text {
+  match self {
+    :object(_) => "an object"
+    :list(_) => "a list"
+    :atom(text) if text.starts_with("\"") => "the text {text}"
+    :number(text) | :atom(text) => text
+  }
+}
+
+pub type Turn = into(Key) | each_item
+pub type RoundTo = Int where 0 <= it <= 3
+pub type Action = rename(Key) | default(Value) | remove | convert(Measure, Measure, RoundTo?)
+pub data ModelStep { path: List<Turn>, action: Action, if_present: Bool }
+
+fn ModelStep.field(self) -> Text {
+  @path.map(turn => if turn is :into(key) { ".{key.typed}" } else { "[]" }).join("")[1..]
+}
 
 pub fn ModelStep.arguments(self) -> Text {
   words = match @action {
-    :rename(key, to) => "rename walls[].{key.name} {to.name}"
-    :default(key, value) => "default walls[].{key.name} {value}"
-    :remove(key) => "remove walls[].{key.name}"
-    :cm_to_mm(key) => "convert walls[].{key.name} cm mm"
+    :rename(to) => "rename '{@field()}' '{to.typed}'"
+    :default(value) => "default '{@field()}' '{value.json()}'"
+    :remove => "remove '{@field()}'"
+    :convert(from, to, none) => "convert '{@field()}' {from.name} {to.name}"
+    :convert(from, to, some(places)) =>
+      "convert '{@field()}' {from.name} {to.name} --round {places}"
   }
 
   if @if_present { "{words} --if-present" } else { words }
 }
 
-pub fn ModelStep.is_pointless(self) -> Bool { @action is :rename(key, to) and key == to }
-
-// Returns false if the wall doesn't fit.
-fn ModelStep.change(self, edit wall: Wall) -> Bool {
-  match @action {
-    :default(key, value) => if not wall.has(key) { wall[key] = value }
-    :rename(key, _) | :remove(key) | :cm_to_mm(key) if not wall.has(key) => return @if_present
-    :rename(key, to) => {
-      if wall.has(to) { return false }
-      wall[to] = wall[key]
-      wall.retain((other, _) => other != key)
+pub fn ModelStep.described(self) -> Text {
+  words = match @action {
+    :rename(to) => "rename {@field()} to {to.typed}"
+    :default(value) => "default {@field()} to {value.json()}"
+    :remove => "remove {@field()}"
+    :convert(from, to, round) => "convert {@field()} from {from.name} to {to.name}" + match round {
+      none => ""
+      some(1) => ", rounded to 1 place"
+      some(places) => ", rounded to {places} places"
     }
-    :remove(key) => wall.retain((other, _) => other != key)
-    :cm_to_mm(key) => wall[key] *= 10
   }
 
-  true
+  if @if_present { "{words}, if present" } else { words }
 }
 
-// Returns the number of the step that fails, if one does, and then changes nothing.
-pub fn ModelRecord.catch_up(edit self, steps: [ModelStep]) -> Int? {
-  var walls = copy @walls
+// Says why the step can't be registered.
+pub fn ModelStep.objection(self) -> Text? {
+  match (@action, @path.last()) {
+    (:convert(from, to, _), _) => if from == to { "the two units are the same" } else { none }
+    (_, some(:each_item)) => "the field has to end in a name, not in []"
+    (:rename(to), some(:into(key))) if key == to => "the field already has that name"
+    else => none
+  }
+}
+
+data Complaint { text: Text }
+
+// Returns what the step makes of a value. `place` has a dot before each name, even the first.
+fn ModelStep.changed(self, value: Value, path: [Turn], place: Str) -> Value {
+  if @if_present and value == :atom("null") { return value }
+  match (path.first(), value) {
+    (some(:each_item), :list(items)) =>
+      :list(List.filled_by(items.size, i => @changed(items[i], path[1..], "{place}[{i}]")))
+    (some(:into(key)), :object(members)) =>
+      :object(@changed_members(members, key, path[1..], "{place}.{key.typed}"))
+    (none, :number(length)) => :number(@converted(length, place))
+    (turn, _) => {
+      needed = match turn {
+        some(:each_item) => "a list"
+        some(:into(_)) => "an object"
+        none => "a number"
+      }
+
+      fail Complaint { text: "{place} is {value.described()}, not {needed}" }
+    }
+  }
+}
+
+fn ModelStep.changed_members(
+  self,
+  take members: Map<Key, Value>,
+  key: Key,
+  below: [Turn],
+  place: Str,
+) -> Map<Key, Value> {
+  if below.is_empty() and @action is :default(value) {
+    if not members.has(key) { members[key] = value }
+  } else if not members.has(key) {
+    if not @if_present { fail Complaint { text: "{place} is missing" } }
+  } else if not below.is_empty() or @action is :convert(_, _, _) {
+    members[key] = @changed(members[key], below, place)
+  } else {
+    if @action is :rename(to) {
+      if members.has(to) {
+        fail Complaint { text: "{place} can't be renamed, since {to.member} is already there" }
+      }
+
+      members[to] = members[key]
+    }
+
+    members.retain((other, _) => other != key)
+  }
+
+  members
+}
+
+// Works by long division, a digit at a time. The model's numbers have no exponents.
+fn ModelStep.converted(self, length: Str, place: Str) -> Text {
+  :convert(from, to, round) = @action else panic("only a conversion reaches a value")
+  (whole, fraction) = length.trim_prefix("-").cut('.')
+  digits = Integer.parse_decimal(whole + (fraction else "")) else panic("not a plain decimal")
+  given_places = fraction?.size else 0
+  divisor = Integer.from_int(10).pow(given_places).mul_int(to.micrometers)
+  var dividend = digits.mul_int(from.micrometers), places = 0
+  loop {
+    division = dividend.div_rem_floor(divisor) else panic("no unit is 0 long")
+    if division.remainder.is_zero() or places == round {
+      is_half_over = division.remainder.mul_int(2).compare(divisor) >= 0
+      units = division.quotient.add_int(if is_half_over { 1 } else { 0 })
+      sign = if length.starts_with("-") and not units.is_zero() { "-" } else { "" }
+      return sign + plain_decimal(units.decimal(), places)
+    }
+
+    if places > given_places + 20 {
+      fail Complaint { text: "{place} is {length}, which can't be converted without rounding" }
+    }
+
+    dividend = dividend.mul_int(10)
+    places += 1
+  }
+}
+
+fn plain_decimal(digits: Str, places: Int) -> Text {
+  if places == 0 { return digits }
+  if digits.size <= places { return plain_decimal("0{digits}", places) }
+  if digits.ends_with("0") { return plain_decimal(digits[..digits.size - 1], places - 1) }
+  "{digits[..digits.size - places]}.{digits[digits.size - places..]}"
+}
+
+pub data ModelRecord { version: Size, fields: Value }
+
+// The message for the step that a record doesn't fit.
+pub data ModelMisfit { text: Text }
+
+pub fn ModelRecord.upgraded(self, steps: [ModelStep]) -> ModelRecord {
+  var fields = @fields
   for index, step in steps {
     if index < @version { continue }
-    for edit wall in walls {
-      if not step.change(edit wall) { return index + 1 }
+    fields = step.changed(fields, step.path, "") catch complaint {
+      fail ModelMisfit {
+        text: "step {index + 1} ({step.described()}) failed: {complaint.text[1..]}",
+      }
     }
   }
 
-  self = ModelRecord { version: steps.size, walls }
-  none
-}
-
-pub fn ModelRecord.fields(self) -> Text {
-  walls = @walls.map(wall => "\{" + wall.map((key, n) => "\"{key.name}\":{n}").join(",") + "}")
-  "\{\"walls\":[{walls.join(",")}]}"
+  ModelRecord { version: steps.size, fields }
 }
