@@ -455,10 +455,16 @@ table House | id: Str {
 type Event =
   | save(House, steps_behind: u8, fields: Map<Key, Sketch>)
   | add_step(Draft, aimed_at: House)
+  | add_again(which: u8, is_changed: Bool)
+  | withdraw_step(Withdrawn)
   | read(House)
+  | inspect(House)
+  | list
+
+type Withdrawn = last | last_but_one | next
 
 // Each event runs a command, and that takes time.
-type History = List<Event> where it.size <= 16
+type History = List<Event> where it.size <= 40
 
 // What the model expects a store to hold. Its methods run a command, and check the whole reply.
 type Expected { steps: List<ModelStep> = [], houses: Map<House, ModelRecord> = Map() }
@@ -485,6 +491,69 @@ fn Expected.add_step(edit self, draft: Draft, aimed_at: House) {
   }
 }
 
+fn Expected.add_again(self, which: u8, is_changed: Bool) {
+  if @steps.is_empty() { return }
+  number = which % @steps.size + 1
+  step = @steps[number - 1]
+  again = ModelStep { ..step, if_present: step.if_present != is_changed }
+  expect run_command("add-step {number} {again.arguments()}")
+    == if is_changed {
+      failed(1, "step {number} is already registered, as: {step.described()}")
+    } else {
+      printed("step {number} was already registered: {step.described()}\n")
+    }
+}
+
+fn Expected.withdraw_step(edit self, which: Withdrawn) {
+  latest = @steps.size
+  number = match which {
+    :last => max(latest, 1)
+    :last_but_one => max(latest - 1, 1)
+    :next => latest + 1
+  }
+
+  reply = run_command("withdraw-step {number}")
+  if number > latest {
+    expect reply == failed(1, "there's no step {number}")
+  } else if number < latest {
+    expect reply == failed(1, "only the last step, which is {latest}, can be withdrawn")
+  } else if @houses.any((_, house) => house.version == latest) {
+    expect reply == failed(1, "step {number} has to stay, since a record has been through it")
+  } else {
+    expect reply == printed("withdrew step {number}\n")
+    _ = @steps.pop()
+  }
+}
+
+fn Expected.inspect(self, house: House) {
+  expect run_command("inspect {house.id}") == match @houses.get(house) {
+    some(saved) => printed(saved.line())
+    none => failed(1, "there's no record {house.id}")
+  }
+}
+
+fn Expected.list(self) {
+  var listed = CommandResult {}
+  for house in House.all {
+    saved = @houses.get(house) else continue
+    _ = saved.upgraded(@steps) catch misfit {
+      listed.stdout.add("{house.id} is left at version {saved.version}: {misfit.text}\n")
+      listed.exit_code = 3
+      continue
+    }
+
+    listed.stdout.add("{house.id} is at version {saved.version} of {@steps.size}\n")
+  }
+
+  expect run_command("list") == listed
+}
+
+fn Expected.check_steps(self) {
+  var lines = ""
+  for index, step in @steps { lines.add("{index + 1}: {step.described()}\n") }
+  expect run_command("steps") == printed(lines)
+}
+
 fn Expected.read(edit self, house: House) {
   reply = run_command("read {house.id}")
   edit was = @houses.get(house) else {
@@ -506,16 +575,45 @@ test "any history of commands matches the model" (first: Map<Key, Sketch>, histo
   opening = House.all.first_items(2).map(house => Event.save(house, 0, first))
   with_store(() => {
     var expected = Expected {}
-    for event in opening + history + House.all.map(house => Event.read(house)) {
+    for event in opening + history + [Event.list] + House.all.map(house => Event.read(house)) {
       match event {
         :save(house, steps_behind, fields) => expected.save(house, steps_behind, fields)
         :add_step(draft, aimed_at) => expected.add_step(draft, aimed_at)
+        :add_again(which, is_changed) => expected.add_again(which, is_changed)
+        :withdraw_step(which) => expected.withdraw_step(which)
         :read(house) => expected.read(house)
+        :inspect(house) => expected.inspect(house)
+        :list => expected.list()
       }
 
+      expected.check_steps()
       for house in House.all {
         expect stored(house.id) == expected.houses.get(house).map(it => it.line())
       }
     }
+  })
+}
+
+type Drafts = List<Draft> where it.size <= 12
+
+// In a history, one misfit holds up all the later steps. Here each step is tried as it's added.
+test "any run of steps matches the model, if those that don't fit are withdrawn" (
+  fields: Map<Key, Sketch>,
+  drafts: Drafts,
+) with scenarios {
+  set_time_limit(120s)
+  with_store(() => {
+    var expected = Expected {}
+    expected.save(:mill, 0, fields)
+    expected.save(:twin, 0, fields)
+    for draft in drafts {
+      expected.add_step(draft, :mill)
+      expected.read(:mill)
+      expected.withdraw_step(:last)
+    }
+
+    // Going through all the steps at once comes to the same.
+    expected.read(:twin)
+    expect stored(House.twin.id) == stored(House.mill.id)
   })
 }
