@@ -66,12 +66,9 @@ fn convert_exactly(amount: Amount, from: Unit, to: Unit) -> Amount? {
   division = scaled.div_rem_truncated(Integer.from_int(to.tenths)) else panic("no unit is 0 long")
   if not division.remainder.is_zero() {
     spec tenths = amount.units.value() * from.tenths
-    prove tenths * power(10, max_extra_places) % to.tenths != 0 by { cases to }
+    prove tenths * power(10, max_extra_places) % to.tenths != 0
     prove every other: Amount { not is_same_length(amount, from, other, to) } by {
       more_places_never_help(tenths, other.places, to)
-      prove other.units.value() * power(10, amount.places) * to.tenths % to.tenths == 0 by {
-        cases to
-      }
     }
 
     return none
@@ -177,15 +174,5 @@ proof fn more_places_never_help(tenths: Int, places: Int, unit: Unit) {
     tenths * power(10, max_extra_places) % unit.tenths == 0
   }
 
-  prove power(10, max_extra_places) == 10_000 by { unfold power(10, 4) 5 }
-
-  if places > 0 {
-    more_places_never_help(10 * tenths, places - 1, unit)
-    prove tenths * power(10, places) == 10 * tenths * power(10, places - 1)
-    prove if tenths * 100_000 % unit.tenths == 0 { tenths * 10_000 % unit.tenths == 0 } by {
-      cases unit
-    }
-  } else {
-    prove if tenths % unit.tenths == 0 { tenths * 10_000 % unit.tenths == 0 } by { cases unit }
-  }
+  if places > 0 { more_places_never_help(10 * tenths, places - 1, unit) }
 }

@@ -112,7 +112,7 @@ pub fn Store.add_step(take self, number: StepNumber, step: Step) -> Registration
       and saved.steps.get(number - 1) == step
       and identical(
         saved.steps,
-        if number == @schema.latest() + 1 { @schema.steps + [step] } else { @schema.steps },
+        if number == @schema.steps.size + 1 { @schema.steps + [step] } else { @schema.steps },
       )
   }
 
@@ -129,7 +129,7 @@ pub fn Store.withdraw_step(take self, number: StepNumber) {
   // listed has been inspected and found not to have reached it.
   claim before write_schema(at, saved) {
     at == @folder
-      and number == @schema.latest()
+      and number == @schema.steps.size
       and identical(saved.steps[..], @schema.steps[..number - 1])
       and last Store.ids returned ids
       and every id in ids {
