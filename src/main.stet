@@ -69,7 +69,10 @@ data Reply { output: Text, exit: Exit = :success }
 // The store is only held in here, and never while waiting for input or for a reader, so one run can
 // be piped into another.
 fn run(folder: Path, command: Command) -> Reply {
+  // Records are only reached once the store has been opened, which locks and syncs it.
   claim before store.open(at) { at == folder }
+  claim before store.Store.inspect(_, _) { store.open returned _ }
+  claim before io.save(_, _, _) { command is :init or store.open returned _ }
 
   // A record is only written by a command that reads or saves that very record.
   claim before store.Store.write_record(_, id, _) {
