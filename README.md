@@ -47,7 +47,8 @@ Each takes `--store DIR`, which is `survey-store` by default.
 Run `list` after `add-step` to see what the step would trip over, while it can still be withdrawn.
 
 The exit code is 1 if the store refuses (no such record, a step number that's taken), 2 for a bad
-command line or input, 3 if a record doesn't fit a step, and 4 for a damaged file or a disk error.
+command line or input, 3 if a record doesn't fit a step or would grow too large to read back, and 4
+for a damaged file or a disk error.
 
 ## Steps
 | Step | What it does | A record doesn't fit if |
@@ -71,20 +72,38 @@ folder. Back the folder up whole, since the versions mean nothing without the st
 ## What's proved, and what's tested
 Proved, for every input:
 - An upgrade applies exactly the steps that a record is missing, in order and once each, and ends at
-  the latest version. If it fails, it names the step that failed, with that step's reason.
+  the latest version. If a step fails, `read` fails with that step and that step's reason.
+- A step that succeeds changes its field as it says, and keeps every other value. Neither a rename
+  nor a default overwrites one. The order of an object's members is only tested.
+- A `convert` step converts each length that it names exactly once. The result is the same length,
+  or with `--round` the nearest at that many places, with halves going away from zero. Reading a
+  number's digits, the limit on them and writing them out again are only tested.
+- A step refuses a record just for the reasons under Steps, for a number beyond that limit, or for
+  something else where the field needs an object or a list, unless `--if-present` passes over the
+  place. A length "would need rounding" only if no number of places would hold it. A refusal gives
+  the first place that doesn't fit, and what's wrong there. Its wording is only tested.
 - `read` saves nothing but that upgrade of the stored record, so a record that doesn't fit isn't
-  written. No command writes a record other than the one that it was asked to read or save, or at a
-  version that has no step. A run saves at most one file.
-- A step that succeeds keeps every value but the field that it names. A rename keeps that value too,
-  and neither a rename nor a default overwrites one. Which data a step refuses is only tested.
-- A conversion's arithmetic gives the same length, or with `--round` one within half of the last
-  place. The units' sizes, and reading and writing the digits, are only tested.
-- Registering only adds the next step or recognizes a repeat. Only the last step can be withdrawn,
-  and only if none of the records' versions has reached it. Finding those versions is only tested.
+  written. `save` writes nothing but the record that it read from its input, and has written it if
+  it succeeds. No command writes a record other than the one that it was asked to read or save, or
+  at a version that has no step. Which file an id names is only tested.
+- Only three commands write steps.json. `init` writes an empty list, if it finds no steps and no
+  records. `add-step` writes the steps that it found, with the given one added as the next unless
+  it's a repeat. `withdraw-step` writes them without the last, after it has inspected every record
+  in the folder's listing and found that none has reached that step.
+- A run saves at most one file, and by a durable, atomic save. Opening the store takes its lock,
+  syncs both folders and then reads the steps, and comes before any record is inspected or written.
+  That the lock is kept to the end is only tested.
+
+Checked at run time, before every write:
+- A record's fields are within the size and depth that JSON's reader accepts.
+- The text of steps.json reads back as the same steps.
 
 Only tested:
 - Surviving a crash. A simulation tries a kill, a power cut and a failing disk at each file
-  operation of each command that writes, and a script kills the real program mid-upgrade.
+  operation of each command that writes, and then a power cut after the command that comes next. A
+  script kills the real program mid-upgrade.
 - Commands that run at the same time.
-- That records and steps read back from their files as they were written, and the command line.
-- Whole histories of saves, steps and reads, against a plain model, and a store of 50,000 records.
+- That a record reads back from its file as it was written, on generated names and values.
+- The command line, what's printed and the exit codes, and that a sound command isn't refused.
+- Generated histories of every command but `init`, against a plain model, and a store of 50,000
+  records.
