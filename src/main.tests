@@ -430,6 +430,20 @@ test "a new name has a dot in it only on purpose" with scenarios {
   })
 }
 
+// A terminal or a script in Latin-1 spells é as the one byte E9, and ö as F6.
+test "a step that isn't in UTF-8 is refused, and not garbled" with scenarios {
+  step = each(
+    concat([`default surveyor '"Ren`, [0xE9], `"'`]),
+    concat(["rename depth h", [0xF6], "he"]),
+    concat(["convert h", [0xF6], "he inch mm --if-present"]),
+  )
+  with_store(() => {
+    expect run_command("add-step 1 {system.decode_file_name(step)}")
+      == failed(2, "a step's names and values have to be in UTF-8")
+    expect run_command("steps") == printed("")
+  })
+}
+
 test "a file that can't be read is told from a missing record, and doesn't end a list"
     with scenarios {
   with_store(() => {
