@@ -444,6 +444,48 @@ test "a step that isn't in UTF-8 is refused, and not garbled" with scenarios {
   })
 }
 
+// What someone might type beyond ASCII. A stand-in is a real character, which the runtime also uses
+// for a byte that isn't UTF-8.
+type Keystroke = character(Char) | stray_byte(HighByte) | stand_in(HighByte)
+type HighByte = u8 where it >= 0x80
+
+fn Keystroke.bytes(self) -> List<u8> {
+  match self {
+    :character(char) => concat([if Int(char) < 0x80 { "é" } else { "{char}" }])
+    :stray_byte(byte) => [byte]
+    :stand_in(byte) => concat(["{Char(0x10FE00 + u32(byte))}"])
+  }
+}
+
+// Each place in a step that takes free text, with a * for it.
+table Blank     | step: Str               | before: Str      | after: Str {
+  renamed_field | "rename x* a"           | `{"x*":1}`       | `{"a":1}`
+  new_name      | "rename a x*"           | `{"a":1}`        | `{"x*":1}`
+  default_field | "default x* 1"          | `{}`             | `{"x*":1}`
+  default_value | `default a '{"*":"*"}'` | `{}`             | `{"a":{"*":"*"}}`
+  removed_field | "remove x*"             | `{"x*":1}`       | `{}`
+  length        | "convert x*.a inch mm"  | `{"x*":{"a":1}}` | `{"x*":{"a":25.4}}`
+}
+
+test "a step means just what was typed, or is refused if that isn't UTF-8" (
+  blank: Blank,
+  keystrokes: List<Keystroke>,
+) with scenarios {
+  typed = keystrokes.flat_map(keystroke => keystroke.bytes())
+  with_store(() => {
+    reply = run_command("add-step 1 {blank.step.replace("*", system.decode_file_name(typed))}")
+    if typed.utf8() is some(text) {
+      expect reply.exit_code == 0
+      save("mill", 0, blank.before.replace("*", text))
+      expect run_command("read mill").exit_code == 0
+      expect stored("mill") == record(1, blank.after.replace("*", text))
+    } else {
+      expect reply == failed(2, "a step's names and values have to be in UTF-8")
+      expect run_command("steps") == printed("")
+    }
+  })
+}
+
 test "a file that can't be read is told from a missing record, and doesn't end a list"
     with scenarios {
   with_store(() => {
