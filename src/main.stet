@@ -40,10 +40,10 @@ data NewStep {
 }
 
 type StepKind =
-  | rename(field: Field, to: Field)  // give a field another name
-  | default(field: Field, value: Text)  // set a field, where it's missing, to a JSON value
-  | remove(field: Field)  // drop a field
-  | convert(field: Field, from: Unit, to: Unit, Rounding)  // change a length's unit
+  | rename(field: Text, to: Text)  // give a field another name
+  | default(field: Text, value: Text)  // set a field, where it's missing, to a JSON value
+  | remove(field: Text)  // drop a field
+  | convert(field: Text, from: Unit, to: Unit, Rounding)  // change a length's unit
 
 data Rounding {
   round: Places?,  // round to this many decimal places; without it, a result has to be exact
@@ -169,7 +169,7 @@ fn list(surveys: store.Store) -> Reply {
 }
 
 fn NewStep.step(self) -> Step {
-  (field, change) = match @kind {
+  (argument, change) = match @kind {
     :rename(field, to) => (field, Change.rename(new_name(to)))
     :default(field, value) => (field, Change.default(parse_value(value)))
     :remove(field) => (field, Change.remove)
@@ -177,22 +177,36 @@ fn NewStep.step(self) -> Step {
       (field, Change.convert(Conversion { from, to, round: rounding.round }))
   }
 
+  field = parse_field(argument)
   if steps.flaw(field, change) is some(reason) { fail BadInput { reason } }
   Step { field, change, if_present: @if_present }
 }
 
+fn parse_field(argument: Str) -> Field {
+  text = as_typed(argument)
+  Field.read(text) else fail BadInput { reason: "'{text}' {Field.misfit}" }
+}
+
 // Taken as it's typed, the second half of `rename loft.a loft.b` would name a field "loft.b".
-fn new_name(to: Field) -> Name {
-  [:member(name)] = to.hops
+fn new_name(argument: Str) -> Name {
+  [:member(name)] = parse_field(argument).hops
     else fail BadInput { reason: "give just the new name, since a field stays in its object" }
 
   name
 }
 
-fn parse_value(text: Str) -> json.Tree {
+fn parse_value(argument: Str) -> json.Tree {
+  text = as_typed(argument)
   json.decode_strict<json.Tree>(text) catch _ {
     fail BadInput { reason: `the value has to be JSON, such as 0, false or '"unknown"'` }
   }
+}
+
+// An argument arrives with private-use characters in place of any bytes that aren't UTF-8. That
+// suits a file's name, but a step would write them into every record.
+fn as_typed(argument: Str) -> Text {
+  system.raw_name_bytes(argument).into_text()
+    else fail BadInput { reason: "a step's names and values have to be in UTF-8" }
 }
 
 fn step_lines(registered: Schema) -> Text {

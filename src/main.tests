@@ -98,7 +98,8 @@ test "a step that could never be applied isn't registered" with scenarios {
     expect run_command("add-step 1 rename loft.a a") == failed(2, "the field already has that name")
     expect run_command("add-step 1 rename 'walls[]' a")
       == failed(2, "the field has to end in a name, not in []")
-    expect run_command("add-step 1 rename a..b c").exit_code == 2
+    expect run_command("add-step 1 rename a..b c")
+      == failed(2, "'a..b' must be a field, such as depth, loft.depth or walls[].depth")
     expect run_command("add-step 0 rename a b").exit_code == 2
     expect run_command("steps") == printed("")
   })
