@@ -9,7 +9,19 @@
 - **If step 3 doesn't fit, should steps 1 and 2 be saved?** "Leaves it untouched" is read as no.
 - **What undoes a mistaken step?** The spec doesn't say, and a misspelled field would stop every
   record for good. So the last step can be withdrawn while no stored record has been through it.
-  The store can't know of a copy that's kept outside it at that version.
+- **Should a record say which steps it has been through, and not just how many?** If a step's number
+  is given to another step, a record from before is trusted, and can be converted twice with no
+  warning: 4 inches ends as 2580.64 mm. That takes one of two things. Either a copy is kept outside
+  the store, and saved after its step was withdrawn and replaced. Or an older steps.json is put back,
+  and `add-step` fills the lost numbers differently. A fingerprint of the steps in each record would
+  catch both, but changes what a record looks like. Having `add-step` refuse while a record is
+  beyond the last step would catch the second, but also stop the lost steps from being typed again.
+- **Should a step with `--if-present` warn if no record has its field?** A misspelled one fits every
+  record, so `list` shows nothing wrong, and after one `read` it can't be withdrawn. The depths stay
+  in the old unit until a further step converts them.
+- **Will several computers share a store on a network drive?** There, the lock on the folder may
+  only keep out runs on the same computer, so a `read` on one could undo a `save` on another. A lock
+  on a file in the store would reach them all. This hasn't been tried.
 
 ## Rules that must always hold
 1. Whenever the program is killed, each record is still readable, under one version, with the

@@ -28,7 +28,8 @@ $ surveys inspect old-barn
 
 A record always carries its version, which is the number of the last step that it has been through.
 So you can edit what `read` or `inspect` prints and `save` it, even after more steps have been
-added. That's also how to mend a record that doesn't fit.
+added. That's also how to mend a record that doesn't fit. The version is taken on trust, so leave it
+as it is, and throw away any copy that has been through a step that you withdraw.
 
 ## Commands
 Each takes `--store DIR`, which is `survey-store` by default.
@@ -45,6 +46,7 @@ Each takes `--store DIR`, which is `survey-store` by default.
 | `steps` | Lists the steps |
 
 Run `list` after `add-step` to see what the step would trip over, while it can still be withdrawn.
+It won't show a misspelled field in a step with `--if-present`, since that fits every record.
 
 The exit code is 1 if the store refuses (no such record, a step number that's taken), 2 for a bad
 command line or input, 3 if a record doesn't fit a step or would grow too large to read back, and 4
@@ -67,7 +69,11 @@ over a place where the field or its object is missing, such as a house with no l
 A store holds `steps.json` and a `records/ID.json` for each record. A record's version and fields
 are in the same file, which is only ever replaced whole, by a synced write and a rename. A crash
 leaves the old pair or the new pair, so there's nothing to recover. Runs take turns by a lock on the
-folder. Back the folder up whole, since the versions mean nothing without the steps.
+folder, which on a network drive may not keep out other computers.
+
+Back the folder up and restore it whole, while no command is running, since the versions mean
+nothing without the steps. If `list` shows a record beyond the latest version, steps have been lost.
+Put those same steps back before you add any other, or a depth could be converted twice.
 
 ## What's proved, and what's tested
 Proved, for every input:
