@@ -93,9 +93,10 @@ Proved, for every input:
   it succeeds. No command writes a record other than the one that it was asked to read or save, or
   at a version that has no step. Which file an id names is only tested.
 - Only three commands write steps.json. `init` writes an empty list, if it finds no steps and no
-  records. `add-step` writes the steps that it found, with the given one added as the next unless
-  it's a repeat. `withdraw-step` writes them without the last, after it has inspected every record
-  in the folder's listing and found that none has reached that step.
+  records. `add-step` writes the steps that it found, with one added as the next unless it's a
+  repeat. That this is the step that you typed is only tested. `withdraw-step` writes them without
+  the last, after it has inspected every record in the folder's listing and found that none has
+  reached that step.
 - A run saves at most one file, and by a durable, atomic save. Opening the store takes its lock,
   syncs both folders and then reads the steps, and comes before any record is inspected or written.
   That the lock is kept to the end is only tested.
@@ -109,7 +110,9 @@ Only tested:
   operation of each command that writes, and then a power cut after the command that comes next. A
   script kills the real program mid-upgrade.
 - Commands that run at the same time.
-- That a record reads back from its file as it was written, on generated names and values.
-- The command line, what's printed and the exit codes, and that a sound command isn't refused.
+- That a record reads back from its file as it was written, on generated names and values. The
+  proofs are about one run, so "never twice" from one run to the next also rests on this.
+- The command line, what's printed and the exit codes, and that a sound command isn't refused. That
+  includes what `list` says of each record.
 - Generated histories of every command but `init`, against a plain model, and a store of 50,000
   records.
