@@ -12,9 +12,9 @@
 - **Should a record say which steps it has been through, and not just how many?** If a step's number
   is given to another step, a record from before is trusted, and can be converted twice with no
   warning: 4 inches ends as 2580.64 mm. That takes one of two things. Either a copy is kept outside
-  the store, and saved after its step was withdrawn and replaced. Or an older steps.json is put back,
-  and `add-step` fills the lost numbers differently. A fingerprint of the steps in each record would
-  catch both, but changes what a record looks like. Having `add-step` refuse while a record is
+  the store, and saved after its step was withdrawn and replaced. Or an older steps.json is put
+  back, and `add-step` fills the lost numbers differently. A fingerprint of the steps in each record
+  would catch both, but changes what a record looks like. Having `add-step` refuse while a record is
   beyond the last step would catch the second, but also stop the lost steps from being typed again.
 - **Should a step with `--if-present` warn if no record has its field?** A misspelled one fits every
   record, so `list` shows nothing wrong, and after one `read` it can't be withdrawn. The depths stay
