@@ -1,34 +1,15 @@
 # Notes
 
 ## Open questions
-- **Should a save check that a record has the shape of the version that it names?** Steps describe
-  changes and not whole shapes, so there's nothing complete to check against. The version is taken
-  on trust, and for that reason it has to be given: it never defaults to the latest.
-- **May a conversion round?** 100 mm has no exact length in decimal inches. Rounding unasked seemed
-  like guessing a value, so such a record doesn't fit unless the step says how far to round.
-- **If step 3 doesn't fit, should steps 1 and 2 be saved?** "Leaves it untouched" is read as no.
-- **What undoes a mistaken step?** The spec doesn't say, and a misspelled field would stop every
-  record for good. So the last step can be withdrawn while no stored record has been through it.
-- **Should a record say which steps it has been through, and not just how many?** If a step's number
-  is given to another step, a record from before is trusted, and can be converted twice with no
-  warning: 4 inches ends as 2580.64 mm. That takes one of two things. Either a copy is kept outside
-  the store, and saved after its step was withdrawn and replaced. Or an older steps.json is put
-  back, and `add-step` fills the lost numbers differently. A fingerprint of the steps in each record
-  would catch both, but changes what a record looks like. Having `add-step` refuse while a record is
-  beyond the last step would catch the second, but also stop the lost steps from being typed again.
-- **Should a step with `--if-present` warn if no record has its field?** A misspelled one fits every
-  record, so `list` shows nothing wrong, and after one `read` it can't be withdrawn. The depths stay
-  in the old unit until a further step converts them.
-- **Will several computers share a store on a network drive?** There, the lock on the folder may
-  only keep out runs on the same computer, so a `read` on one could undo a `save` on another. A lock
-  on a file in the store would reach them all. This hasn't been tried.
+None.
 
 ## Rules that must always hold
 1. Whenever the program is killed, each record is still readable, under one version, with the
    contents of that version. What a command has reported as saved stays saved.
 2. A record goes through the steps that it's missing, in order, and through each of them once. A
    depth is never converted twice.
-3. A record that doesn't fit a step is left exactly as it was, and I'm told which step and why.
+3. A record that doesn't fit a step is left exactly as it was, without even the earlier steps that
+   it did fit, and I'm told which step and why.
 4. No value is guessed or lost. A step changes only the field that it names, never overwrites
    another, and doesn't round unless it was asked to.
 5. Records that nobody reads stay as they are.
@@ -38,6 +19,10 @@
 ## Other rules
 - An id is 1 to 250 ASCII letters, digits, `-`, `_` or `.`, and doesn't begin with `.`. It's a file's
   name, so on a disk that ignores case, so do ids.
+- A save's version is taken on trust, so it has to be given, and never defaults to the latest.
+- A record says how many steps it has been through, and has no fingerprint of which.
+- A length with no exact value in the new unit doesn't fit, unless the step says how far to round.
+- `withdraw-step` is the only way to take a step back, and only the last one.
 - `save` replaces a record without asking, even with one at an older version. The last save wins.
 - `save` refuses JSON that repeats a name, has anything beside `version` and `fields`, or has fields
   nested over 100 levels deep. A default that would nest deeper than that is refused as a step.

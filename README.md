@@ -69,7 +69,8 @@ over a place where the field or its object is missing, such as a house with no l
 A store holds `steps.json` and a `records/ID.json` for each record. A record's version and fields
 are in the same file, which is only ever replaced whole, by a synced write and a rename. A crash
 leaves the old pair or the new pair, so there's nothing to recover. Runs take turns by a lock on the
-folder, which on a network drive may not keep out other computers.
+folder. A store is for one computer at a time, since on a network drive that lock may not keep out
+the others.
 
 Back the folder up and restore it whole, while no command is running, since the versions mean
 nothing without the steps. If `list` shows a record beyond the latest version, steps have been lost.
