@@ -36,6 +36,14 @@ fn failed(exit_code: Int, message: Str) -> CommandResult {
   CommandResult { exit_code, stderr: "surveys: {message}\n" }
 }
 
+fn steps_lost(id: Str, version: Int, number: Int) -> CommandResult {
+  failed(
+    1,
+    "{id} is already at version {version}, so steps have been lost. "
+      + "If this is the very step that was number {number}, add it with --lost",
+  )
+}
+
 test "a record is saved from standard input or a file, and replaced by its id" with scenarios {
   with_store(() => {
     save("mill", 0, `{"depth":4}`)
@@ -169,6 +177,23 @@ test "a record from beyond the last step isn't passed off as the latest" with sc
     expect run_command("read mill")
       == failed(1, "mill is at version 1, but the store's latest version is 0")
     expect stored("mill") == record(1, `{}`)
+  })
+}
+
+const no_steps = `{"steps": []}`
+
+test "a depth isn't converted again after its step is lost" with scenarios {
+  with_store(() => {
+    save("mill", 0, `{"depth":4}`)
+    add_steps(["convert depth inch mm"])
+    converted = record(1, `{"depth":101.6}`)
+    expect run_command("read mill") == printed(converted)
+
+    write_file("survey-store/steps.json", no_steps)
+    expect run_command(`add-step 1 default surveyor '"unknown"'`) == steps_lost("mill", 1, 1)
+    expect run_command("add-step 2 convert depth inch mm") == failed(1, "the next step is 1, not 2")
+    expect read_file("survey-store/steps.json") == no_steps
+    expect stored("mill") == converted
   })
 }
 
