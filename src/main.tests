@@ -539,6 +539,7 @@ type Event =
   | add_step(Draft, aimed_at: House)
   | add_again(which: u8, is_changed: Bool)
   | withdraw_step(Withdrawn)
+  | put_back_steps(which: u8)
   | read(House)
   | inspect(House)
   | list
@@ -549,7 +550,14 @@ type Withdrawn = last | last_but_one | next
 type History = List<Event> where it.size <= 40
 
 // What the model expects a store to hold. Its methods run a command, and check the whole reply.
-type Expected { steps: List<ModelStep> = [], houses: Map<House, ModelRecord> = Map() }
+type Expected {
+  steps: List<ModelStep> = [],
+  houses: Map<House, ModelRecord> = Map(),
+  backups: List<Backup> = [],
+}
+
+// A copy of steps.json from before a step was added.
+data Backup { file: Text, steps: List<ModelStep> }
 
 fn ModelRecord.line(self) -> Text { record(@version, @fields.json()) }
 
@@ -564,13 +572,34 @@ fn Expected.add_step(edit self, draft: Draft, aimed_at: House) {
   was = @houses.get(aimed_at) else ModelRecord { version: 0, fields: :object(Map()) }
   step = draft.aimed_at(was.upgraded(@steps).fields catch _ { was.fields })
   number = @steps.size + 1
+  file = read_file("survey-store/steps.json") else panic("a store has its steps")
   reply = run_command("add-step {number} {step.arguments()}")
   if step.objection() is some(objection) {
     expect reply == failed(2, objection)
+  } else if House.all.first_where(house => @is_ahead(house)) is some(house) {
+    expect reply == steps_lost(house.id, @houses[house].version, number)
   } else {
     expect reply == printed("registered step {number}: {step.described()}\n")
+    @backups.push(Backup { file, steps: @steps })
     @steps.push(step)
   }
+}
+
+// Whether a house has been through a step that the store doesn't have.
+fn Expected.is_ahead(self, house: House) -> Bool {
+  @houses.get(house) is some(saved) and saved.version > @steps.size
+}
+
+fn Expected.ahead_message(self, house: House) -> Text {
+  "{house.id} is at version {@houses[house].version}, "
+    + "but the store's latest version is {@steps.size}"
+}
+
+fn Expected.put_back_steps(edit self, which: u8) {
+  if @backups.is_empty() { return }
+  backup = @backups[which % @backups.size]
+  write_file("survey-store/steps.json", backup.file)
+  @steps = backup.steps
 }
 
 fn Expected.add_again(self, which: u8, is_changed: Bool) {
@@ -599,7 +628,7 @@ fn Expected.withdraw_step(edit self, which: Withdrawn) {
     expect reply == failed(1, "there's no step {number}")
   } else if number < latest {
     expect reply == failed(1, "only the last step, which is {latest}, can be withdrawn")
-  } else if @houses.any((_, house) => house.version == latest) {
+  } else if @houses.any((_, house) => house.version >= latest) {
     expect reply == failed(1, "step {number} has to stay, since a record has been through it")
   } else {
     expect reply == printed("withdrew step {number}\n")
@@ -618,6 +647,12 @@ fn Expected.list(self) {
   var listed = CommandResult {}
   for house in House.all {
     saved = @houses.get(house) else continue
+    if @is_ahead(house) {
+      listed.stdout.add("{@ahead_message(house)}\n")
+      listed.exit_code = max(listed.exit_code, 1)
+      continue
+    }
+
     _ = saved.upgraded(@steps) catch misfit {
       listed.stdout.add("{house.id} is left at version {saved.version}: {misfit.text}\n")
       listed.exit_code = 3
@@ -638,6 +673,11 @@ fn Expected.check_steps(self) {
 
 fn Expected.read(edit self, house: House) {
   reply = run_command("read {house.id}")
+  if @is_ahead(house) {
+    expect reply == failed(1, @ahead_message(house))
+    return
+  }
+
   edit was = @houses.get(house) else {
     expect reply == failed(1, "there's no record {house.id}")
     return
@@ -651,18 +691,16 @@ fn Expected.read(edit self, house: House) {
   expect reply == printed(was.line())
 }
 
-test "any history of commands matches the model" (first: Map<Key, Sketch>, history: History)
-    with scenarios {
-  set_time_limit(120s)
-  opening = House.all.first_items(2).map(house => Event.save(house, 0, first))
+fn check_history(events: [Event]) {
   with_store(() => {
     var expected = Expected {}
-    for event in opening + history + [Event.list] + House.all.map(house => Event.read(house)) {
+    for event in events + [Event.list] + House.all.map(house => Event.read(house)) {
       match event {
         :save(house, steps_behind, fields) => expected.save(house, steps_behind, fields)
         :add_step(draft, aimed_at) => expected.add_step(draft, aimed_at)
         :add_again(which, is_changed) => expected.add_again(which, is_changed)
         :withdraw_step(which) => expected.withdraw_step(which)
+        :put_back_steps(which) => expected.put_back_steps(which)
         :read(house) => expected.read(house)
         :inspect(house) => expected.inspect(house)
         :list => expected.list()
@@ -674,6 +712,12 @@ test "any history of commands matches the model" (first: Map<Key, Sketch>, histo
       }
     }
   })
+}
+
+test "any history of commands matches the model" (first: Map<Key, Sketch>, history: History)
+    with scenarios {
+  set_time_limit(120s)
+  check_history(House.all.first_items(2).map(house => Event.save(house, 0, first)) + history)
 }
 
 type Drafts = List<Draft> where it.size <= 12
@@ -698,4 +742,22 @@ test "any run of steps matches the model, if those that don't fit are withdrawn"
     expected.read(:twin)
     expect stored(House.twin.id) == stored(House.mill.id)
   })
+}
+
+type FewSteps = u8 where it <= 3
+
+// Left to chance, a history hardly ever loses a step that a record has been through.
+test "any steps that are added after some were lost match the model" (
+  before: Drafts,
+  steps_behind: Map<House, FewSteps>,
+  backup: u8,
+  after: Drafts,
+) with scenarios {
+  set_time_limit(120s)
+  check_history(
+    before.map(draft => Event.add_step(draft, :mill))
+      + steps_behind.map((house, behind) => Event.save(house, behind, Map()))
+      + [Event.put_back_steps(backup)]
+      + after.map(draft => Event.add_step(draft, :mill))
+  )
 }

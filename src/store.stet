@@ -116,6 +116,16 @@ pub fn Store.add_step(take self, number: StepNumber, step: Step) -> Registration
       )
   }
 
+  // A new step never gets a number that a record has been through. Each record that was listed has
+  // been found not to have reached it, or couldn't be inspected.
+  claim before write_schema(_, _) {
+    number <= @schema.latest()
+      or (last Store.ids returned ids and every id in ids {
+        (any Store.inspect(_, seen) returned record { seen == id and record.version < number })
+          or Store.inspect(id: id) failed _
+      })
+  }
+
   claim if succeeds { write_schema returned _ }
 
   registration = @schema.register(number, step)
