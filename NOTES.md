@@ -1,7 +1,9 @@
 # Notes
 
 ## Open questions
-None.
+- **Should a record that can't be opened hold up `add-step` after all?** The ticket says no, so it
+  doesn't. But its file may be sound, and only out of reach for now. If it's the one record that has
+  been through a lost step, the loss goes unnoticed. So rule 7 leaves it out, like a damaged one.
 
 ## Rules that must always hold
 1. Whenever the program is killed, each record is still readable, under one version, with the
@@ -15,6 +17,9 @@ None.
 5. Records that nobody reads stay as they are.
 6. A step can't change while any record in the store has been through it, and trying a
    registration again never registers the step twice.
+7. Without `--lost`, no new step is given a number that a stored record has already been through,
+   unless that record is damaged or can't be opened.
+8. `add-step` never changes a record, and a refused one changes nothing.
 
 ## Other rules
 - An id is 1 to 250 ASCII letters, digits, `-`, `_` or `.`, and doesn't begin with `.`. It's a file's
@@ -39,6 +44,7 @@ None.
 - A step that renames a field to its own name, or converts a unit to itself, is refused.
 - `list` goes on past a record that can't be read, and exits with the highest code that `read` would
   give for any. It ignores files in records/ that aren't named as an id and `.json`.
+- `add-step` only says that steps have been lost when nothing else is wrong with the command.
 - `withdraw-step` refuses while any record is damaged, since that one's version is unknown.
 - Every command syncs the store before it looks, so what it shows outlasts a power cut. On a disk
   whose syncs fail, even `inspect` fails, though the files can still be read as plain JSON.

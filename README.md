@@ -48,9 +48,9 @@ Each takes `--store DIR`, which is `survey-store` by default.
 Run `list` after `add-step` to see what the step would trip over, while it can still be withdrawn.
 It won't show a misspelled field in a step with `--if-present`, since that fits every record.
 
-The exit code is 1 if the store refuses (no such record, a step number that's taken), 2 for a bad
-command line or input, 3 if a record doesn't fit a step or would grow too large to read back, and 4
-for a damaged file or a disk error.
+The exit code is 1 if the store refuses (no such record, a step number that's taken, lost steps), 2
+for a bad command line or input, 3 if a record doesn't fit a step or would grow too large to read
+back, and 4 for a damaged file or a disk error.
 
 ## Steps
 | Step | What it does | A record doesn't fit if |
@@ -73,8 +73,11 @@ folder. A store is for one computer at a time, since on a network drive that loc
 the others.
 
 Back the folder up and restore it whole, while no command is running, since the versions mean
-nothing without the steps. If `list` shows a record beyond the latest version, steps have been lost.
-Put those same steps back before you add any other, or a depth could be converted twice.
+nothing without the steps. If a record is beyond the latest version, steps have been lost, and
+`add-step` refuses a new step and names the first such record. It goes past a record that's damaged
+or can't be opened. Type each lost step again with `--lost`, which says that it's the very step that
+had that number. That's taken on trust, and with the wrong step a depth could be converted twice.
+The option lifts no other refusal, isn't part of the step, and is harmless if nothing was lost.
 
 ## What's proved, and what's tested
 Proved, for every input:
@@ -98,6 +101,10 @@ Proved, for every input:
   repeat. That this is the step that you typed is only tested. `withdraw-step` writes them without
   the last, after it has inspected every record in the folder's listing and found that none has
   reached that step.
+- Without `--lost`, `add-step` only writes a new step after it has tried every record in the
+  folder's listing, and none that it could inspect has reached that number. It only says that steps
+  have been lost of a record that has. That this is the first in `list`'s order is only tested.
+  `add-step` never writes a record, and writes nothing if it refuses the number.
 - A run saves at most one file, and by a durable, atomic save. Opening the store takes its lock,
   syncs both folders and then reads the steps, and comes before any record is inspected or written.
   That the lock is kept to the end is only tested.

@@ -36,6 +36,7 @@ type Command =
 
 data NewStep {
   if_present: Bool,  // pass over a record or an item that doesn't have the field
+  lost: Bool,        // this is the very step that had this number, before steps were lost
   kind: StepKind,
 }
 
@@ -91,8 +92,11 @@ fn run(folder: Path, command: Command) -> Reply {
     store.Store.withdraw_step,
   ]
   claim before store.init(at) { command is :init and at == folder }
-  claim before store.Store.add_step(_, number, step) {
-    command is :add_step(named, described) and number == named and identical(step, described.step())
+  claim before store.Store.add_step(_, number, step, is_lost) {
+    command is :add_step(named, described)
+      and number == named
+      and identical(step, described.step())
+      and is_lost == described.lost
   }
 
   claim before store.Store.withdraw_step(_, number) {
@@ -124,7 +128,7 @@ fn run(folder: Path, command: Command) -> Reply {
     :list => return list(store.open(folder))
     :add_step(number, described) => {
       step = described.step()
-      match store.open(folder).add_step(number, step) {
+      match store.open(folder).add_step(number, step, described.lost) {
         :added => "registered step {number}: {step}\n"
         :already_there => "step {number} was already registered: {step}\n"
       }

@@ -197,6 +197,53 @@ test "a depth isn't converted again after its step is lost" with scenarios {
   })
 }
 
+test "lost steps are put back one at a time, with --lost" with scenarios {
+  with_store(() => {
+    save("barn", 0, `{"depth":6}`)
+    write_file("survey-store/records/cut-short.json", `{"version":0,"fie`)
+    write_file("survey-store/records/mill-lane.json", record(2, `{"depth_mm":101.6}`))
+    expect run_command(`add-step 1 default surveyor '"unknown"'`) == steps_lost("mill-lane", 2, 1)
+    expect run_command("add-step 1 convert depth inch mm --lost")
+      == printed("registered step 1: convert depth from inch to mm\n")
+    expect run_command("add-step 2 rename depth depth_mm") == steps_lost("mill-lane", 2, 2)
+    expect run_command("read barn") == printed(record(1, `{"depth":152.4}`))
+
+    expect run_command("add-step --lost 2 rename depth depth_mm").exit_code == 0
+    expect run_command("read mill-lane") == printed(record(2, `{"depth_mm":101.6}`))
+    expect run_command("add-step 3 remove depth_mm").exit_code == 0
+  })
+}
+
+test "--lost lifts no other refusal, and isn't part of the step" with scenarios {
+  option = each("", "--lost")
+  with_store(() => {
+    write_file("survey-store/records/mill.json", record(3, `{}`))
+    add_steps(["remove a --lost"])
+    expect run_command("add-step 1 remove a {option}")
+      == printed("step 1 was already registered: remove a\n")
+    expect run_command("add-step 1 remove b {option}")
+      == failed(1, "step 1 is already registered, as: remove a")
+    expect run_command("add-step 3 remove b {option}") == failed(1, "the next step is 2, not 3")
+    expect run_command("add-step 2 rename b b {option}")
+      == failed(2, "the field already has that name")
+    expect run_command("steps") == printed("1: remove a\n")
+  })
+}
+
+// As a file, mill-2.json comes before mill.json.
+test "lost steps are blamed on the first record in list's order, and no bad file" with scenarios {
+  with_store(() => {
+    write_file("survey-store/records/barn.json", `{"version":5}`)
+    write_file("survey-store/records/byre.json/inside", "")
+    write_file("survey-store/records/.hidden.json", record(5, `{}`))
+    add_steps(["remove a"])
+
+    write_file("survey-store/records/mill-2.json", record(3, `{}`))
+    write_file("survey-store/records/mill.json", record(2, `{}`))
+    expect run_command("add-step 2 remove b") == steps_lost("mill", 2, 2)
+  })
+}
+
 test "any JSON value can be a default" with scenarios {
   value = each("null", "-1.50", `"né"`, `[]`, `{"b":1,"a":[true]}`)
   with_store(() => {
@@ -536,7 +583,7 @@ table House | id: Str {
 
 type Event =
   | save(House, steps_behind: u8, fields: Map<Key, Sketch>)
-  | add_step(Draft, aimed_at: House)
+  | add_step(Draft, aimed_at: House, is_lost: Bool)
   | add_again(which: u8, is_changed: Bool)
   | withdraw_step(Withdrawn)
   | put_back_steps(which: u8)
@@ -568,15 +615,15 @@ fn Expected.save(edit self, house: House, steps_behind: u8, fields: Map<Key, Ske
   @houses[house] = saved
 }
 
-fn Expected.add_step(edit self, draft: Draft, aimed_at: House) {
+fn Expected.add_step(edit self, draft: Draft, aimed_at: House, is_lost: Bool = false) {
   was = @houses.get(aimed_at) else ModelRecord { version: 0, fields: :object(Map()) }
   step = draft.aimed_at(was.upgraded(@steps).fields catch _ { was.fields })
   number = @steps.size + 1
   file = read_file("survey-store/steps.json") else panic("a store has its steps")
-  reply = run_command("add-step {number} {step.arguments()}")
+  reply = run_command("add-step {number} {step.arguments()} {if is_lost { "--lost" } else { "" }}")
   if step.objection() is some(objection) {
     expect reply == failed(2, objection)
-  } else if House.all.first_where(house => @is_ahead(house)) is some(house) {
+  } else if not is_lost and House.all.first_where(house => @is_ahead(house)) is some(house) {
     expect reply == steps_lost(house.id, @houses[house].version, number)
   } else {
     expect reply == printed("registered step {number}: {step.described()}\n")
@@ -697,7 +744,7 @@ fn check_history(events: [Event]) {
     for event in events + [Event.list] + House.all.map(house => Event.read(house)) {
       match event {
         :save(house, steps_behind, fields) => expected.save(house, steps_behind, fields)
-        :add_step(draft, aimed_at) => expected.add_step(draft, aimed_at)
+        :add_step(draft, aimed_at, is_lost) => expected.add_step(draft, aimed_at, is_lost)
         :add_again(which, is_changed) => expected.add_again(which, is_changed)
         :withdraw_step(which) => expected.withdraw_step(which)
         :put_back_steps(which) => expected.put_back_steps(which)
@@ -745,19 +792,20 @@ test "any run of steps matches the model, if those that don't fit are withdrawn"
 }
 
 type FewSteps = u8 where it <= 3
+type Retyped = List<(Draft, Bool)> where it.size <= 12  // Each is with --lost or without.
 
 // Left to chance, a history hardly ever loses a step that a record has been through.
 test "any steps that are added after some were lost match the model" (
   before: Drafts,
   steps_behind: Map<House, FewSteps>,
   backup: u8,
-  after: Drafts,
+  after: Retyped,
 ) with scenarios {
   set_time_limit(120s)
   check_history(
-    before.map(draft => Event.add_step(draft, :mill))
+    before.map(draft => Event.add_step(draft, :mill, false))
       + steps_behind.map((house, behind) => Event.save(house, behind, Map()))
       + [Event.put_back_steps(backup)]
-      + after.map(draft => Event.add_step(draft, :mill))
+      + after.map(((draft, is_lost)) => Event.add_step(draft, :mill, is_lost))
   )
 }

@@ -1,6 +1,6 @@
 // The registered steps, in order. Step n takes a record from version n - 1 to version n.
 import json { Json }
-import ./records { Record, Version }
+import ./records { Id, Record, Version }
 import ./steps { Misfit, Step }
 
 pub type StepNumber = Int where it >= 1
@@ -14,6 +14,7 @@ pub type Registration = added | already_there
 pub type Refusal =
   | number_taken(number: StepNumber, by: Step)
   | out_of_order(number: StepNumber, next: StepNumber)
+  | steps_lost(number: StepNumber, id: Id, version: Version)
   | not_last(number: StepNumber, latest: Version)
   | in_use(number: StepNumber)
 
@@ -22,6 +23,9 @@ pub Refusal is Shown {
     match self {
       :number_taken(number, by) => "step {number} is already registered, as: {by}"
       :out_of_order(number, next) => "the next step is {next}, not {number}"
+      :steps_lost(number, id, version) =>
+        "{id} is already at version {version}, so steps have been lost. "
+          + "If this is the very step that was number {number}, add it with --lost"
       :not_last(number, latest) if number > latest => "there's no step {number}"
       :not_last(_, latest) => "only the last step, which is {latest}, can be withdrawn"
       :in_use(number) => "step {number} has to stay, since a record has been through it"

@@ -8,7 +8,7 @@
 import io
 import json
 import ./records { Id, Record, Version }
-import ./schema { Registration, Schema, StepNumber, Stuck }
+import ./schema { Refusal, Registration, Schema, StepNumber, Stuck }
 import ./steps { Step }
 
 pub type Problem =
@@ -104,8 +104,14 @@ pub fn open(folder: Path) -> Store {
   Store { folder, lock, schema }
 }
 
-// Registers a step. No record changes until it's read.
-pub fn Store.add_step(take self, number: StepNumber, step: Step) -> Registration {
+// Registers a step. No record changes until it's read. With `is_lost`, the caller vouches that it's
+// the very step that had this number, so the records aren't looked at.
+pub fn Store.add_step(
+  take self,
+  number: StepNumber,
+  step: Step,
+  is_lost: Bool = false,
+) -> Registration {
   // All that's saved is the steps that were there, with this one added unless it's a repeat.
   claim before write_schema(at, saved) {
     at == @folder
@@ -119,18 +125,38 @@ pub fn Store.add_step(take self, number: StepNumber, step: Step) -> Registration
   // A new step never gets a number that a record has been through. Each record that was listed has
   // been found not to have reached it, or couldn't be inspected.
   claim before write_schema(_, _) {
-    number <= @schema.latest()
+    is_lost
+      or number <= @schema.latest()
       or (last Store.ids returned ids and every id in ids {
         (any Store.inspect(_, seen) returned record { seen == id and record.version < number })
           or Store.inspect(id: id) failed _
       })
   }
 
+  // Steps are only said to be lost on the evidence of a record, and only of a new step.
+  claim if fails Refusal.steps_lost(_, id, version) {
+    not is_lost
+      and number == @schema.latest() + 1
+      and last Store.inspect(id: id) returned record
+      and record.version == version
+      and version >= number
+  }
+
+  claim if fails Refusal(_) { write_schema never called }
   claim if succeeds { write_schema returned _ }
 
+  if number == @schema.latest() + 1 and not is_lost { @check_unreached(number) }
   registration = @schema.register(number, step)
   write_schema(@folder, @schema)
   registration
+}
+
+// A record that has been through a lost step would skip another with the same number.
+fn Store.check_unreached(self, number: StepNumber) {
+  for id in @ids() {
+    stored = @inspect(id) catch _ { continue }  // One bad file mustn't stop every new step.
+    if stored.version >= number { fail Refusal.steps_lost(number, id, stored.version) }
+  }
 }
 
 // Fails if any record can't be inspected, since that one may have been through the step.
