@@ -44,6 +44,11 @@ fn steps_lost(id: Str, version: Int, number: Int) -> CommandResult {
   )
 }
 
+fn warning(number: Int, field: Str) -> Text {
+  "surveys: warning: step {number} finds no {field} to work on in any record. "
+    + "If that's misspelled, run withdraw-step {number} before a record is read\n"
+}
+
 test "a record is saved from standard input or a file, and replaced by its id" with scenarios {
   with_store(() => {
     save("mill", 0, `{"depth":4}`)
@@ -241,6 +246,23 @@ test "lost steps are blamed on the first record in list's order, and no bad file
     write_file("survey-store/records/mill-2.json", record(3, `{}`))
     write_file("survey-store/records/mill.json", record(2, `{}`))
     expect run_command("add-step 2 remove b") == steps_lost("mill", 2, 2)
+  })
+}
+
+test "a misspelled field is warned of, while its step can still be withdrawn" with scenarios {
+  with_store(() => {
+    save("mill-lane", 0, `{"loft":{"depth":4}}`)
+    save("flat", 0, `{"loft":null}`)
+    write_file("survey-store/records/cut-short.json", `{"version":0,"fie`)
+    expect run_command("add-step 1 convert loft.dpeth inch mm --if-present") == CommandResult {
+      stdout: "registered step 1: convert loft.dpeth from inch to mm, if present\n",
+      stderr: warning(1, "loft.dpeth"),
+    }
+
+    remove_file("survey-store/records/cut-short.json")
+    expect run_command("withdraw-step 1") == printed("withdrew step 1\n")
+    expect run_command("add-step 1 convert loft.depth inch mm --if-present")
+      == printed("registered step 1: convert loft.depth from inch to mm, if present\n")
   })
 }
 
