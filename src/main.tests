@@ -639,7 +639,10 @@ fn Expected.save(edit self, house: House, steps_behind: u8, fields: Map<Key, Ske
 
 fn Expected.add_step(edit self, draft: Draft, aimed_at: House, is_lost: Bool = false) {
   was = @houses.get(aimed_at) else ModelRecord { version: 0, fields: :object(Map()) }
-  step = draft.aimed_at(was.upgraded(@steps).fields catch _ { was.fields })
+  @register(draft.aimed_at(was.upgraded(@steps).fields catch _ { was.fields }), is_lost)
+}
+
+fn Expected.register(edit self, step: ModelStep, is_lost: Bool) {
   number = @steps.size + 1
   file = read_file("survey-store/steps.json") else panic("a store has its steps")
   reply = run_command("add-step {number} {step.arguments()} {if is_lost { "--lost" } else { "" }}")
@@ -648,7 +651,12 @@ fn Expected.add_step(edit self, draft: Draft, aimed_at: House, is_lost: Bool = f
   } else if not is_lost and House.all.first_where(house => @is_ahead(house)) is some(house) {
     expect reply == steps_lost(house.id, @houses[house].version, number)
   } else {
-    expect reply == printed("registered step {number}: {step.described()}\n")
+    is_warned = not is_lost and step.is_in_vain(@steps, @houses.values())
+    expect reply == CommandResult {
+      stdout: "registered step {number}: {step.described()}\n",
+      stderr: if is_warned { warning(number, step.field()) } else { "" },
+    }
+
     @backups.push(Backup { file, steps: @steps })
     @steps.push(step)
   }
@@ -830,4 +838,21 @@ test "any steps that are added after some were lost match the model" (
       + [Event.put_back_steps(backup)]
       + after.map(((draft, is_lost)) => Event.add_step(draft, :mill, is_lost))
   )
+}
+
+// The steps are aimed at fields that aren't stored, so they often find nothing.
+test "any steps with --if-present are warned of as the model says" (
+  imagined: Map<Key, Sketch>,
+  houses: Map<House, Map<Key, Sketch>>,
+  drafts: Drafts,
+) with scenarios {
+  set_time_limit(120s)
+  with_store(() => {
+    var expected = Expected {}
+    for house, fields in houses { expected.save(house, 0, fields) }
+    for draft in drafts {
+      step = Draft { ..draft, if_present: true }.aimed_at(Sketch.object(imagined).value())
+      expected.register(step, is_lost: false)
+    }
+  })
 }

@@ -43,7 +43,7 @@ pub type RoundTo = Int where 0 <= it <= 3
 pub type Action = rename(Key) | default(Value) | remove | convert(Measure, Measure, RoundTo?)
 pub data ModelStep { path: List<Turn>, action: Action, if_present: Bool }
 
-fn ModelStep.field(self) -> Text {
+pub fn ModelStep.field(self) -> Text {
   @path.map(turn => if turn is :into(key) { ".{key.typed}" } else { "[]" }).join("")[1..]
 }
 
@@ -167,6 +167,37 @@ fn plain_decimal(digits: Str, places: Int) -> Text {
   if digits.size <= places { return plain_decimal("0{digits}", places) }
   if digits.ends_with("0") { return plain_decimal(digits[..digits.size - 1], places - 1) }
   "{digits[..digits.size - places]}.{digits[digits.size - places..]}"
+}
+
+// What's at a place that a path leads to, or why the path stops short of it.
+type Place = holds(Value) | vacant | no_holder | wrong_holder
+
+fn places(value: Value, path: [Turn]) -> List<Place> {
+  match (path.first(), value) {
+    (none, _) => [:holds(value)]
+    (_, :atom("null")) => [:no_holder]
+    (some(:each_item), :list(items)) => items.flat_map(item => places(item, path[1..]))
+    (some(:into(key)), :object(members)) if members.has(key) => places(members[key], path[1..])
+    (some(:into(_)), :object(_)) => [if path.size == 1 { :vacant } else { :no_holder }]
+    else => [:wrong_holder]
+  }
+}
+
+fn ModelStep.skips(self, place: Place) -> Bool {
+  match place {
+    :no_holder => true
+    :vacant => @action is not :default(_)
+    :holds(value) => value == :atom("null") and @action is :convert(_, _, _)
+    :wrong_holder => false
+  }
+}
+
+// Whether adding the step after `earlier` deserves a warning.
+pub fn ModelStep.is_in_vain(self, earlier: [ModelStep], records: [ModelRecord]) -> Bool {
+  remaining = records.filter_map(record => some(record.upgraded(earlier)) catch _ { none })
+  @if_present
+    and not remaining.is_empty()
+    and remaining.flat_map(record => places(record.fields, @path)).all(place => @skips(place))
 }
 
 pub data ModelRecord { version: Size, fields: Value }
