@@ -45,6 +45,10 @@
 - `list` goes on past a record that can't be read, and exits with the highest code that `read` would
   give for any. It ignores files in records/ that aren't named as an id and `.json`.
 - `add-step` only says that steps have been lost when nothing else is wrong with the command.
+- For the warning about `--if-present`, an empty list has no places, so a store with only empty ones
+  gets it. A place that doesn't fit isn't passed over, and nor is a field that a default finds set.
+  A record that the earlier steps would make too large to save is still judged, since the new step
+  could shrink it again.
 - `withdraw-step` refuses while any record is damaged, since that one's version is unknown.
 - Every command syncs the store before it looks, so what it shows outlasts a power cut. On a disk
   whose syncs fail, even `inspect` fails, though the files can still be read as plain JSON.

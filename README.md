@@ -46,7 +46,10 @@ Each takes `--store DIR`, which is `survey-store` by default.
 | `steps` | Lists the steps |
 
 Run `list` after `add-step` to see what the step would trip over, while it can still be withdrawn.
-It won't show a misspelled field in a step with `--if-present`, since that fits every record.
+A misspelled field in a step with `--if-present` fits every record, so `add-step` itself warns, on
+standard error, if such a step would pass over every place in every record. It judges each record as
+it would be after its missing steps, and leaves out any that can't get that far. The step is still
+registered. There's no warning if no record is left to judge, for a repeat, or with `--lost`.
 
 The exit code is 1 if the store refuses (no such record, a step number that's taken, lost steps), 2
 for a bad command line or input, 3 if a record doesn't fit a step or would grow too large to read
@@ -105,6 +108,9 @@ Proved, for every input:
   folder's listing, and none that it could inspect has reached that number. It only says that steps
   have been lost of a record that has. That this is the first in `list`'s order is only tested.
   `add-step` never writes a record, and writes nothing if it refuses the number.
+- A step is only judged to find nothing in a record if the record fits it and would keep every
+  value. A `rename` or a `remove` with `--if-present` is then always so judged. The rest of the
+  warning is only tested: just what a `default` or a `convert` passes over, and which records count.
 - A run saves at most one file, and by a durable, atomic save. Opening the store takes its lock,
   syncs both folders and then reads the steps, and comes before any record is inspected or written.
   That the lock is kept to the end is only tested.

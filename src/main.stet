@@ -7,7 +7,7 @@ import system
 import ./fields { Field, Name }
 import ./lengths { Conversion, Places, Unit }
 import ./records { Id }
-import ./schema { Schema, StepNumber }
+import ./schema { Registration, Schema, StepNumber }
 import ./steps { Change, Step }
 import ./store
 
@@ -65,7 +65,7 @@ table Exit  | code: u8 {
   storage   | 4
 }
 
-data Reply { output: Text, exit: Exit = :success }
+data Reply { output: Text, warning: Text? = none, exit: Exit = :success }
 
 // The store is only held in here, and never while waiting for input or for a reader, so one run can
 // be piped into another.
@@ -128,10 +128,7 @@ fn run(folder: Path, command: Command) -> Reply {
     :list => return list(store.open(folder))
     :add_step(number, described) => {
       step = described.step()
-      match store.open(folder).add_step(number, step, described.lost) {
-        :added => "registered step {number}: {step}\n"
-        :already_there => "step {number} was already registered: {step}\n"
-      }
+      return add_step_reply(number, step, store.open(folder).add_step(number, step, described.lost))
     }
     :withdraw_step(number) => {
       store.open(folder).withdraw_step(number)
@@ -151,6 +148,19 @@ fn input_record(file: Path?) -> records.Record {
   text = io.reader_or_stdin(file).read_all() catch e { fail BadInput { reason: "{e}" } }
   records.parse(text) catch e {
     fail BadInput { reason: "that isn't a record: {e.public_message()}" }
+  }
+}
+
+fn add_step_reply(number: StepNumber, step: Step, registration: Registration) -> Reply {
+  registered = "registered step {number}: {step}\n"
+  match registration {
+    :added => Reply { output: registered }
+    :added_in_vain => Reply {
+      output: registered,
+      warning: "step {number} finds no {step.field} to work on in any record. "
+        + "If that's misspelled, run withdraw-step {number} before a record is read",
+    }
+    :already_there => Reply { output: "step {number} was already registered: {step}\n" }
   }
 }
 
@@ -241,6 +251,10 @@ fn main() -> u8 {
       BadInput(e) => report(:bad_input, e.reason)
       io.Error(e) => report(:storage, "{e}")
     }
+  }
+
+  if reply.warning is some(warning) {
+    Log.line("surveys: warning: {system.unquoted_line(warning)}")
   }
 
   io.write_stdout(reply.output) catch e { return report(:storage, "the output was lost: {e}") }

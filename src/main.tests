@@ -266,6 +266,41 @@ test "a misspelled field is warned of, while its step can still be withdrawn" wi
   })
 }
 
+test "a step is judged on the records as they'd be after the earlier steps" with scenarios {
+  with_store(() => {
+    add_steps(["rename loft.d depth"])
+    save("stuck", 0, `{"loft":{"d":4,"depth":5}}`)
+    expect run_command("add-step 2 remove nowhere --if-present")
+      == printed("registered step 2: remove nowhere, if present\n")
+
+    save("mill-lane", 0, `{"loft":{"d":4}}`)
+    save("yard", 2, `{}`)
+    expect run_command("add-step 3 convert loft.d inch mm --if-present") == CommandResult {
+      stdout: "registered step 3: convert loft.d from inch to mm, if present\n",
+      stderr: warning(3, "loft.d"),
+    }
+
+    expect run_command("add-step 4 convert loft.depth inch mm --if-present")
+      == printed("registered step 4: convert loft.depth from inch to mm, if present\n")
+    expect stored("mill-lane") == record(0, `{"loft":{"d":4}}`)
+  })
+}
+
+test "there's no warning of a repeat, a lost step, or one that's refused" with scenarios {
+  with_store(() => {
+    save("mill", 0, `{"a":1}`)
+    expect run_command("add-step 1 remove b --if-present --lost")
+      == printed("registered step 1: remove b, if present\n")
+    expect run_command("add-step 1 remove b --if-present")
+      == printed("step 1 was already registered: remove b, if present\n")
+
+    // The first record settles the warning either way, but the later ones still have to be seen.
+    write_file("survey-store/records/yard.json", record(2, `{}`))
+    expect run_command("add-step 2 remove {each("a", "b")} --if-present")
+      == steps_lost("yard", 2, 2)
+  })
+}
+
 test "any JSON value can be a default" with scenarios {
   value = each("null", "-1.50", `"né"`, `[]`, `{"b":1,"a":[true]}`)
   with_store(() => {

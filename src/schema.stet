@@ -9,7 +9,8 @@ pub type Schema { pub readonly steps: List<Step> }
 
 pub Schema is Json { is_saved = true }
 
-pub type Registration = added | already_there
+// A step is added in vain if it finds nothing to work on in the stored records.
+pub type Registration = added | added_in_vain | already_there
 
 pub type Refusal =
   | number_taken(number: StepNumber, by: Step)

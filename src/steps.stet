@@ -135,6 +135,36 @@ fn convert(edit value: Tree, conversion: Conversion, place: Str) {
   value = :number(converted)
 }
 
+// Whether the step would pass over every place in these fields, and so find nothing to work on.
+pub fn Step.passes_over(self, fields: Tree) -> Bool {
+  claim if result { @if_present and @is_idle(fields, @field.hops) }
+
+  // A default that's already set and a conversion of 0 change nothing either, but find their field.
+  claim if @if_present and @change is :rename(_) | :remove {
+    result == @is_idle(fields, @field.hops)
+  }
+
+  @if_present and @passes_over_below(fields, @field.hops)
+}
+
+fn Step.passes_over_below(self, value: Tree, hops: [Hop]) -> Bool {
+  require @if_present
+  claim if result { @is_idle(value, hops) }
+  claim if @change is :rename(_) | :remove { result == @is_idle(value, hops) }
+
+  match (hops.first(), value) {
+    (_, :null) => true
+    (some(:each_item), :list(items)) => items.all(item => @passes_over_below(item, hops[1..]))
+    (some(:member(name)), :object(_)) => {
+      is_field = hops.size == 1
+      if is_field and @change is :default(_) { return false }
+      member = value.get(name) else return true
+      (not is_field or @change is :convert(_)) and @passes_over_below(member, hops[1..])
+    }
+    else => false
+  }
+}
+
 fn wrong_kind(place: Str, expected: Str, value: Tree) -> Misfit {
   Misfit { place, reason: :wrong_kind(expected, describe(value)) }
 }
@@ -222,6 +252,11 @@ spec fn Step.member_fits(self, object: Tree, name: Str, below: [Hop]) -> Bool {
     :remove if below.is_empty() => true
     else => @fits(member, below)
   }
+}
+
+// Whether a value fits the step, and is already as the step would leave it.
+spec fn Step.is_idle(self, value: Tree, hops: [Hop]) -> Bool {
+  @fits(value, hops) and @keeps_the_rest(value, value, hops)
 }
 
 // Whether a misfit gives the first place that doesn't fit, at or below `place`, and what's wrong

@@ -73,3 +73,34 @@ test "convert doesn't guess a length" {
   expect outcome(convert, `{"a":1e9999}`)
     == "a has more than 1000 digits, or an exponent beyond that"
 }
+
+fn is_passed_over(field: Str, change: Change, fields: Str) -> Bool {
+  tree = Tree.read_json(fields) else panic("not JSON")
+  step(field, change, if_present: true).passes_over(tree)
+}
+
+test "every step passes over a missing or null holder, and an empty list has no places" {
+  change = each(Change.rename("b"), Change.default(:null), Change.remove, inches_to_mm)
+  fields = each(`{}`, `{"walls":null}`, `{"walls":[]}`, `{"walls":[null,null]}`)
+  expect is_passed_over("walls[].a", change, fields)
+}
+
+test "no step passes over its field, or a place that doesn't fit" {
+  change = each(Change.rename("b"), Change.default(:null), Change.remove, inches_to_mm)
+  fields = each(
+    `{"walls":[null,{"a":0}]}`,
+    `{"walls":[{"a":"4","b":1}]}`,
+    `{"walls":[null,4]}`,
+    `{"walls":{}}`,
+  )
+  expect not is_passed_over("walls[].a", change, fields)
+}
+
+test "only a default works on a missing field, and only a conversion passes over a null one" {
+  change = each(Change.rename("b"), Change.default(:null), Change.remove, inches_to_mm)
+  expect is_passed_over("a", change, `{}`) == (change is not :default(_))
+  expect is_passed_over("a", change, `{"a":null}`) == (change is :convert(_))
+}
+
+expect is_passed_over("a[]", inches_to_mm, each(`{"a":[]}`, `{"a":[null]}`))
+expect not is_passed_over("a[]", inches_to_mm, `{"a":[null,0]}`)

@@ -145,18 +145,30 @@ pub fn Store.add_step(
   claim if fails Refusal(_) { write_schema never called }
   claim if succeeds { write_schema returned _ }
 
-  if number == @schema.latest() + 1 and not is_lost { @check_unreached(number) }
+  is_new = number == @schema.latest() + 1
+  rehearsal: Rehearsal = if is_new and not is_lost { @rehearse(step) } else { :none_judged }
   registration = @schema.register(number, step)
   write_schema(@folder, @schema)
-  registration
+  if rehearsal is :passes_over_all { :added_in_vain } else { registration }
 }
 
-// A record that has been through a lost step would skip another with the same number.
-fn Store.check_unreached(self, number: StepNumber) {
+type Rehearsal = none_judged | passes_over_all | finds_work
+
+// Tries the next step on the records, and saves nothing. It fails if one has reached that number,
+// since that record has been through a lost step with the same number, and would skip this one.
+fn Store.rehearse(self, step: Step) -> Rehearsal {
+  number = @schema.latest() + 1
+  var found = Rehearsal.none_judged
   for id in @ids() {
     stored = @inspect(id) catch _ { continue }  // One bad file mustn't stop every new step.
     if stored.version >= number { fail Refusal.steps_lost(number, id, stored.version) }
+    if step.if_present and found is not :finds_work {
+      ready = @schema.upgrade(stored) catch _ { continue }
+      found = if step.passes_over(ready.fields) { :passes_over_all } else { :finds_work }
+    }
   }
+
+  found
 }
 
 // Fails if any record can't be inspected, since that one may have been through the step.

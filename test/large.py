@@ -39,5 +39,11 @@ assert [line for line in lines if " version 0 " not in line] == [
 run("add-step", str(STEPS + 1), "remove", "walls")
 run("withdraw-step", str(STEPS + 1))
 
+# To warn of this one, add-step has to take every record through all of its missing steps.
+misspelled = [PROGRAM, "add-step", str(STEPS + 1), "remove", "walls[].dpeth", "--if-present"]
+warning = subprocess.run(misspelled, capture_output=True, check=True).stderr.decode()
+assert warning.startswith("surveys: warning:") and warning.count("\n") == 1, warning
+run("withdraw-step", str(STEPS + 1))
+
 run("save", "estate", stdin=json.dumps(house(STEPS - 2, range(WALLS))).encode())
 assert json.loads(run("read", "estate")) == house(STEPS, range(WALLS))
