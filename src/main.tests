@@ -560,6 +560,25 @@ test "a new name has a dot in it only on purpose" with scenarios {
   })
 }
 
+test "a step is shown on one line, and keeps a name that has a control character" with scenarios {
+  control = each("\n", "\r", "\t", "\u{1b}", "\u{7f}", "\u{85}", "\u{2028}")
+  step = "rename 'a{control}b' 'c{control}' --if-present"
+  shown = "rename a\u{fffd}b to c\u{fffd}, if present"
+  with_store(() => {
+    save("barn", 0, `{}`)
+    expect run_command("add-step 1 {step}")
+      == CommandResult { stdout: "registered step 1: {shown}\n", stderr: warning(1, "a\u{fffd}b") }
+    expect run_command("add-step 1 {step}") == printed("step 1 was already registered: {shown}\n")
+    expect run_command("add-step 1 remove a")
+      == failed(1, "step 1 is already registered, as: {shown}")
+    expect run_command("steps") == printed("1: {shown}\n")
+
+    save("mill", 0, json.object().put("a{control}b", 1).finish())
+    expect run_command("read mill")
+      == printed(record(1, json.object().put("c{control}", 1).finish()))
+  })
+}
+
 // A terminal or a script in Latin-1 spells é as the one byte E9, and ö as F6.
 test "a step that isn't in UTF-8 is refused, and not garbled" with scenarios {
   step = each(
