@@ -41,6 +41,8 @@
 - A renamed or defaulted field goes at the end of its object.
 - `convert` takes a field that ends in `[]`, for a list of lengths. The other steps don't.
 - `add-step` refuses a name or a value that isn't UTF-8, as `save` does.
+- `steps`, `list` and `add-step` show each control character in a step as U+FFFD, and the step keeps
+  the real name. Other error messages spell one out, as in `\x0a`.
 - A step that renames a field to its own name, or converts a unit to itself, is refused.
 - `list` goes on past a record that can't be read, and exits with the highest code that `read` would
   give for any. It ignores files in records/ that aren't named as an id and `.json`.

@@ -152,7 +152,7 @@ fn input_record(file: Path?) -> records.Record {
 }
 
 fn add_step_reply(number: StepNumber, step: Step, registration: Registration) -> Reply {
-  registered = "registered step {number}: {step}\n"
+  registered = one_line("registered step {number}: {step}")
   match registration {
     :added => Reply { output: registered }
     :added_in_vain => Reply {
@@ -160,7 +160,7 @@ fn add_step_reply(number: StepNumber, step: Step, registration: Registration) ->
       warning: "step {number} finds no {step.field} to work on in any record. "
         + "If that's misspelled, run withdraw-step {number} before a record is read",
     }
-    :already_there => Reply { output: "step {number} was already registered: {step}\n" }
+    :already_there => Reply { output: one_line("step {number} was already registered: {step}") }
   }
 }
 
@@ -176,7 +176,7 @@ fn list(surveys: store.Store) -> Reply {
       }
     }
 
-    reply.output.add("{printf.replace_control_chars(line)}\n")
+    reply.output.add(one_line(line))
   }
 
   reply
@@ -225,9 +225,12 @@ fn as_typed(argument: Str) -> Text {
 
 fn step_lines(registered: Schema) -> Text {
   var lines = ""
-  for index, step in registered.steps { lines.add("{index + 1}: {step}\n") }
+  for index, step in registered.steps { lines.add(one_line("{index + 1}: {step}")) }
   lines
 }
+
+// A field's name may have a line break or another control character in it.
+fn one_line(text: Str) -> Text { "{printf.replace_control_chars(text)}\n" }
 
 fn exit_for(problem: store.Problem) -> Exit {
   match problem {
@@ -247,14 +250,14 @@ fn main() -> u8 {
   reply = run(folder, options.command) catch failure {
     return match failure {
       store.Problem(problem) => report(exit_for(problem), "{problem}")
-      schema.Refusal(refusal) => report(:refused, "{refusal}")
+      schema.Refusal(refusal) => report(:refused, printf.replace_control_chars("{refusal}"))
       BadInput(e) => report(:bad_input, e.reason)
       io.Error(e) => report(:storage, "{e}")
     }
   }
 
   if reply.warning is some(warning) {
-    Log.line("surveys: warning: {system.unquoted_line(warning)}")
+    Log.line("surveys: warning: {system.unquoted_line(printf.replace_control_chars(warning))}")
   }
 
   io.write_stdout(reply.output) catch e { return report(:storage, "the output was lost: {e}") }
