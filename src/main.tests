@@ -329,6 +329,16 @@ test "a default can't make a record too deep to read back" with scenarios {
   })
 }
 
+const too_deep = "the fields are nested over 100 levels deep"
+
+test "a record that's nested too deeply is refused, and says so" with scenarios {
+  with_store(() => {
+    expect run_command("save deep", input: record(0, `{"a":`.repeat(101) + "1" + "}".repeat(101)))
+      == failed(2, "that isn't a record: {too_deep}")
+    expect stored("deep") is none
+  })
+}
+
 test "a depth is converted once, however often it's read and saved again" with scenarios {
   with_store(() => {
     save("mill", 0, `{"depth":4}`)
