@@ -339,6 +339,37 @@ test "a record that's nested too deeply is refused, and says so" with scenarios 
   })
 }
 
+// Each `true` is a level that's an object, and each `false` a list. They repeat as often as needed.
+type Shape = List<Bool> where it.size > 0
+
+fn nested(shape: Shape, levels: Size) -> Text {
+  is_object = List.filled_by(levels, level => shape[level % shape.size])
+  is_object.map(it => if it { `{"a":` } else { "[" }).join("")
+    + "1"
+    + is_object.reversed().map(it => if it { "}" } else { "]" }).join("")
+}
+
+test "wherever JSON is read, too many levels are given as the reason" (shape: Shape)
+    with scenarios {
+  set_time_limit(120s)
+  levels = each(100, 101, 102, 10_002)
+  value = nested(shape, levels - 1)
+  text = record(0, "\{\"a\":{value}}")
+  with_store(() => {
+    saved = run_command("save deep", input: text)
+    write_file("survey-store/records/deep.json", text)
+    inspected = run_command("inspect deep")
+    added = run_command("add-step 1 default a '{value}'")
+    if levels <= 100 {
+      expect saved.exit_code == 0 and inspected == printed(text) and added.exit_code == 0
+    } else {
+      expect saved == failed(2, "that isn't a record: {too_deep}")
+      expect inspected == failed(4, "survey-store/records/deep.json is damaged: {too_deep}")
+      expect added == failed(2, "the value would be nested too deeply")
+    }
+  })
+}
+
 test "a depth is converted once, however often it's read and saved again" with scenarios {
   with_store(() => {
     save("mill", 0, `{"depth":4}`)
