@@ -30,7 +30,8 @@
 - `withdraw-step` is the only way to take a step back, and only the last one.
 - `save` replaces a record without asking, even with one at an older version. The last save wins.
 - `save` refuses JSON that repeats a name, has anything beside `version` and `fields`, or has fields
-  nested over 100 levels deep. A default that would nest deeper than that is refused as a step.
+  nested over 100 levels deep. A default that would nest deeper than that is refused as a step, and
+  a stored record that does is damaged. Each message gives the depth as its reason.
 - A record whose upgraded fields would take 1 GiB or more couldn't be read back. It's left as it
   was, and `read` and `list` report it as they do a misfit, with the version and not one step.
 - A number keeps its digits as they were written, until it's converted. A converted one has no

@@ -211,7 +211,11 @@ fn new_name(argument: Str) -> Name {
 
 fn parse_value(argument: Str) -> json.Tree {
   text = as_typed(argument)
-  json.decode_strict<json.Tree>(text) catch _ {
+  json.decode_strict<json.Tree>(text) catch e {
+    if e.cause is :invalid and records.is_deeper_than(records.max_levels, text) {
+      fail BadInput { reason: steps.value_too_deep }
+    }
+
     fail BadInput { reason: `the value has to be JSON, such as 0, false or '"unknown"'` }
   }
 }

@@ -24,7 +24,20 @@ fn is_id(text: Str) -> Bool {
 }
 
 // Reading is strict, since a repeated or unknown name would be lost when the record is next saved.
-pub fn parse(text: [u8]) -> Record { json.decode_strict<Record>(text) }
+pub fn parse(text: [u8]) -> Record {
+  json.decode_strict<Record>(text) catch e {
+    // The record itself is one more level.
+    if e.path != "fields" or not is_deeper_than(max_levels + 1, text) { fail e }
+    fail json.Error { path: "", reason: "the fields are nested over {max_levels} levels deep" }
+  }
+}
+
+// Of a Tree with too many levels, decoding only says that it isn't valid, so this parses it again.
+pub fn is_deeper_than(levels: Int, text: [u8]) -> Bool {
+  options = json.Options { max_depth: levels, allow_duplicates: true }
+  _ = json.parse_with(text, options) catch e { return e.cause is :too_deep }
+  false
+}
 
 // JSON is written whatever its size, but is only read within these limits.
 pub fn Record.is_readable(self) -> Bool { @fields.is_within(json.max_size, max_levels) }

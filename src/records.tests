@@ -18,5 +18,20 @@ test "anything that would need a guess, or would lose data, isn't a record" {
   expect parse(text) fails json.Error { .. }
 }
 
+test "depth is only blamed on fields that are too deep" {
+  deep = "[".repeat(200) + "]".repeat(200)
+  text = each(
+    "\{\"version\":{deep},\"fields\":\{}}",
+    "\{\"notes\":{deep},\"version\":0,\"fields\":\{}}",
+    `{"version":0,"fields":{"\ud83d":1}}`,
+  )
+  _ = parse(text) catch e {
+    expect not e.public_message().contains("nested")
+    return
+  }
+
+  panic("it was taken for a record")
+}
+
 expect is_id("12-Mill_Lane.2019") and is_id("a".repeat(250))
 expect not is_id(each("", ".hidden", "..", "a/b", "a b", "a".repeat(251)))

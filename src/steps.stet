@@ -48,6 +48,8 @@ pub Misfit is Shown {
   }
 }
 
+pub const value_too_deep = "the value would be nested too deeply"
+
 // Says why a change could never be made to a field.
 pub fn flaw(field: Field, change: Change) -> Str? {
   if change is :convert(conversion) {
@@ -57,7 +59,7 @@ pub fn flaw(field: Field, change: Change) -> Str? {
   some(:member(name)) = field.hops.last() else return "the field has to end in a name, not in []"
   match change {
     :rename(to) if to == name => "the field already has that name"
-    :default(value) if not can_be_stored(value, field) => "the value would be nested too deeply"
+    :default(value) if not can_be_stored(value, field) => value_too_deep
     else => none
   }
 }
