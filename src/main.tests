@@ -620,6 +620,16 @@ test "a step is shown on one line, and keeps a name that has a control character
   })
 }
 
+test "a step with a line break that's already in steps.json is shown on one line" with scenarios {
+  with_store(() => {
+    write_file(
+      "survey-store/steps.json",
+      `{"steps": [{"field": "a\nb", "change": "remove", "if_present": false}]}`,
+    )
+    expect run_command("steps") == printed("1: remove a\u{fffd}b\n")
+  })
+}
+
 // A terminal or a script in Latin-1 spells é as the one byte E9, and ö as F6.
 test "a step that isn't in UTF-8 is refused, and not garbled" with scenarios {
   step = each(

@@ -23,4 +23,9 @@ problem = "mill is left as it was: at version 1 it would be too large to read ba
 assert run("list") == (3, problem, "")
 assert run("read", "mill") == (3, "", f"surveys: {problem}")
 assert json.loads(run("inspect", "mill")[1]) == record
+
+# A later step could shrink the record again, so it's still judged for the warning.
+code, _, warning = run("add-step", "2", "remove", "walls[].ntoe", "--if-present")
+assert code == 0 and warning.startswith("surveys: warning:"), warning
+assert run("withdraw-step", "2")[0] == 0
 assert run("withdraw-step", "1")[0] == 0
