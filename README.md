@@ -105,9 +105,9 @@ Proved, for every input:
   the last, after it has inspected every record in the folder's listing and found that none has
   reached that step.
 - Without `--lost`, `add-step` only writes a new step after it has tried every record in the
-  folder's listing, and none that it could inspect has reached that number. It only says that steps
-  have been lost of a record that has. That this is the first in `list`'s order is only tested.
-  `add-step` never writes a record, and writes nothing if it refuses the number.
+  folder's listing, and none that it could inspect has reached that number. If it refuses because
+  steps were lost, the record that it names has reached it. That this is the first one in `list`'s
+  order is only tested. `add-step` never writes a record, and writes nothing if it refuses a number.
 - A step is only judged to find nothing in a record if the record fits it and would keep every
   value. A `rename` or a `remove` with `--if-present` is then always so judged. The rest of the
   warning is only tested: just what a `default` or a `convert` passes over, and which records count.
@@ -128,5 +128,5 @@ Only tested:
   proofs are about one run, so "never twice" from one run to the next also rests on this.
 - The command line, what's printed and the exit codes, and that a sound command isn't refused. That
   includes what `list` says of each record.
-- Generated histories of every command but `init`, against a plain model, and a store of 50,000
-  records.
+- Generated histories of every command but `init`, with older copies of steps.json put back,
+  against a plain model. A script tries a store of 50,000 records.
