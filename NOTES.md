@@ -1,9 +1,10 @@
 # Notes
 
 ## Open questions
-- **Should a record that can't be opened hold up `add-step` after all?** The ticket says no, so it
-  doesn't. But its file may be sound, and only out of reach for now. If it's the one record that has
-  been through a lost step, the loss goes unnoticed. So rule 7 leaves it out, like a damaged one.
+- **Should `steps` and `add-step` print a control character in OLD or NEW as it is?** Values are to
+  be printed as `inspect` prints them, which leaves a few unescaped, such as U+0085 and U+2028. But
+  these two commands show each one as U+FFFD, to keep a step on one line, and they still do.
+  `values`, `add-remedy` and `withdraw-remedy` print the value exactly.
 
 ## Rules that must always hold
 1. Whenever the program is killed, each record is still readable, under one version, with the
@@ -13,13 +14,18 @@
 3. A record that doesn't fit a step is left exactly as it was, without even the earlier steps that
    it did fit, and I'm told which step and why.
 4. No value is guessed or lost. A step changes only the field that it names, never overwrites
-   another, and doesn't round unless it was asked to.
+   another, and doesn't round unless it was asked to. A value is only exchanged for another where
+   a `replace` step or a remedy names both.
 5. Records that nobody reads stay as they are.
 6. A step can't change while any record in the store has been through it, and trying a
    registration again never registers the step twice.
 7. Without `--lost`, no new step is given a number that a stored record has already been through,
    unless that record is damaged or can't be opened.
 8. `add-step` never changes a record, and a refused one changes nothing.
+9. A remedy never changes the upgrade of a record that fits without it.
+10. `replace` changes only matching values in its field, each once.
+11. `values`, `add-remedy` and `withdraw-remedy` never change a record, and change nothing at all
+    when they refuse.
 
 ## Other rules
 - An id is 1 to 250 ASCII letters, digits, `-`, `_` or `.`, and doesn't begin with `.`. It's a file's
@@ -40,10 +46,22 @@
 - A null field is a value: a default leaves it, a rename moves it, and it doesn't fit a conversion.
   With `--if-present`, a step passes over a null length, and a null in place of an object or a list.
 - A renamed or defaulted field goes at the end of its object.
-- `convert` takes a field that ends in `[]`, for a list of lengths. The other steps don't.
-- `add-step` refuses a name or a value that isn't UTF-8, as `save` does.
-- `steps`, `list` and `add-step` show each control character in a step as U+FFFD, and the step keeps
-  the real name. Other error messages spell one out, as in `\x0a`.
+- `convert`, `replace` and `values` take a field that ends in `[]`. The other steps don't.
+- An OLD of null matches a null field or item. It doesn't match a missing one, or a null in place of
+  the object or the list that would hold it.
+- `-0` matches `0`. Texts are matched once their JSON escapes are read, so `"\u0041"` matches `"A"`.
+- A `replace` step only counts as repeated if it has the same pairs in the same order, with their
+  numbers spelled the same. An OLD may match its own NEW, so `4 4` respells `4.0`.
+- `withdraw-remedy` takes any OLD that matches, and prints the remedy as it was first given.
+- `values` counts a null, a list or an object as a value. It skips a place whose holder is of the
+  wrong kind, and still counts the rest of that record.
+- `values` leaves out a record that would be too large at the latest version, as `read` refuses it.
+  With `--before` its size doesn't matter, since the next step could shrink it again.
+- To `values --before`, `add-remedy` and `withdraw-remedy`, an N below 1 is a step that isn't there,
+  so they exit with 1.
+- Every command refuses a name or a value that isn't UTF-8.
+- `steps`, `list` and `add-step` show each control character in a step or a remedy as U+FFFD, and
+  the real one is kept. Other error messages spell one out, as in `\x0a`.
 - A step that renames a field to its own name, or converts a unit to itself, is refused.
 - `list` goes on past a record that can't be read, and exits with the highest code that `read` would
   give for any. It ignores files in records/ that aren't named as an id and `.json`.
