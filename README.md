@@ -41,6 +41,7 @@ Each takes `--store DIR`, which is `survey-store` by default.
 | `read ID` | Upgrades a record to the latest version, saves it and prints it |
 | `inspect ID` | Prints a record as it's stored, and changes nothing |
 | `list` | Shows each record's version and any step that it doesn't fit, and changes nothing |
+| `values FIELD [--before N]` | Counts the values that a field holds, and changes nothing |
 | `add-step N STEP` | Registers the next step. Repeating the same command is harmless |
 | `withdraw-step N` | Takes back the last step, if no stored record has been through it |
 | `steps` | Lists the steps |
@@ -67,6 +68,13 @@ back, and 4 for a damaged file or a disk error.
 a backslash before a `.`, `[`, `]` or `\` that's part of a name. With `--if-present`, a step passes
 over a place where the field or its object is missing, such as a house with no loft. With
 `--round PLACES`, a conversion rounds to that many decimal places, with halves going away from zero.
+
+## What surveyors typed
+`values FIELD` prints `COUNT VALUE` for each value that the field holds, counting places and skipping
+those that lack it. The commonest comes first, ties go by the value's bytes, and `4` and `4.0` get a
+line each. It takes each record as it would be at the latest version, or with `--before N` just
+before step N. If any are damaged, can't be opened, can't get that far or are already further, it
+ends with `records left out: COUNT`, and still exits with 0.
 
 ## Files and crashes
 A store holds `steps.json` and a `records/ID.json` for each record. A record's version and fields

@@ -30,9 +30,14 @@ type Command =
   | read(id: Id)  // upgrade a record to the latest version, save it and print it
   | inspect(id: Id)  // print a record as it's stored, and change nothing
   | list  // show each record's version and any step that it doesn't fit, and change nothing
+  | values(field: Text, Stage)  // count the values that a field holds, and change nothing
   | add_step(number: StepNumber, NewStep)  // register the next schema step
   | withdraw_step(number: StepNumber)  // take back the last step, if no record has been through it
   | steps  // list the registered steps
+
+data Stage {
+  before: Int?,  // take each record as it would be just before step N, not at the latest version
+}
 
 data NewStep {
   if_present: Bool,  // pass over a record or an item that doesn't have the field
@@ -51,6 +56,7 @@ data Rounding {
 }
 
 Options is cli.Cli { store as "--store DIR", command as "COMMAND" }
+Stage is cli.Cli { before as "--before N" }
 NewStep is cli.Cli { kind as "COMMAND" }
 Rounding is cli.Cli { round as "--round PLACES" }
 
@@ -126,6 +132,10 @@ fn run(folder: Path, command: Command) -> Reply {
     :read(id) => store.open(folder).read(id).line()
     :inspect(id) => store.open(folder).inspect(id).line()
     :list => return list(store.open(folder))
+    :values(argument, stage) => {
+      field = parse_field(argument)
+      store.open(folder).values(field, stage.before).lines()
+    }
     :add_step(number, described) => {
       step = described.step()
       return add_step_reply(number, step, store.open(folder).add_step(number, step, described.lost))

@@ -32,6 +32,8 @@ fn stored(id: Str) -> Text? { read_file("survey-store/records/{id}.json") }
 
 fn printed(stdout: Str) -> CommandResult { CommandResult { stdout } }
 
+fn printed_lines(lines: [Str]) -> CommandResult { printed(lines.join("\n") + "\n") }
+
 fn failed(exit_code: Int, message: Str) -> CommandResult {
   CommandResult { exit_code, stderr: "surveys: {message}\n" }
 }
@@ -445,6 +447,53 @@ test "a mistaken step can be withdrawn, until a record has been through it" with
   })
 }
 
+test "values counts places, with the commonest first and ties by their bytes" with scenarios {
+  with_store(() => {
+    expect run_command("values a") == printed("")
+    save("barn", 0, `{"walls":[{"a":4.0},{"a":10},{"a":null},{},null,7,{"a":4},{"a":null}]}`)
+    save("flat", 0, `{"walls":{"a":1}}`)
+    save("mill", 0, `{"walls":[{"a":"4"},{"a":{"b": [1]}},{"a":[4,4]}]}`)
+    save("yard", 0, `{}`)
+    expect run_command("values 'walls[].a'")
+      == printed_lines(["2 null", `1 "4"`, "1 10", "1 4", "1 4.0", "1 [4,4]", `1 {"b":[1]}`])
+    expect run_command("values 'walls[].a[]'") == printed("2 4\n")
+    expect run_command("values walls.0") == printed("")
+    expect run_command("values a..b")
+      == failed(2, "'a..b' must be a field, such as depth, loft.depth or walls[].depth")
+  })
+}
+
+test "values leaves out the records that it can't take to that step, and saves none"
+    with scenarios {
+  with_store(() => {
+    add_steps(["rename d depth", "convert depth inch mm"])
+    save("old", 0, `{"d":1}`)
+    save("stuck", 1, `{"depth":"6"}`)
+    save("new", 2, `{"depth":25.4}`)
+    write_file("survey-store/records/ahead.json", record(3, `{"depth":3}`))
+    write_file("survey-store/records/cut-short.json", `{"version":0,"fie`)
+    write_file("survey-store/records/folder.json/inside", "")
+    expect run_command("values depth") == printed_lines(["2 25.4", "records left out: 4"])
+    expect run_command("values depth --before 2")
+      == printed_lines([`1 "6"`, "1 1", "records left out: 4"])
+    expect run_command("values depth --before 1") == printed("records left out: 5\n")
+    for number in [3, 0, -1, Int.min_value()] {
+      expect run_command("values depth --before {number}") == failed(1, "there's no step {number}")
+    }
+
+    expect stored("old") == record(0, `{"d":1}`)
+  })
+}
+
+test "values prints any value as inspect does" (sample: json.Sample) with scenarios {
+  value = each(sample.tree(), json.Tree.text("\n\u{7f}\u{85}\u{2028}"))
+  with_store(() => {
+    save("mill", 0, json.object().put("a", value).finish())
+    shown = run_command("values a").stdout.trim_prefix("1 ").trim_suffix("\n")
+    expect run_command("inspect mill") == printed(record(0, "\{\"a\":{shown}}"))
+  })
+}
+
 // Runs a test on a store whose one record is two steps behind. Either step would show if it were
 // applied twice.
 fn with_old_record(scene: fn()) {
@@ -717,6 +766,7 @@ type Event =
   | read(House)
   | inspect(House)
   | list
+  | values(Draft, aimed_at: House, before_step: u8?)
 
 type Withdrawn = last | last_but_one | next
 
@@ -743,8 +793,13 @@ fn Expected.save(edit self, house: House, steps_behind: u8, fields: Map<Key, Ske
 }
 
 fn Expected.add_step(edit self, draft: Draft, aimed_at: House, is_lost: Bool = false) {
-  was = @houses.get(aimed_at) else ModelRecord { version: 0, fields: :object(Map()) }
-  @register(draft.aimed_at(was.upgraded(@steps).fields catch _ { was.fields }), is_lost)
+  @register(draft.aimed_at(@target(aimed_at, @steps)), is_lost)
+}
+
+// Returns the fields to aim at, which are a house's after these steps if it fits them.
+fn Expected.target(self, house: House, steps: [ModelStep]) -> model.Value {
+  was = @houses.get(house) else ModelRecord { version: 0, fields: :object(Map()) }
+  was.upgraded(steps).fields catch _ { was.fields }
 }
 
 fn Expected.register(edit self, step: ModelStep, is_lost: Bool) {
@@ -847,6 +902,18 @@ fn Expected.list(self) {
   expect run_command("list") == listed
 }
 
+fn Expected.values(self, draft: Draft, aimed_at: House, before_step: u8?) {
+  version = if before_step is some(which) { which % (@steps.size + 1) } else { @steps.size }
+  option = if before_step is none { "" } else { "--before {version + 1}" }
+  step = draft.aimed_at(@target(aimed_at, @steps[..version]))
+  expect run_command("values '{step.field()}' {option}")
+    == if before_step is not none and version == @steps.size {
+      failed(1, "there's no step {version + 1}")
+    } else {
+      printed(model.value_lines(step.path, @steps[..version], @houses.values()))
+    }
+}
+
 fn Expected.check_steps(self) {
   var lines = ""
   for index, step in @steps { lines.add("{index + 1}: {step.described()}\n") }
@@ -886,6 +953,7 @@ fn check_history(events: [Event]) {
         :read(house) => expected.read(house)
         :inspect(house) => expected.inspect(house)
         :list => expected.list()
+        :values(draft, aimed_at, before_step) => expected.values(draft, aimed_at, before_step)
       }
 
       expected.check_steps()

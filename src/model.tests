@@ -218,3 +218,23 @@ pub fn ModelRecord.upgraded(self, steps: [ModelStep]) -> ModelRecord {
 
   ModelRecord { version: steps.size, fields }
 }
+
+// What `values` prints, of the records as they'd be after `steps`.
+pub fn value_lines(path: [Turn], steps: [ModelStep], records: [ModelRecord]) -> Text {
+  reached = records
+    .filter(record => record.version <= steps.size)
+    .filter_map(record => some(record.upgraded(steps)) catch _ { none })
+  found = reached
+    .flat_map(record => places(record.fields, path))
+    .filter_map(place => if place is :holds(value) { some(value.json()) } else { none })
+
+  var lines = List<Text>()
+  for count in reverse 1..=found.size {
+    for value in found.sorted() {
+      if found.count(other => other == value) == count { lines.push_unique("{count} {value}\n") }
+    }
+  }
+
+  left_out = records.size - reached.size
+  lines.join("") + if left_out > 0 { "records left out: {left_out}\n" } else { "" }
+}

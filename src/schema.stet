@@ -16,6 +16,7 @@ pub type Refusal =
   | number_taken(number: StepNumber, by: Step)
   | out_of_order(number: StepNumber, next: StepNumber)
   | steps_lost(number: StepNumber, id: Id, version: Version)
+  | no_step(number: Int)
   | not_last(number: StepNumber, latest: Version)
   | in_use(number: StepNumber)
 
@@ -27,7 +28,7 @@ pub Refusal is Shown {
       :steps_lost(number, id, version) =>
         "{id} is already at version {version}, so steps have been lost. "
           + "If this is the very step that was number {number}, add it with --lost"
-      :not_last(number, latest) if number > latest => "there's no step {number}"
+      :no_step(number) => "there's no step {number}"
       :not_last(_, latest) => "only the last step, which is {latest}, can be withdrawn"
       :in_use(number) => "step {number} has to stay, since a record has been through it"
     }
@@ -44,6 +45,15 @@ pub Stuck is Shown {
 pub fn Schema.empty() -> Schema { Schema { steps: [] } }
 
 pub fn Schema.latest(self) -> Version { @steps.size }
+
+// Returns the schema as it would be if it stopped just short of one of its steps.
+pub fn Schema.short_of(self, number: Int) -> Schema {
+  claim succeeds == (1 <= number <= @steps.size)
+  claim if succeeds { identical(result.steps[..], @steps[..number - 1]) }
+
+  if not (1 <= number <= @latest()) { fail Refusal.no_step(number) }
+  Schema { steps: @steps[..number - 1] }
+}
 
 // The caller gives the number, so that a registration which may have been cut off can be repeated
 // without adding the step again.
@@ -76,6 +86,7 @@ pub fn Schema.withdraw(edit self, number: StepNumber, versions: [Version]) {
     every version in versions { version <= @steps.size }
   }
 
+  if number > @latest() { fail Refusal.no_step(number) }
   if number != @latest() { fail Refusal.not_last(number, @latest()) }
   if versions.any(version => version >= number) { fail Refusal.in_use(number) }
   @steps.truncate(number - 1)

@@ -7,9 +7,11 @@
 // and there's nothing to recover.
 import io
 import json
+import ./fields { Field }
 import ./records { Id, Record, Version }
 import ./schema { Refusal, Registration, Schema, StepNumber, Stuck }
 import ./steps { Step }
+import ./tallies { Tally }
 
 pub type Problem =
   | not_a_store(folder: Text)
@@ -265,6 +267,29 @@ pub fn Store.status(self, id: Id) -> Status {
   stored = @inspect(id) catch problem { return :unreadable(problem) }
   _ = @upgrade(id, stored) catch problem { return :unreadable(problem) }
   :readable(stored.version)
+}
+
+// Counts what a field would hold at the latest version, or just before a step, and saves nothing.
+pub fn Store.values(self, field: Field, before_step: Int?) -> Tally {
+  schema = if before_step is some(number) { @schema.short_of(number) } else { @schema }
+  var tally = Tally.new()
+  for id in @ids() {
+    // A record's size only matters at the latest version, since it never rests short of that.
+    if @preview(id, schema) is some(record) and (before_step is not none or record.is_readable()) {
+      tally.count(record.fields, field.hops)
+    } else {
+      tally.leave_out_record()
+    }
+  }
+
+  tally
+}
+
+// Returns a record as it would be after the schema's last step, or none if it can't be had there.
+fn Store.preview(self, id: Id, schema: Schema) -> Record? {
+  stored = @inspect(id) catch _ { return none }
+  if stored.version > schema.latest() { return none }
+  schema.upgrade(stored) catch _ { return none }
 }
 
 fn Store.upgrade(self, id: Id, stored: Record) -> Record {

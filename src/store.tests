@@ -2,7 +2,7 @@
 // which a command line couldn't easily spell, and open it afresh for each call.
 import json { Number, Sample, Tree }
 import system { FakeDisk }
-import ./fields { Field, Hop, Name }
+import ./fields { Hop, Name }
 import ./lengths { Conversion }
 import ./steps { Change }
 
