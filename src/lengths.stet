@@ -103,6 +103,9 @@ fn parse(number: Number) -> Amount? {
   Amount { units: units.mul(power_of_ten(-places)), places: 0 }
 }
 
+// Returns the same text for any two numbers of the same value, or none for one beyond `max_digits`.
+pub fn plain_spelling(number: Number) -> Text? { parse(number)?.text() }
+
 fn Amount.number(self) -> Number? { Number.of(@text()) }
 
 // Writes the amount with no exponent and no trailing zeros.
