@@ -63,6 +63,7 @@ back, and 4 for a damaged file or a disk error.
 | `default FIELD JSON` | Sets a field where it's missing | the object that would hold it is missing |
 | `remove FIELD` | Drops a field | the field is missing |
 | `convert FIELD FROM TO` | Converts among `mm`, `cm`, `m`, `inch` and `foot` | it's missing or not a number, or the result would need rounding |
+| `replace FIELD OLD NEW [OLD NEW ...]` | Changes each value that matches an OLD to its NEW | the field is missing |
 
 `loft.depth` is a field of an object, and `walls[].depth` is that field in each item of a list. Put
 a backslash before a `.`, `[`, `]` or `\` that's part of a name. With `--if-present`, a step passes
@@ -75,6 +76,13 @@ those that lack it. The commonest comes first, ties go by the value's bytes, and
 line each. It takes each record as it would be at the latest version, or with `--before N` just
 before step N. If any are damaged, can't be opened, can't get that far or are already further, it
 ends with `records left out: COUNT`, and still exits with 0.
+
+OLD and NEW are each a JSON text, number, `true`, `false` or `null`. Texts match exactly. Numbers
+match by value, so `4` matches `4.0` and `40e-1`, but never `"4"`. A number beyond a conversion's
+limits matches only its own spelling.
+
+A `replace` step changes a value once at most, so `1 2 2 1` swaps two codes, and no two of its OLDs
+may match. It never passes over a field that's there, even a null one.
 
 ## Files and crashes
 A store holds `steps.json` and a `records/ID.json` for each record. A record's version and fields

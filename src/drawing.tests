@@ -1,6 +1,6 @@
 // The values and steps that tests draw for the model. Left to chance, a step would hardly ever fit
 // a record, so lists tend to hold one kind of thing, and a step is aimed at a record's own fields.
-import ./model { Action, Key, Measure, ModelStep, RoundTo, Turn, Value }
+import ./model { Action, Key, Measure, ModelStep, RoundTo, Swap, Turn, Value }
 
 pub table Atom | json: Str {
   null         | "null"
@@ -35,12 +35,38 @@ pub fn Sketch.value(self) -> Value {
   }
 }
 
+// An OLD or a NEW. It's often one of the values that a record holds, perhaps with another zero.
+pub type Operand = held(u8) | respelled(u8) | whole(u8) | atom(Atom)
+
+fn Operand.value(self, held: [Value]) -> Value {
+  match self {
+    :whole(n) => :number("{n}")
+    :atom(atom) => :atom(atom.json)
+    :held(pick) | :respelled(pick) if held.is_empty() => :number("-{pick}")
+    :held(pick) => held[pick % held.size]
+    :respelled(pick) => match held[pick % held.size] {
+      :number(digits) => :number(if digits.has('.') { "{digits}0" } else { "{digits}.0" })
+      other => other
+    }
+  }
+}
+
+pub data SwapDraft { was: Operand, now: Operand }
+
+pub fn SwapDraft.aimed_at(self, fields: Value, path: List<Turn>) -> Swap {
+  held = places_in(fields, []).filter(place => place.0 == path).map(place => place.1)
+  Swap { was: @was.value(held), now: @now.value(held) }
+}
+
+pub type SwapDrafts = List<SwapDraft> where it.size <= 3
+
 pub type Intent =
   | rename(Key)
   | default(Key, Sketch)
   | remove
   | convert_length(Measure, Measure, RoundTo?)
   | convert_anything(Measure, Measure)
+  | replace(SwapDrafts)
 
 // `pick` chooses among the record's fields, and now and then `overshoot` goes a turn past that one.
 pub data Draft { intent: Intent, pick: u8, overshoot: Turn?, if_present: Bool }
@@ -49,6 +75,7 @@ pub fn Draft.aimed_at(self, fields: Value) -> ModelStep {
   targets = places_in(fields, []).filter(((path, value)) => match @intent {
     :default(_, _) => value is :object(_)
     :convert_length(_, _, _) => value is :number(_)
+    :replace(_) => value.is_scalar()
     else => not path.is_empty()
   })
 
@@ -64,6 +91,7 @@ pub fn Draft.aimed_at(self, fields: Value) -> ModelStep {
     :remove => :remove
     :convert_length(from, to, round) => :convert(from, to, round)
     :convert_anything(from, to) => :convert(from, to, none)
+    :replace(swaps) => :replace(swaps.map(draft => draft.aimed_at(fields, path)))
   }
 
   ModelStep { path, action, if_present: @if_present }

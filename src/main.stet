@@ -7,6 +7,7 @@ import system
 import ./fields { Field, Name }
 import ./lengths { Conversion, Places, Unit }
 import ./records { Id }
+import ./replacements { Pair, Replacements, Scalar }
 import ./schema { Registration, Schema, StepNumber }
 import ./steps { Change, Step }
 import ./store
@@ -50,6 +51,8 @@ type StepKind =
   | default(field: Text, value: Text)  // set a field, where it's missing, to a JSON value
   | remove(field: Text)  // drop a field
   | convert(field: Text, from: Unit, to: Unit, Rounding)  // change a length's unit
+  // change each OLD value to the NEW that follows it
+  | replace(field: Text, old_and_new: List<Text>)
 
 data Rounding {
   round: Places?,  // round to this many decimal places; without it, a result has to be exact
@@ -199,6 +202,7 @@ fn NewStep.step(self) -> Step {
     :remove(field) => (field, Change.remove)
     :convert(field, from, to, rounding) =>
       (field, Change.convert(Conversion { from, to, round: rounding.round }))
+    :replace(field, old_and_new) => (field, Change.replace(parse_replacements(old_and_new)))
   }
 
   field = parse_field(argument)
@@ -228,6 +232,26 @@ fn parse_value(argument: Str) -> json.Tree {
 
     fail BadInput { reason: `the value has to be JSON, such as 0, false or '"unknown"'` }
   }
+}
+
+fn parse_replacements(arguments: [Text]) -> Replacements {
+  pairs = arguments.chunks(2).map(chunk => {
+    [from, to] = chunk else fail BadInput { reason: "each old value needs a new one after it" }
+    parse_pair(from, to)
+  })
+
+  Replacements.from_pairs(pairs) else fail BadInput { reason: "two of the old values match" }
+}
+
+fn parse_pair(from: Str, to: Str) -> Pair {
+  Pair { from: parse_scalar(from), to: parse_scalar(to) }
+}
+
+fn parse_scalar(argument: Str) -> Scalar {
+  text = as_typed(argument)
+  reason = `each value has to be a JSON text, such as '"cav"', or a number, true, false or null`
+  value = json.decode_strict<json.Tree>(text) catch _ { fail BadInput { reason } }
+  Scalar.of(value) else fail BadInput { reason }
 }
 
 // An argument arrives with private-use characters in place of any bytes that aren't UTF-8. That

@@ -494,6 +494,39 @@ test "values prints any value as inspect does" (sample: json.Sample) with scenar
   })
 }
 
+test "a replace step swaps two codes once, however often it's added or read" with scenarios {
+  step = `replace 'a[]' 1 2 2 1 -1 null '"cav"' '"cavity"' true -2.50e1`
+  shown = `replace a[]: 1 with 2, 2 with 1, -1 with null, "cav" with "cavity", true with -2.50e1`
+  with_store(() => {
+    save("mill", 0, `{"a":[1,2,-1.0,"cav","Cav",true,false]}`)
+    expect run_command("add-step 1 {step}") == printed("registered step 1: {shown}\n")
+    for _ in 0..2 {
+      expect run_command("read mill")
+        == printed(record(1, `{"a":[2,1,null,"cavity","Cav",-2.50e1,false]}`))
+      expect run_command("add-step 1 {step}") == printed("step 1 was already registered: {shown}\n")
+    }
+
+    expect run_command("add-step 1 {step.replace("1 2 2 1", each("2 1 1 2", "1.0 2 2 1"))}")
+      == failed(1, "step 1 is already registered, as: {shown}")
+  })
+}
+
+test "a replace step needs whole pairs of single values, with no two OLDs alike" with scenarios {
+  (values, reason) = each(
+    ("", "there are no values to replace"),
+    ("1", "each old value needs a new one after it"),
+    ("1 2 3", "each old value needs a new one after it"),
+    ("4 1 5 1 40e-1 1", "two of the old values match"),
+    ("cav 1", model.not_scalar),
+    ("'[]' 1", model.not_scalar),
+    (`1 '{}'`, model.not_scalar),
+  )
+  with_store(() => {
+    expect run_command("add-step 1 replace a {values}") == failed(2, reason)
+    expect run_command("steps") == printed("")
+  })
+}
+
 // Runs a test on a store whose one record is two steps behind. Either step would show if it were
 // applied twice.
 fn with_old_record(scene: fn()) {
@@ -713,6 +746,8 @@ table Blank     | step: Str               | before: Str      | after: Str {
   default_field | "default x* 1"          | `{}`             | `{"x*":1}`
   default_value | `default a '{"*":"*"}'` | `{}`             | `{"a":{"*":"*"}}`
   removed_field | "remove x*"             | `{"x*":1}`       | `{}`
+  old_value     | `replace a '"*"' 1`     | `{"a":"*"}`      | `{"a":1}`
+  new_value     | `replace a 1 '"*"'`     | `{"a":1}`        | `{"a":"*"}`
   length        | "convert x*.a inch mm"  | `{"x*":{"a":1}}` | `{"x*":{"a":25.4}}`
 }
 

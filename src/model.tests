@@ -38,9 +38,42 @@ fn Value.described(self) -> Text {
   }
 }
 
+// The model's numbers have no exponents, and are well within a conversion's limits.
+pub fn Value.matches(self, other: Value) -> Bool {
+  if self is :number(a) and other is :number(b) {
+    shortest(a) == shortest(b)
+  } else {
+    self == other
+  }
+}
+
+fn shortest(number: Str) -> Text {
+  if number.has('.') and (number.ends_with("0") or number.ends_with(".")) {
+    return shortest(number[..number.size - 1])
+  }
+
+  if number == "-0" { "0" } else { number }
+}
+
+pub fn Value.is_scalar(self) -> Bool { self is :number(_) | :atom(_) }
+
+pub const not_scalar =
+  `each value has to be a JSON text, such as '"cav"', or a number, true, false or null`
+
+pub data Swap { was: Value, now: Value }
+
+pub fn Swap.arguments(self) -> Text { "'{@was.json()}' '{@now.json()}'" }
+
 pub type Turn = into(Key) | each_item
 pub type RoundTo = Int where 0 <= it <= 3
-pub type Action = rename(Key) | default(Value) | remove | convert(Measure, Measure, RoundTo?)
+
+pub type Action =
+  | rename(Key)
+  | default(Value)
+  | remove
+  | convert(Measure, Measure, RoundTo?)
+  | replace(List<Swap>)
+
 pub data ModelStep { path: List<Turn>, action: Action, if_present: Bool }
 
 pub fn ModelStep.field(self) -> Text {
@@ -55,6 +88,7 @@ pub fn ModelStep.arguments(self) -> Text {
     :convert(from, to, none) => "convert '{@field()}' {from.name} {to.name}"
     :convert(from, to, some(places)) =>
       "convert '{@field()}' {from.name} {to.name} --round {places}"
+    :replace(swaps) => "replace '{@field()}' " + swaps.map(it => it.arguments()).join(" ")
   }
 
   if @if_present { "{words} --if-present" } else { words }
@@ -70,6 +104,8 @@ pub fn ModelStep.described(self) -> Text {
       some(1) => ", rounded to 1 place"
       some(places) => ", rounded to {places} places"
     }
+    :replace(swaps) =>
+      "replace {@field()}: " + swaps.map(it => "{it.was.json()} with {it.now.json()}").join(", ")
   }
 
   if @if_present { "{words}, if present" } else { words }
@@ -79,16 +115,28 @@ pub fn ModelStep.described(self) -> Text {
 pub fn ModelStep.objection(self) -> Text? {
   match (@action, @path.last()) {
     (:convert(from, to, _), _) => if from == to { "the two units are the same" } else { none }
+    (:replace(swaps), _) => objection_to(swaps)
     (_, some(:each_item)) => "the field has to end in a name, not in []"
     (:rename(to), some(:into(key))) if key == to => "the field already has that name"
     else => none
   }
 }
 
+fn objection_to(swaps: [Swap]) -> Text? {
+  if swaps.is_empty() { return "there are no values to replace" }
+  if not swaps.all(it => it.was.is_scalar() and it.now.is_scalar()) { return not_scalar }
+  is_ambiguous = swaps.any(a => swaps.count(b => a.was.matches(b.was)) > 1)
+  if is_ambiguous { "two of the old values match" } else { none }
+}
+
 data Complaint { text: Text }
 
 // Returns what the step makes of a value. `place` has a dot before each name, even the first.
 fn ModelStep.changed(self, value: Value, path: [Turn], place: Str) -> Value {
+  if path.is_empty() and @action is :replace(swaps) {
+    return swaps.first_where(it => it.was.matches(value))?.now else value
+  }
+
   if @if_present and value == :atom("null") { return value }
   match (path.first(), value) {
     (some(:each_item), :list(items)) =>
@@ -119,7 +167,7 @@ fn ModelStep.changed_members(
     if not members.has(key) { members[key] = value }
   } else if not members.has(key) {
     if not @if_present { fail Complaint { text: "{place} is missing" } }
-  } else if not below.is_empty() or @action is :convert(_, _, _) {
+  } else if not below.is_empty() or @action is :convert(_, _, _) | :replace(_) {
     members[key] = @changed(members[key], below, place)
   } else {
     if @action is :rename(to) {

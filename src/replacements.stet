@@ -78,3 +78,9 @@ pub fn Replacements.push(edit self, pair: Pair) {
   @positions[meaning(pair.from)] = @pairs.size
   @pairs.push(pair)
 }
+
+// Whether `after` is the NEW of the pair whose OLD matches `before`, or is `before` if none does.
+pub spec fn Replacements.gives(self, before: Tree, after: Tree) -> Bool {
+  (any pair in @pairs { matches(pair.from, before) and after == pair.to })
+    or (after == before and every pair in @pairs { not matches(pair.from, before) })
+}

@@ -3,8 +3,14 @@ import json { Json, Tree }
 import ./fields { Field, Hop, Name, member_place, place_of_member }
 import ./lengths { Conversion }
 import ./records { max_levels }
+import ./replacements { Replacements }
 
-pub type Change = rename(to: Name) | default(value: Tree) | remove | convert(Conversion)
+pub type Change =
+  | rename(to: Name)
+  | default(value: Tree)
+  | remove
+  | convert(Conversion)
+  | replace(Replacements)
 
 // With `if_present`, the step passes over a place where the field is missing, or where what would
 // hold it is missing or null. A conversion then passes over a null length too.
@@ -30,6 +36,10 @@ pub Step is Shown {
       :default(value) => "default {@field} to {value.json()}"
       :remove => "remove {@field}"
       :convert(conversion) => "convert {@field} {conversion}"
+      :replace(replacements) => {
+        pairs = replacements.pairs.map(pair => "{pair.from.json()} with {pair.to.json()}")
+        "replace {@field}: {pairs.join(", ")}"
+      }
     }
 
     if @if_present { "{action}, if present" } else { action }
@@ -54,6 +64,10 @@ pub const value_too_deep = "the value would be nested too deeply"
 pub fn flaw(field: Field, change: Change) -> Str? {
   if change is :convert(conversion) {
     return if conversion.from == conversion.to { "the two units are the same" } else { none }
+  }
+
+  if change is :replace(replacements) {
+    return if replacements.pairs.is_empty() { "there are no values to replace" } else { none }
   }
 
   some(:member(name)) = field.hops.last() else return "the field has to end in a name, not in []"
@@ -83,6 +97,11 @@ fn Step.apply_below(self, edit value: Tree, place: Str, hops: [Hop]) {
   claim if succeeds { @keeps_the_rest(old value, value, hops) }
   claim succeeds == @fits(old value, hops)
   claim if fails misfit { @is_first_misfit(misfit, old value, place, hops) }
+
+  if hops.is_empty() and @change is :replace(replacements) {
+    if replacements.find(value) is some(pair) { value = pair.to }
+    return
+  }
 
   if @if_present and value is :null { return }
   hop = hops.first() else {
@@ -141,7 +160,7 @@ fn convert(edit value: Tree, conversion: Conversion, place: Str) {
 pub fn Step.passes_over(self, fields: Tree) -> Bool {
   claim if result { @if_present and @is_idle(fields, @field.hops) }
 
-  // A default that's already set and a conversion of 0 change nothing either, but find their field.
+  // The other steps can find their field and change nothing, as a conversion of 0 does.
   claim if @if_present and @change is :rename(_) | :remove {
     result == @is_idle(fields, @field.hops)
   }
@@ -155,7 +174,8 @@ fn Step.passes_over_below(self, value: Tree, hops: [Hop]) -> Bool {
   claim if @change is :rename(_) | :remove { result == @is_idle(value, hops) }
 
   match (hops.first(), value) {
-    (_, :null) => true
+    (none, :null) => @change is :convert(_)
+    (some(_), :null) => true
     (some(:each_item), :list(items)) => items.all(item => @passes_over_below(item, hops[1..]))
     (some(:member(name)), :object(_)) => {
       is_field = hops.size == 1
@@ -184,6 +204,10 @@ fn describe(value: Tree) -> Text {
 // held is still there.
 spec fn Step.keeps_the_rest(self, before: Tree, after: Tree, hops: [Hop]) -> Bool {
   decreases (hops.size, 0)
+
+  if hops.is_empty() and @change is :replace(replacements) {
+    return replacements.gives(before, after)
+  }
 
   if before is :null { return after is :null }
   hop = hops.first() else return @is_converted(before, after)
@@ -233,6 +257,7 @@ spec fn Step.keeps_other_members(self, before: Tree, after: Tree, name: Str, bel
 spec fn Step.fits(self, value: Tree, hops: [Hop]) -> Bool {
   decreases (hops.size, 0)
 
+  if hops.is_empty() and @change is :replace(_) { return true }
   if value is :null { return @if_present }
   match hops.first() {
     some(:member(name)) => value is :object(_) and @member_fits(value, name, hops[1..])

@@ -1,11 +1,14 @@
+import ./replacements { Pair }
+
+fn tree(text: Str) -> Tree { Tree.read_json(text) else panic("not JSON") }
+
 fn step(field: Str, change: Change, if_present: Bool = false) -> Step {
   Step { field: Field.read(field) else panic("not a field"), change, if_present }
 }
 
 // Returns the fields after the step, or why they don't fit it.
 fn outcome(step: Step, fields: Str) -> Text {
-  tree = Tree.read_json(fields) else panic("not JSON")
-  step.apply(tree).json() catch misfit { "{misfit}" }
+  step.apply(tree(fields)).json() catch misfit { "{misfit}" }
 }
 
 test "rename moves a value, whatever it is" {
@@ -75,8 +78,7 @@ test "convert doesn't guess a length" {
 }
 
 fn is_passed_over(field: Str, change: Change, fields: Str) -> Bool {
-  tree = Tree.read_json(fields) else panic("not JSON")
-  step(field, change, if_present: true).passes_over(tree)
+  step(field, change, if_present: true).passes_over(tree(fields))
 }
 
 test "every step passes over a missing or null holder, and an empty list has no places" {
@@ -104,3 +106,35 @@ test "only a default works on a missing field, and only a conversion passes over
 
 expect is_passed_over("a[]", inches_to_mm, each(`{"a":[]}`, `{"a":[null]}`))
 expect not is_passed_over("a[]", inches_to_mm, `{"a":[null,0]}`)
+
+// Reads values that are typed as on the command line, as in `1 2 2 1`.
+fn pairs(typed: Str) -> Replacements {
+  given = typed.words().list().chunks(2).map(it => Pair { from: tree(it[0]), to: tree(it[1]) })
+  Replacements.from_pairs(given) else panic("two OLDs match")
+}
+
+test "replace changes each matching value once, where it stands" {
+  expect outcome(step("a", :replace(pairs("1 2 2 3"))), `{"a":1.0,"b":1}`) == `{"a":2,"b":1}`
+  expect outcome(step("a[]", :replace(pairs("1 2 2 1"))), `{"a":[1,20e-1,"1",3.0,[1],{"a":1}]}`)
+    == `{"a":[2,1,"1",3.0,[1],{"a":1}]}`
+}
+
+test "to replace, a null field is a value, but a null holder isn't" {
+  if_present = each(false, true)
+  expect outcome(step("a", :replace(pairs("1 2")), if_present), `{"a":null}`) == `{"a":null}`
+
+  change = Change.replace(pairs("null 0"))
+  expect outcome(step("a", change, if_present), `{"a":null}`) == `{"a":0}`
+  expect outcome(step("a[]", change, if_present), `{"a":[null]}`) == `{"a":[0]}`
+  expect outcome(step("a[]", change, if_present), `{"a":null}`)
+    == if if_present { `{"a":null}` } else { "a is null, not a list" }
+  expect outcome(step("a", change, if_present), `{}`)
+    == if if_present { `{}` } else { "a is missing" }
+}
+
+test "replace never passes over a field that's there, whether or not it matches" {
+  change = Change.replace(pairs("1 2"))
+  expect not is_passed_over("a", change, each(`{"a":null}`, `{"a":3}`, `{"a":[]}`))
+  expect not is_passed_over("a[]", change, each(`{"a":[null]}`, `{"a":[3]}`))
+  expect is_passed_over("a[]", change, each(`{}`, `{"a":null}`, `{"a":[]}`))
+}

@@ -4,6 +4,7 @@ import json { Number, Sample, Tree }
 import system { FakeDisk }
 import ./fields { Hop, Name }
 import ./lengths { Conversion }
+import ./replacements { Pair, Replacements, Scalar }
 import ./steps { Change }
 
 with Fs, Disk, FileInfo, FileControl = FakeDisk.new()
@@ -44,8 +45,26 @@ test "any record that's saved reads back the same" (id: Id, members: List<(Text,
 }
 
 // A generated Tree never has a number or an object, so a default's value is drawn as a Sample.
-type DrawnChange = rename(Name) | default(Sample) | remove | convert(Conversion)
+type DrawnChange =
+  | rename(Name)
+  | default(Sample)
+  | remove
+  | convert(Conversion)
+  | replace(List<(Sample, Sample)>)
+
 data DrawnStep { first: Name, rest: List<Hop>, change: DrawnChange, if_present: Bool }
+
+// Keeps as many of the pairs as can go together.
+fn usable_pairs(drawn: [(Sample, Sample)]) -> Replacements {
+  var usable = Replacements.empty()
+  for (first, second) in drawn {
+    from = Scalar.of(first.tree()) else continue
+    to = Scalar.of(second.tree()) else continue
+    if usable.find(from) is none { usable.push(Pair { from, to }) }
+  }
+
+  usable
+}
 
 test "any steps that are registered read back the same" (drawn_steps: List<DrawnStep>) {
   init(store)
@@ -57,6 +76,7 @@ test "any steps that are registered read back the same" (drawn_steps: List<Drawn
       :default(sample) => :default(sample.tree())
       :remove => :remove
       :convert(conversion) => :convert(conversion)
+      :replace(pairs) => :replace(usable_pairs(pairs))
     }
 
     if steps.flaw(field, change) is not none { continue }
