@@ -1,7 +1,7 @@
 // The registered steps, in order. Step n takes a record from version n - 1 to version n.
 import json { Json }
 import ./records { Id, Record, Version }
-import ./steps { Misfit, Step }
+import ./steps { Misfit, Step, no_remedies }
 
 pub type StepNumber = Int where it >= 1
 
@@ -98,7 +98,7 @@ pub fn Schema.upgrade(self, record: Record) -> Record {
 
   // Each step that's applied is the next one that the record is missing, and is given what the one
   // before it returned.
-  claim before Step.apply(step, given) {
+  claim before Step.apply(step, given, _) {
     done = Step.apply.calls.size
     record.version + done < @steps.size
       and identical(step, @steps[record.version + done])
@@ -126,7 +126,9 @@ pub fn Schema.upgrade(self, record: Record) -> Record {
   var fields = record.fields
   for index in record.version..@steps.size {
     step = @steps[index]
-    fields = step.apply(fields) catch misfit { fail Stuck { number: index + 1, step, misfit } }
+    fields = step.apply(fields, no_remedies) catch misfit {
+      fail Stuck { number: index + 1, step, misfit }
+    }
   }
 
   Record { version: @latest(), fields }

@@ -58,6 +58,7 @@ pub Misfit is Shown {
   }
 }
 
+pub const no_remedies = Replacements.empty()
 pub const value_too_deep = "the value would be nested too deeply"
 
 // Says why a change could never be made to a field.
@@ -82,51 +83,64 @@ fn can_be_stored(value: Tree, field: Field) -> Bool {
   field.hops.size <= max_levels and value.is_within(json.max_size, max_levels - field.hops.size)
 }
 
-// Returns the fields as they are after this step, or fails with the first Misfit.
-pub fn Step.apply(self, take fields: Tree) -> Tree {
-  claim if succeeds { @keeps_the_rest(old fields, result, @field.hops) }
-  claim succeeds == @fits(old fields, @field.hops)
-  claim if fails misfit { @is_first_misfit(misfit, old fields, "", @field.hops) }
+// Returns the fields as they are after this step, or fails with the first Misfit. Where a
+// conversion finds a length that doesn't fit, it goes on with the NEW of a remedy that matches it.
+pub fn Step.apply(self, take fields: Tree, remedies: Replacements) -> Tree {
+  claim if succeeds { @keeps_the_rest(old fields, result, @field.hops, remedies) }
+  claim succeeds == @fits(old fields, @field.hops, remedies)
+  claim if fails misfit {
+    @is_first_misfit(misfit, old fields, "", @field.hops, remedies)
+  }
 
-  @apply_below(edit fields, "", @field.hops)
+  @apply_below(edit fields, "", @field.hops, remedies)
   fields
 }
 
 // Follows the remaining hops down from `value`, which is at `place`.
-fn Step.apply_below(self, edit value: Tree, place: Str, hops: [Hop]) {
-  claim if succeeds { @keeps_the_rest(old value, value, hops) }
-  claim succeeds == @fits(old value, hops)
-  claim if fails misfit { @is_first_misfit(misfit, old value, place, hops) }
+fn Step.apply_below(self, edit value: Tree, place: Str, hops: [Hop], remedies: Replacements) {
+  claim if succeeds { @keeps_the_rest(old value, value, hops, remedies) }
+  claim succeeds == @fits(old value, hops, remedies)
+  claim if fails misfit { @is_first_misfit(misfit, old value, place, hops, remedies) }
 
   if hops.is_empty() and @change is :replace(replacements) {
     if replacements.find(value) is some(pair) { value = pair.to }
     return
   }
 
+  hop = hops.first() else return @convert_with_remedies(edit value, place, remedies)
   if @if_present and value is :null { return }
-  hop = hops.first() else {
-    :convert(conversion) = @change else panic("every other change is made to the field's object")
-    return convert(edit value, conversion, place)
-  }
-
   match hop {
     :each_item => {
       :list(items) = edit value else fail wrong_kind(place, "a list", value)
-      for index, edit item in items { @apply_below(edit item, "{place}[{index}]", hops[1..]) }
+      for index, edit item in items {
+        @apply_below(edit item, "{place}[{index}]", hops[1..], remedies)
+      }
     }
     :member(name) => {
       if value is not :object(_) { fail wrong_kind(place, "an object", value) }
-      @apply_to_member(edit value, name, member_place(place, name), hops[1..])
+      @apply_to_member(edit value, name, member_place(place, name), hops[1..], remedies)
     }
   }
 }
 
 // `place` is the member's, and `below` leads on from it to the field.
-fn Step.apply_to_member(self, edit object: Tree, name: Str, place: Str, below: [Hop]) {
+fn Step.apply_to_member(
+  self,
+  edit object: Tree,
+  name: Str,
+  place: Str,
+  below: [Hop],
+  remedies: Replacements,
+) {
   require object is :object(_)
-  claim if succeeds { @keeps_other_members(old object, object, name, below) }
-  claim succeeds == @member_fits(old object, name, below)
-  claim if fails misfit { @is_member_misfit(misfit, old object, name, place, below) }
+  claim if succeeds {
+    @keeps_other_members(old object, object, name, below, remedies)
+  }
+
+  claim succeeds == @member_fits(old object, name, below, remedies)
+  claim if fails misfit {
+    @is_member_misfit(misfit, old object, name, place, below, remedies)
+  }
 
   is_field = below.is_empty()
   match @change {
@@ -134,7 +148,7 @@ fn Step.apply_to_member(self, edit object: Tree, name: Str, place: Str, below: [
     _ if object.get(name) is none => if not @if_present { fail Misfit { place, reason: :missing } }
     :rename(to) if is_field => rename(edit object, name, to, place)
     :remove if is_field => _ = object.remove(name)
-    else => _ = object.edit_at([name], inner => @apply_below(edit inner, place, below))
+    else => _ = object.edit_at([name], inner => @apply_below(edit inner, place, below, remedies))
   }
 }
 
@@ -144,7 +158,26 @@ fn rename(edit object: Tree, name: Str, to: Name, place: Str) {
   _ = object.put(to, value)
 }
 
-fn convert(edit value: Tree, conversion: Conversion, place: Str) {
+// A remedy is only looked for once the stored length has failed.
+fn Step.convert_with_remedies(self, edit value: Tree, place: Str, remedies: Replacements) {
+  @convert(edit value, place) catch misfit {
+    value = remedies.find(value)?.to else fail misfit
+    @convert(edit value, place)
+  }
+}
+
+// Whether a value fits this conversion as a length, with no remedy.
+pub fn Step.accepts(self, take value: Tree) -> Bool {
+  require @change is :convert(_)
+  claim result == @length_fits(old value)
+
+  @convert(edit value, "") catch _ { return false }
+  true
+}
+
+fn Step.convert(self, edit value: Tree, place: Str) {
+  :convert(conversion) = @change else panic("only a conversion reaches a length")
+  if @if_present and value is :null { return }
   :number(length) = value else fail wrong_kind(place, "a number", value)
   converted = conversion.apply(length) catch refusal {
     match refusal {
@@ -202,25 +235,48 @@ fn describe(value: Tree) -> Text {
 
 // Whether the field at the end of `hops` has changed as the step says, and all else that the value
 // held is still there.
-spec fn Step.keeps_the_rest(self, before: Tree, after: Tree, hops: [Hop]) -> Bool {
+spec fn Step.keeps_the_rest(
+  self,
+  before: Tree,
+  after: Tree,
+  hops: [Hop],
+  remedies: Replacements,
+) -> Bool {
   decreases (hops.size, 0)
 
   if hops.is_empty() and @change is :replace(replacements) {
     return replacements.gives(before, after)
   }
 
+  hop = hops.first() else return @is_converted(@remedied(before, remedies), after)
   if before is :null { return after is :null }
-  hop = hops.first() else return @is_converted(before, after)
   match hop {
-    :member(name) => @keeps_other_members(before, after, name, hops[1..])
+    :member(name) => @keeps_other_members(before, after, name, hops[1..], remedies)
     :each_item => before is :list(was)
       and after is :list(now)
       and was.size == now.size
-      and every i in 0..was.size { @keeps_the_rest(was[i], now[i], hops[1..]) }
+      and every i in 0..was.size { @keeps_the_rest(was[i], now[i], hops[1..], remedies) }
   }
 }
 
+// What a conversion takes a stored length as.
+spec fn Step.remedied(self, stored: Tree, remedies: Replacements) -> Tree {
+  if not @length_fits(stored) and remedies.find(stored) is some(remedy) {
+    remedy.to
+  } else {
+    stored
+  }
+}
+
+pub spec fn Step.length_fits(self, value: Tree) -> Bool {
+  if value is :null { return @if_present }
+  value is :number(length)
+    and @change is :convert(conversion)
+    and conversion.refusal(length) is none
+}
+
 spec fn Step.is_converted(self, before: Tree, after: Tree) -> Bool {
+  if before is :null { return after is :null }
   @change is :convert(conversion)
     and before is :number(was)
     and after is :number(now)
@@ -228,7 +284,14 @@ spec fn Step.is_converted(self, before: Tree, after: Tree) -> Bool {
 }
 
 // The same of an object, where the way to the field goes through its member `name`.
-spec fn Step.keeps_other_members(self, before: Tree, after: Tree, name: Str, below: [Hop]) -> Bool {
+spec fn Step.keeps_other_members(
+  self,
+  before: Tree,
+  after: Tree,
+  name: Str,
+  below: [Hop],
+  remedies: Replacements,
+) -> Bool {
   decreases (below.size, 1)
 
   was = before.member_named(name)
@@ -249,27 +312,32 @@ spec fn Step.keeps_other_members(self, before: Tree, after: Tree, name: Str, bel
       :rename(to) if below.is_empty() =>
         now is none and before.member_named(to) is none and after.member_named(to) == was
       :remove if below.is_empty() => now is none
-      else => was is some(inner) and now is some(changed) and @keeps_the_rest(inner, changed, below)
+      else => was is some(inner)
+        and now is some(changed)
+        and @keeps_the_rest(inner, changed, below, remedies)
     }
 }
 
 // Whether a value has all that the step needs, on the way along `hops` and at their end.
-spec fn Step.fits(self, value: Tree, hops: [Hop]) -> Bool {
+spec fn Step.fits(self, value: Tree, hops: [Hop], remedies: Replacements) -> Bool {
   decreases (hops.size, 0)
 
-  if hops.is_empty() and @change is :replace(_) { return true }
+  hop = hops.first() else return @change is :replace(_) or @length_fits(@remedied(value, remedies))
   if value is :null { return @if_present }
-  match hops.first() {
-    some(:member(name)) => value is :object(_) and @member_fits(value, name, hops[1..])
-    some(:each_item) => value is :list(items)
-      and every i in 0..items.size { @fits(items[i], hops[1..]) }
-    none => value is :number(length)
-      and @change is :convert(conversion)
-      and conversion.refusal(length) is none
+  match hop {
+    :member(name) => value is :object(_) and @member_fits(value, name, hops[1..], remedies)
+    :each_item => value is :list(items)
+      and every i in 0..items.size { @fits(items[i], hops[1..], remedies) }
   }
 }
 
-spec fn Step.member_fits(self, object: Tree, name: Str, below: [Hop]) -> Bool {
+spec fn Step.member_fits(
+  self,
+  object: Tree,
+  name: Str,
+  below: [Hop],
+  remedies: Replacements,
+) -> Bool {
   decreases (below.size, 1)
 
   if below.is_empty() and @change is :default(_) { return true }
@@ -277,27 +345,35 @@ spec fn Step.member_fits(self, object: Tree, name: Str, below: [Hop]) -> Bool {
   match @change {
     :rename(to) if below.is_empty() => object.member_named(to) is none
     :remove if below.is_empty() => true
-    else => @fits(member, below)
+    else => @fits(member, below, remedies)
   }
 }
 
 // Whether a value fits the step, and is already as the step would leave it.
 spec fn Step.is_idle(self, value: Tree, hops: [Hop]) -> Bool {
-  @fits(value, hops) and @keeps_the_rest(value, value, hops)
+  @fits(value, hops, no_remedies) and @keeps_the_rest(value, value, hops, no_remedies)
 }
 
 // Whether a misfit gives the first place that doesn't fit, at or below `place`, and what's wrong
 // there.
-spec fn Step.is_first_misfit(self, misfit: Misfit, value: Tree, place: [u8], hops: [Hop]) -> Bool {
+spec fn Step.is_first_misfit(
+  self,
+  misfit: Misfit,
+  value: Tree,
+  place: [u8],
+  hops: [Hop],
+  remedies: Replacements,
+) -> Bool {
   decreases (hops.size, 0)
 
-  match (hops.first(), value) {
+  taken = if hops.is_empty() { @remedied(value, remedies) } else { value }
+  match (hops.first(), taken) {
     (some(:member(name)), :object(_)) =>
-      @is_member_misfit(misfit, value, name, place_of_member(place, name), hops[1..])
+      @is_member_misfit(misfit, value, name, place_of_member(place, name), hops[1..], remedies)
     (some(:each_item), :list(items)) => any i in 0..items.size {
-      (every earlier in 0..i { @fits(items[earlier], hops[1..]) })
-        and not @fits(items[i], hops[1..])
-        and @is_first_misfit(misfit, items[i], place + "[{i}]", hops[1..])
+      (every earlier in 0..i { @fits(items[earlier], hops[1..], remedies) })
+        and not @fits(items[i], hops[1..], remedies)
+        and @is_first_misfit(misfit, items[i], place + "[{i}]", hops[1..], remedies)
     }
     (none, :number(length)) => misfit.place == place
       and @change is :convert(conversion)
@@ -308,7 +384,7 @@ spec fn Step.is_first_misfit(self, misfit: Misfit, value: Tree, place: [u8], hop
       }
     (some(:member(_)), _) => misfit.is_wrong_kind(place, "an object", value)
     (some(:each_item), _) => misfit.is_wrong_kind(place, "a list", value)
-    (none, _) => misfit.is_wrong_kind(place, "a number", value)
+    (none, _) => misfit.is_wrong_kind(place, "a number", taken)
   }
 }
 
@@ -319,6 +395,7 @@ spec fn Step.is_member_misfit(
   name: Str,
   place: [u8],
   below: [Hop],
+  remedies: Replacements,
 ) -> Bool {
   decreases (below.size, 1)
 
@@ -326,7 +403,7 @@ spec fn Step.is_member_misfit(
   if below.is_empty() and @change is :rename(to) {
     misfit.place == place and misfit.reason is :name_taken(taken) and taken == to
   } else {
-    @is_first_misfit(misfit, member, place, below)
+    @is_first_misfit(misfit, member, place, below, remedies)
   }
 }
 

@@ -7,8 +7,8 @@ fn step(field: Str, change: Change, if_present: Bool = false) -> Step {
 }
 
 // Returns the fields after the step, or why they don't fit it.
-fn outcome(step: Step, fields: Str) -> Text {
-  step.apply(tree(fields)).json() catch misfit { "{misfit}" }
+fn outcome(step: Step, fields: Str, remedies: Str = "") -> Text {
+  step.apply(tree(fields), pairs(remedies)).json() catch misfit { "{misfit}" }
 }
 
 test "rename moves a value, whatever it is" {
@@ -137,4 +137,32 @@ test "replace never passes over a field that's there, whether or not it matches"
   expect not is_passed_over("a", change, each(`{"a":null}`, `{"a":3}`, `{"a":[]}`))
   expect not is_passed_over("a[]", change, each(`{"a":[null]}`, `{"a":[3]}`))
   expect is_passed_over("a[]", change, each(`{}`, `{"a":null}`, `{"a":[]}`))
+}
+
+const mm_to_inches = Change.convert(Conversion { from: :mm, to: :inch })
+
+test "a remedy stands in for a length that doesn't fit, whatever is wrong with it" {
+  remedies = `"25.4" 25.4 100 101.6 1e9999 0 null 254 true 2.54`
+  expect outcome(step("a[]", mm_to_inches), `{"a":["25.4",1e2,1e9999,null,true,127]}`, remedies)
+    == `{"a":[1,4,0,10,0.1,5]}`
+  expect outcome(step("a", mm_to_inches, if_present: true), `{"a":"none"}`, `"none" null`)
+    == `{"a":null}`
+}
+
+test "a remedy is only for a length, and not for a missing one or what would hold one" {
+  convert = step("a[].b", inches_to_mm)
+  remedies = `"none" 0 null 0`
+  expect outcome(convert, `{"a":"none"}`, remedies) == `a is the text "none", not a list`
+  expect outcome(convert, `{"a":[null]}`, remedies) == "a[0] is null, not an object"
+  expect outcome(convert, `{"a":[{"b":null},{}]}`, remedies) == "a[1].b is missing"
+  expect outcome(convert, `{"a":[{"b":"none"},{"b":"None"}]}`, remedies)
+    == `a[1].b is the text "None", not a number`
+}
+
+// Only a steps.json that was edited by hand could have these remedies.
+test "a remedy never touches a length that fits, and never leads to another" {
+  expect outcome(step("a", inches_to_mm), `{"a":1}`, "1 2") == `{"a":25.4}`
+  expect outcome(step("a", inches_to_mm, if_present: true), `{"a":null}`, "null 2") == `{"a":null}`
+  expect outcome(step("a", inches_to_mm), `{"a":"x"}`, `"x" "y" "y" 1`)
+    == `a is the text "y", not a number`
 }
