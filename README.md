@@ -44,7 +44,8 @@ Each takes `--store DIR`, which is `survey-store` by default.
 | `values FIELD [--before N]` | Counts the values that a field holds, and changes nothing |
 | `add-step N STEP` | Registers the next step. Repeating the same command is harmless |
 | `withdraw-step N` | Takes back the last step, if no stored record has been through it |
-| `steps` | Lists the steps |
+| `add-remedy N OLD NEW` | Has conversion N take a length that doesn't fit as another |
+| `steps` | Lists the steps, each with its remedies, oldest first |
 
 Run `list` after `add-step` to see what the step would trip over, while it can still be withdrawn.
 A misspelled field in a step with `--if-present` fits every record, so `add-step` itself warns, on
@@ -83,6 +84,24 @@ limits matches only its own spelling.
 
 A `replace` step changes a value once at most, so `1 2 2 1` swaps two codes, and no two of its OLDs
 may match. It never passes over a field that's there, even a null one.
+
+`add-remedy N OLD NEW` frees the records that are stuck at conversion N, even if others have been
+through it. Where that step finds a length that doesn't fit and matches OLD, it goes on as if NEW
+were stored there, so NEW is in the old unit. It's refused if OLD already fits, if NEW doesn't, or
+if OLD already has another NEW. So null is a good NEW only with `--if-present`. A repeat is harmless.
+
+```console
+$ surveys values loft.depth --before 1
+1 "thin"
+records left out: 1
+$ surveys add-remedy 1 '"thin"' 1
+step 1 now takes "thin" as 1
+$ surveys read old-barn
+{"version":3,"fields":{"loft":{"depth_mm":25.4}}}
+```
+
+`read`, `list`, `values` and the warning of `add-step` all apply remedies. A remedy is like mending
+by hand, and isn't part of its step. Repeating the `add-step` keeps it, and `withdraw-step` drops it.
 
 ## Files and crashes
 A store holds `steps.json` and a `records/ID.json` for each record. A record's version and fields

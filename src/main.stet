@@ -8,7 +8,7 @@ import ./fields { Field, Name }
 import ./lengths { Conversion, Places, Unit }
 import ./records { Id }
 import ./replacements { Pair, Replacements, Scalar }
-import ./schema { Registration, Schema, StepNumber }
+import ./schema { Registration, Schema, StepNumber, describe_remedy }
 import ./steps { Change, Step }
 import ./store
 
@@ -34,7 +34,8 @@ type Command =
   | values(field: Text, Stage)  // count the values that a field holds, and change nothing
   | add_step(number: StepNumber, NewStep)  // register the next schema step
   | withdraw_step(number: StepNumber)  // take back the last step, if no record has been through it
-  | steps  // list the registered steps
+  | add_remedy(number: Int, old: Text, new: Text)  // have a conversion take OLD as NEW
+  | steps  // list the registered steps and their remedies
 
 data Stage {
   before: Int?,  // take each record as it would be just before step N, not at the latest version
@@ -51,8 +52,7 @@ type StepKind =
   | default(field: Text, value: Text)  // set a field, where it's missing, to a JSON value
   | remove(field: Text)  // drop a field
   | convert(field: Text, from: Unit, to: Unit, Rounding)  // change a length's unit
-  // change each OLD value to the NEW that follows it
-  | replace(field: Text, old_and_new: List<Text>)
+  | replace(field: Text, old_and_new: List<Text>)  // change each OLD value to the NEW after it
 
 data Rounding {
   round: Places?,  // round to this many decimal places; without it, a result has to be exact
@@ -94,11 +94,12 @@ fn run(folder: Path, command: Command) -> Reply {
     command is :read(_) or last input_record returned record
   }
 
-  // Only these three write the steps, each by way of the function that checks its change.
+  // Only these write the steps, each by way of the function that checks its change.
   claim never uses store.write_schema except [
     store.init,
     store.Store.add_step,
     store.Store.withdraw_step,
+    store.Store.add_remedy,
   ]
   claim before store.init(at) { command is :init and at == folder }
   claim before store.Store.add_step(_, number, step, is_lost) {
@@ -112,12 +113,17 @@ fn run(folder: Path, command: Command) -> Reply {
     command is :withdraw_step(named) and number == named
   }
 
+  claim before store.Store.add_remedy(_, number, _) {
+    command is :add_remedy(named, _, _) and number == named
+  }
+
   // A command that succeeds has made its change, and `read` replies with what the store returned.
   claim if succeeds {
     match command {
       :read(id) => last store.Store.read(id: id) returned record and result.output == record.line()
       :save(_, _) => store.Store.write_record returned _
       :add_step(_, _) | :withdraw_step(_) => store.write_schema returned _
+      :add_remedy(_, _, _) => store.Store.add_remedy returned _
       else => true
     }
   }
@@ -146,6 +152,11 @@ fn run(folder: Path, command: Command) -> Reply {
     :withdraw_step(number) => {
       store.open(folder).withdraw_step(number)
       "withdrew step {number}\n"
+    }
+    :add_remedy(number, from, to) => {
+      given = parse_pair(from, to)
+      remedy = store.open(folder).add_remedy(number, given)
+      "step {number} now {describe_remedy(remedy)}\n"
     }
     :steps => step_lines(store.open(folder).schema)
   }
@@ -263,7 +274,13 @@ fn as_typed(argument: Str) -> Text {
 
 fn step_lines(registered: Schema) -> Text {
   var lines = ""
-  for index, step in registered.steps { lines.add(one_line("{index + 1}: {step}")) }
+  for index, step in registered.steps {
+    lines.add(one_line("{index + 1}: {step}"))
+    for remedy in registered.remedies_for(index + 1).pairs {
+      lines.add(one_line("  {describe_remedy(remedy)}"))
+    }
+  }
+
   lines
 }
 

@@ -28,6 +28,10 @@ fn add_steps(steps: [Str]) {
   }
 }
 
+fn add_remedies(remedies: [Str]) {
+  for remedy in remedies { expect run_command("add-remedy {remedy}").exit_code == 0 }
+}
+
 fn stored(id: Str) -> Text? { read_file("survey-store/records/{id}.json") }
 
 fn printed(stdout: Str) -> CommandResult { CommandResult { stdout } }
@@ -524,6 +528,78 @@ test "a replace step needs whole pairs of single values, with no two OLDs alike"
   with_store(() => {
     expect run_command("add-step 1 replace a {values}") == failed(2, reason)
     expect run_command("steps") == printed("")
+  })
+}
+
+test "a remedy frees a stuck record, for every command that upgrades one" with scenarios {
+  with_store(() => {
+    add_steps(["convert depth inch mm"])
+    save("barn", 0, `{"depth":"6","loft":1}`)
+    save("mill", 1, `{"depth":"6"}`)
+    expect run_command("read barn").exit_code == 3
+    expect run_command(`add-remedy 1 '"6"' 6`) == printed_lines([`step 1 now takes "6" as 6`])
+
+    expect run_command("list")
+      == printed_lines(["barn is at version 0 of 1", "mill is at version 1 of 1"])
+    expect run_command("add-step 2 remove loft --if-present")
+      == printed("registered step 2: remove loft, if present\n")
+    expect run_command("values depth {each("", "--before 2")}")
+      == printed_lines([`1 "6"`, "1 152.4"])
+    expect stored("barn") == record(0, `{"depth":"6","loft":1}`)
+    expect run_command("read barn") == printed(record(2, `{"depth":152.4}`))
+  })
+}
+
+// Saving this again would lay it out differently.
+const remedied_steps = `{"steps": [{"field": "a", "change": "remove"},`
+  + `{"field": "b", "change": {"convert": {"from": "mm", "to": "inch"}}},`
+  + `{"field": "c", "change": {"convert": {"from": "mm", "to": "cm"}}, "if_present": true}],`
+  + `"remedies": [[2, [{"from": -1, "to": 0}]]]}`
+
+test "a remedy that's refused or repeated changes nothing" with scenarios {
+  (remedy, reply) = each(
+    ("2 -1.0 0e3", printed("step 2 now takes -1 as 0\n")),
+    ("2 -10e-1 254", failed(1, "step 2 already takes -1 as 0")),
+    ("0 true 0", failed(1, "there's no step 0")),
+    ("4 true 0", failed(1, "there's no step 4")),
+    ("1 true 0", failed(1, "step 1 isn't a conversion")),
+    ("2 254 0", failed(1, "254 already fits step 2")),
+    ("3 null 0", failed(1, "null already fits step 3")),
+    ("2 true null", failed(1, "null doesn't fit step 2 either")),
+    ("2 true 100", failed(1, "100 doesn't fit step 2 either")),
+    ("3 true 1e1001", failed(1, "1e1001 doesn't fit step 3 either")),
+    (`3 true '"6"'`, failed(1, `"6" doesn't fit step 3 either`)),
+    ("2 none 0", failed(2, model.not_scalar)),
+    ("4 true '[0]'", failed(2, model.not_scalar)),
+  )
+  with_store(() => {
+    write_file("survey-store/steps.json", remedied_steps)
+    expect run_command("add-remedy {remedy}") == reply
+    expect read_file("survey-store/steps.json") == remedied_steps
+  })
+}
+
+test "remedies outlast a repeat of their step, and are withdrawn with it" with scenarios {
+  conversions: List<Str> = ["convert a inch mm", "convert b inch mm"]
+  first = "1: convert a from inch to mm\n  takes null as 0\n  takes false as 1\n"
+  second = "2: convert b from inch to mm\n"
+  with_store(() => {
+    add_steps(conversions)
+    add_remedies(["1 null 0", "2 null 2", "1 false 1"])
+    add_steps(conversions)
+    expect run_command("steps") == printed(first + second + "  takes null as 2\n")
+
+    expect run_command("withdraw-step 2").exit_code == 0
+    add_steps(conversions)
+    expect run_command("steps") == printed(first + second)
+  })
+}
+
+test "a steps.json is damaged if it has a remedy that isn't a conversion's" with scenarios {
+  with_store(() => {
+    write_file("survey-store/steps.json", remedied_steps.replace("[[2", each("[[0", "[[1", "[[4")))
+    expect run_command("steps")
+      == failed(4, `survey-store/steps.json is damaged: breaks a rule on "steps" and "remedies"`)
   })
 }
 

@@ -1,13 +1,25 @@
 // The registered steps, in order. Step n takes a record from version n - 1 to version n.
-import json { Json }
+import json { Json, Tree }
 import ./records { Id, Record, Version }
+import ./replacements { Pair, Replacements, matches }
 import ./steps { Misfit, Step, no_remedies }
 
 pub type StepNumber = Int where it >= 1
 
-pub type Schema { pub readonly steps: List<Step> }
+// Remedies are kept apart from their steps, since they may change when a step no longer can.
+pub type Schema {
+  pub readonly steps: List<Step>,
+  pub readonly remedies: Map<Int, Replacements> = Map(),
+}
+  // So a new step never inherits the remedies of one that had its number.
+  claim every number, _ in @remedies {
+    1 <= number <= @steps.size and @steps[number - 1].change is :convert(_)
+  }
 
-pub Schema is Json { is_saved = true }
+pub Schema is Json {
+  is_saved = true
+  omits_defaults = true
+}
 
 // A step is added in vain if it finds nothing to work on in the stored records.
 pub type Registration = added | added_in_vain | already_there
@@ -19,6 +31,10 @@ pub type Refusal =
   | no_step(number: Int)
   | not_last(number: StepNumber, latest: Version)
   | in_use(number: StepNumber)
+  | not_a_conversion(number: Int)
+  | old_fits(number: Int, value: Tree)
+  | new_misfits(number: Int, value: Tree)
+  | remedy_taken(number: Int, by: Pair)
 
 pub Refusal is Shown {
   fn text(self) -> Text {
@@ -31,9 +47,15 @@ pub Refusal is Shown {
       :no_step(number) => "there's no step {number}"
       :not_last(_, latest) => "only the last step, which is {latest}, can be withdrawn"
       :in_use(number) => "step {number} has to stay, since a record has been through it"
+      :not_a_conversion(number) => "step {number} isn't a conversion"
+      :old_fits(number, value) => "{value.json()} already fits step {number}"
+      :new_misfits(number, value) => "{value.json()} doesn't fit step {number} either"
+      :remedy_taken(number, by) => "step {number} already {describe_remedy(by)}"
     }
   }
 }
+
+pub fn describe_remedy(remedy: Pair) -> Text { "takes {remedy.from.json()} as {remedy.to.json()}" }
 
 // The step that a record's data doesn't fit.
 pub data Stuck { number: StepNumber, step: Step, misfit: Misfit }
@@ -46,13 +68,20 @@ pub fn Schema.empty() -> Schema { Schema { steps: [] } }
 
 pub fn Schema.latest(self) -> Version { @steps.size }
 
+pub fn Schema.remedies_for(self, number: Int) -> read Replacements {
+  @remedies.get(number) else no_remedies
+}
+
 // Returns the schema as it would be if it stopped just short of one of its steps.
 pub fn Schema.short_of(self, number: Int) -> Schema {
   claim succeeds == (1 <= number <= @steps.size)
   claim if succeeds { identical(result.steps[..], @steps[..number - 1]) }
+  claim if succeeds {
+    every earlier in 1..number { result.remedies_for(earlier) == @remedies_for(earlier) }
+  }
 
   if not (1 <= number <= @latest()) { fail Refusal.no_step(number) }
-  Schema { steps: @steps[..number - 1] }
+  Schema { steps: @steps[..number - 1], remedies: @remedies.filter((at, _) => at < number) }
 }
 
 // The caller gives the number, so that a registration which may have been cut off can be repeated
@@ -64,6 +93,8 @@ pub fn Schema.register(edit self, number: StepNumber, step: Step) -> Registratio
     @steps,
     if number == old @steps.size + 1 { old @steps + [step] } else { old @steps },
   )
+
+  claim identical(@remedies, old @remedies)
 
   if @steps.get(number - 1) is some(registered) {
     if registered != step { fail Refusal.number_taken(number, registered) }
@@ -86,10 +117,37 @@ pub fn Schema.withdraw(edit self, number: StepNumber, versions: [Version]) {
     every version in versions { version <= @steps.size }
   }
 
+  claim @keeps_other_remedies(old self, number)
+
   if number > @latest() { fail Refusal.no_step(number) }
   if number != @latest() { fail Refusal.not_last(number, @latest()) }
   if versions.any(version => version >= number) { fail Refusal.in_use(number) }
+  @remedies.swap_remove(number)
   @steps.truncate(number - 1)
+}
+
+// Returns the remedy as it was first given, if this only repeats it.
+pub fn Schema.add_remedy(edit self, number: Int, remedy: Pair) -> Pair? {
+  claim succeeds == (old self).allows_remedy(number, remedy)
+  claim if succeeds { result == (old self).remedies_for(number).find(remedy.from) }
+  claim if succeeds and result is none {
+    @has_added(old self, number, remedy)
+  } else {
+    identical(self, old self)
+  }
+
+  if not (1 <= number <= @latest()) { fail Refusal.no_step(number) }
+  step = @steps[number - 1]
+  if step.change is not :convert(_) { fail Refusal.not_a_conversion(number) }
+  if step.accepts(remedy.from) { fail Refusal.old_fits(number, remedy.from) }
+  if not step.accepts(remedy.to) { fail Refusal.new_misfits(number, remedy.to) }
+  if @remedies_for(number).find(remedy.from) is some(earlier) {
+    if not matches(earlier.to, remedy.to) { fail Refusal.remedy_taken(number, earlier) }
+    return earlier
+  }
+
+  @remedies.get_or_insert(number, no_remedies).push(remedy)
+  none
 }
 
 // Takes a record through the steps that it's missing, or fails with Stuck.
@@ -97,11 +155,12 @@ pub fn Schema.upgrade(self, record: Record) -> Record {
   require record.version <= @latest()
 
   // Each step that's applied is the next one that the record is missing, and is given what the one
-  // before it returned.
-  claim before Step.apply(step, given, _) {
+  // before it returned, and its own remedies.
+  claim before Step.apply(step, given, remedies) {
     done = Step.apply.calls.size
     record.version + done < @steps.size
       and identical(step, @steps[record.version + done])
+      and identical(remedies, @remedies_for(record.version + done + 1))
       and if done == 0 { identical(given, record.fields) } else { last Step.apply returned given }
   }
 
@@ -126,10 +185,33 @@ pub fn Schema.upgrade(self, record: Record) -> Record {
   var fields = record.fields
   for index in record.version..@steps.size {
     step = @steps[index]
-    fields = step.apply(fields, no_remedies) catch misfit {
+    fields = step.apply(fields, @remedies_for(index + 1)) catch misfit {
       fail Stuck { number: index + 1, step, misfit }
     }
   }
 
   Record { version: @latest(), fields }
+}
+
+pub spec fn Schema.allows_remedy(self, number: Int, remedy: Pair) -> Bool {
+  step = @steps.get(number - 1) else return false
+  step.change is :convert(_)
+    and not step.length_fits(remedy.from)
+    and step.length_fits(remedy.to)
+    and every earlier in @remedies_for(number).pairs {
+      if matches(earlier.from, remedy.from) { matches(earlier.to, remedy.to) }
+    }
+}
+
+// Whether this is the schema `before`, with the remedy as its step's newest.
+pub spec fn Schema.has_added(self, before: Schema, number: Int, remedy: Pair) -> Bool {
+  identical(@steps, before.steps)
+    and @keeps_other_remedies(before, number)
+    and @remedies_for(number).pairs == before.remedies_for(number).pairs + [remedy]
+}
+
+pub spec fn Schema.keeps_other_remedies(self, before: Schema, number: Int) -> Bool {
+  every other: Int {
+    other == number or identical(@remedies.get(other), before.remedies.get(other))
+  }
 }

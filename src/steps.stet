@@ -167,11 +167,12 @@ fn Step.convert_with_remedies(self, edit value: Tree, place: Str, remedies: Repl
 }
 
 // Whether a value fits this conversion as a length, with no remedy.
-pub fn Step.accepts(self, take value: Tree) -> Bool {
+pub fn Step.accepts(self, value: Tree) -> Bool {
   require @change is :convert(_)
-  claim result == @length_fits(old value)
+  claim result == @length_fits(value)
 
-  @convert(edit value, "") catch _ { return false }
+  var trial = copy value
+  @convert(edit trial, "") catch _ { return false }
   true
 }
 

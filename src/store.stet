@@ -1,4 +1,5 @@
-// The storage engine. A store is a folder with a file for the steps, and one for each record:
+// The storage engine. A store is a folder with a file for the steps and their remedies, and one for
+// each record:
 //
 //     steps.json
 //     records/ID.json
@@ -9,6 +10,7 @@ import io
 import json
 import ./fields { Field }
 import ./records { Id, Record, Version }
+import ./replacements { Pair }
 import ./schema { Refusal, Registration, Schema, StepNumber, Stuck }
 import ./steps { Step }
 import ./tallies { Tally }
@@ -118,6 +120,7 @@ pub fn Store.add_step(
   claim before write_schema(at, saved) {
     at == @folder
       and saved.steps.get(number - 1) == step
+      and identical(saved.remedies, @schema.remedies)
       and identical(
         saved.steps,
         if number == @schema.steps.size + 1 { @schema.steps + [step] } else { @schema.steps },
@@ -181,6 +184,7 @@ pub fn Store.withdraw_step(take self, number: StepNumber) {
     at == @folder
       and number == @schema.steps.size
       and identical(saved.steps[..], @schema.steps[..number - 1])
+      and saved.keeps_other_remedies(@schema, number)
       and last Store.ids returned ids
       and every id in ids {
         any Store.inspect(_, seen) returned record { seen == id and record.version < number }
@@ -192,6 +196,25 @@ pub fn Store.withdraw_step(take self, number: StepNumber) {
   versions = @ids().map(id => @inspect(id).version)
   @schema.withdraw(number, versions)
   write_schema(@folder, @schema)
+}
+
+// Returns the remedy as it was first given. A repeat has nothing to save, even after a run that was
+// cut off, since opening the store has synced it.
+pub fn Store.add_remedy(take self, number: Int, remedy: Pair) -> Pair {
+  claim before write_schema(at, saved) {
+    at == @folder
+      and @schema.allows_remedy(number, remedy)
+      and saved.has_added(@schema, number, remedy)
+  }
+
+  claim if fails Refusal(_) { write_schema never called }
+  claim if succeeds {
+    write_schema returned _ or @schema.remedies_for(number).pairs.has(result)
+  }
+
+  if @schema.add_remedy(number, remedy) is some(earlier) { return earlier }
+  write_schema(@folder, @schema)
+  remedy
 }
 
 // Adds a record or replaces it. It's stored at the version that it names.

@@ -4,7 +4,7 @@ import json { Number, Sample, Tree }
 import system { FakeDisk }
 import ./fields { Hop, Name }
 import ./lengths { Conversion }
-import ./replacements { Pair, Replacements, Scalar }
+import ./replacements { Replacements, Scalar }
 import ./steps { Change }
 
 with Fs, Disk, FileInfo, FileControl = FakeDisk.new()
