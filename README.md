@@ -45,6 +45,7 @@ Each takes `--store DIR`, which is `survey-store` by default.
 | `add-step N STEP` | Registers the next step. Repeating the same command is harmless |
 | `withdraw-step N` | Takes back the last step, if no stored record has been through it |
 | `add-remedy N OLD NEW` | Has conversion N take a length that doesn't fit as another |
+| `withdraw-remedy N OLD` | Takes back a remedy at any time. Upgraded records keep their values |
 | `steps` | Lists the steps, each with its remedies, oldest first |
 
 Run `list` after `add-step` to see what the step would trip over, while it can still be withdrawn.

@@ -35,6 +35,7 @@ type Command =
   | add_step(number: StepNumber, NewStep)  // register the next schema step
   | withdraw_step(number: StepNumber)  // take back the last step, if no record has been through it
   | add_remedy(number: Int, old: Text, new: Text)  // have a conversion take OLD as NEW
+  | withdraw_remedy(number: Int, old: Text)  // take back a conversion's remedy for OLD
   | steps  // list the registered steps and their remedies
 
 data Stage {
@@ -100,6 +101,7 @@ fn run(folder: Path, command: Command) -> Reply {
     store.Store.add_step,
     store.Store.withdraw_step,
     store.Store.add_remedy,
+    store.Store.withdraw_remedy,
   ]
   claim before store.init(at) { command is :init and at == folder }
   claim before store.Store.add_step(_, number, step, is_lost) {
@@ -117,12 +119,16 @@ fn run(folder: Path, command: Command) -> Reply {
     command is :add_remedy(named, _, _) and number == named
   }
 
+  claim before store.Store.withdraw_remedy(_, number, _) {
+    command is :withdraw_remedy(named, _) and number == named
+  }
+
   // A command that succeeds has made its change, and `read` replies with what the store returned.
   claim if succeeds {
     match command {
       :read(id) => last store.Store.read(id: id) returned record and result.output == record.line()
       :save(_, _) => store.Store.write_record returned _
-      :add_step(_, _) | :withdraw_step(_) => store.write_schema returned _
+      :add_step(_, _) | :withdraw_step(_) | :withdraw_remedy(_, _) => store.write_schema returned _
       :add_remedy(_, _, _) => store.Store.add_remedy returned _
       else => true
     }
@@ -157,6 +163,11 @@ fn run(folder: Path, command: Command) -> Reply {
       given = parse_pair(from, to)
       remedy = store.open(folder).add_remedy(number, given)
       "step {number} now {describe_remedy(remedy)}\n"
+    }
+    :withdraw_remedy(number, from) => {
+      value = parse_scalar(from)
+      remedy = store.open(folder).withdraw_remedy(number, value)
+      "step {number} no longer {describe_remedy(remedy)}\n"
     }
     :steps => step_lines(store.open(folder).schema)
   }

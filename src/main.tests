@@ -603,6 +603,97 @@ test "a steps.json is damaged if it has a remedy that isn't a conversion's" with
   })
 }
 
+test "a remedy can be withdrawn at any time, and what it has freed stays as it is" with scenarios {
+  with_store(() => {
+    add_steps(["convert a mm inch"])
+    without_remedies = read_file("survey-store/steps.json")
+    add_remedies(["1 -1 0.0", "1 true 254", "1 false 127"])
+    for id in ["barn", "mill"] { save(id, 0, `{"a":-1}`) }
+    expect run_command("read mill") == printed(record(1, `{"a":0}`))
+
+    expect run_command("withdraw-remedy 1 -10e-1") == printed("step 1 no longer takes -1 as 0.0\n")
+    expect run_command("withdraw-remedy 1 -1") == failed(1, "step 1 has no remedy for -1")
+    expect run_command("withdraw-remedy 2 true") == failed(1, "there's no step 2")
+    expect run_command("withdraw-remedy 1 '[]'") == failed(2, model.not_scalar)
+    expect run_command("steps")
+      == printed("1: convert a from mm to inch\n  takes true as 254\n  takes false as 127\n")
+    expect run_command("read barn").exit_code == 3
+
+    add_remedies(["1 -1 25.4"])
+    expect run_command("read barn") == printed(record(1, `{"a":1}`))
+    expect run_command("read mill") == printed(record(1, `{"a":0}`))
+
+    for value in ["false", "-1", "true"] {
+      expect run_command("withdraw-remedy 1 {value}").exit_code == 0
+    }
+
+    expect read_file("survey-store/steps.json") == without_remedies
+  })
+}
+
+test "a remedy's control character is only hidden by steps" with scenarios {
+  value = "\"a\u{85}\""
+  with_store(() => {
+    add_steps(["convert a inch mm"])
+    expect run_command("add-remedy 1 '{value}' 0") == printed("step 1 now takes {value} as 0\n")
+    expect run_command("steps")
+      == printed("1: convert a from inch to mm\n  takes \"a\u{fffd}\" as 0\n")
+    expect run_command("withdraw-remedy 1 '{value}'")
+      == printed("step 1 no longer takes {value} as 0\n")
+  })
+}
+
+test "what surveyors typed is seen, remedied and replaced, in an older store" with scenarios {
+  replace_types = `replace walls[].type: "cav" with "cavity", 1 with 2, 2 with 1, `
+    + `null with "unknown", if present`
+  with_store(() => {
+    write_file(
+      "survey-store/steps.json",
+      `{"steps": [{"field": "walls[].depth", `
+        + `"change": {"convert": {"from": "inch", "to": "mm"}}, "if_present": true}]}`,
+    )
+    save(
+      "barn",
+      0,
+      `{"walls":[{"type":"cav","depth":"6"},{"type":1.0,"depth":"none"},`
+        + `{"type":2,"depth":2},{"type":"1"}]}`,
+    )
+    write_file("survey-store/records/cut-short.json", `{"version":0,"fie`)
+    save("flat", 0, `{"walls":[{"type":"Cav","depth":"6"},{}]}`)
+    save("lodge", 0, `{"walls":[{"type":"cav","depth":"6"},{"type":"cob","depth":"thin"}]}`)
+    save("mill-lane", 1, `{"walls":[{"type":"cav","depth":101.6},{"type":null}]}`)
+
+    expect run_command("values 'walls[].depth' --before 1")
+      == printed_lines([`3 "6"`, `1 "none"`, `1 "thin"`, "1 2", "records left out: 2"])
+    expect run_command(`add-remedy 1 '"6"' 6`) == printed_lines([`step 1 now takes "6" as 6`])
+    expect run_command(`add-remedy 1 '"none"' null`)
+      == printed_lines([`step 1 now takes "none" as null`])
+    expect run_command("add-remedy 1 2 3") == failed(1, "2 already fits step 1")
+    expect run_command(
+      `add-step 2 replace 'walls[].type' '"cav"' '"cavity"' 1 2 2 1 null '"unknown"' --if-present`
+    ) == printed("registered step 2: {replace_types}\n")
+
+    barn = `{"walls":[{"type":"cavity","depth":152.4},{"type":2,"depth":null},`
+      + `{"type":1,"depth":50.8},{"type":"1"}]}`
+    expect run_command("read barn") == printed(record(2, barn))
+    expect run_command("values 'walls[].type'") == printed_lines([
+      `2 "cavity"`,
+      `1 "1"`,
+      `1 "Cav"`,
+      `1 "unknown"`,
+      "1 1",
+      "1 2",
+      "records left out: 2",
+    ])
+    expect run_command("steps") == printed_lines([
+      "1: convert walls[].depth from inch to mm, if present",
+      `  takes "6" as 6`,
+      `  takes "none" as null`,
+      "2: {replace_types}",
+    ])
+  })
+}
+
 // Runs a test on a store whose one record is two steps behind. Either step would show if it were
 // applied twice.
 fn with_old_record(scene: fn()) {

@@ -79,6 +79,14 @@ pub fn Replacements.push(edit self, pair: Pair) {
   @pairs.push(pair)
 }
 
+// Returns all the pairs but the one whose OLD matches the value.
+pub fn Replacements.without(self, value: Tree) -> Replacements {
+  claim result.pairs == @pairs.filter(pair => not matches(pair.from, value))
+
+  Replacements.from_pairs(@pairs.filter(pair => not matches(pair.from, value)))
+    else panic("no two of these OLDs matched before")
+}
+
 // Whether `after` is the NEW of the pair whose OLD matches `before`, or is `before` if none does.
 pub spec fn Replacements.gives(self, before: Tree, after: Tree) -> Bool {
   (any pair in @pairs { matches(pair.from, before) and after == pair.to })

@@ -35,6 +35,7 @@ pub type Refusal =
   | old_fits(number: Int, value: Tree)
   | new_misfits(number: Int, value: Tree)
   | remedy_taken(number: Int, by: Pair)
+  | no_remedy(number: Int, value: Tree)
 
 pub Refusal is Shown {
   fn text(self) -> Text {
@@ -51,6 +52,7 @@ pub Refusal is Shown {
       :old_fits(number, value) => "{value.json()} already fits step {number}"
       :new_misfits(number, value) => "{value.json()} doesn't fit step {number} either"
       :remedy_taken(number, by) => "step {number} already {describe_remedy(by)}"
+      :no_remedy(number, value) => "step {number} has no remedy for {value.json()}"
     }
   }
 }
@@ -68,6 +70,10 @@ pub fn Schema.empty() -> Schema { Schema { steps: [] } }
 
 pub fn Schema.latest(self) -> Version { @steps.size }
 
+fn Schema.check_registered(self, number: Int) {
+  if not (1 <= number <= @latest()) { fail Refusal.no_step(number) }
+}
+
 pub fn Schema.remedies_for(self, number: Int) -> read Replacements {
   @remedies.get(number) else no_remedies
 }
@@ -80,7 +86,7 @@ pub fn Schema.short_of(self, number: Int) -> Schema {
     every earlier in 1..number { result.remedies_for(earlier) == @remedies_for(earlier) }
   }
 
-  if not (1 <= number <= @latest()) { fail Refusal.no_step(number) }
+  @check_registered(number)
   Schema { steps: @steps[..number - 1], remedies: @remedies.filter((at, _) => at < number) }
 }
 
@@ -119,7 +125,7 @@ pub fn Schema.withdraw(edit self, number: StepNumber, versions: [Version]) {
 
   claim @keeps_other_remedies(old self, number)
 
-  if number > @latest() { fail Refusal.no_step(number) }
+  @check_registered(number)
   if number != @latest() { fail Refusal.not_last(number, @latest()) }
   if versions.any(version => version >= number) { fail Refusal.in_use(number) }
   @remedies.swap_remove(number)
@@ -136,7 +142,7 @@ pub fn Schema.add_remedy(edit self, number: Int, remedy: Pair) -> Pair? {
     identical(self, old self)
   }
 
-  if not (1 <= number <= @latest()) { fail Refusal.no_step(number) }
+  @check_registered(number)
   step = @steps[number - 1]
   if step.change is not :convert(_) { fail Refusal.not_a_conversion(number) }
   if step.accepts(remedy.from) { fail Refusal.old_fits(number, remedy.from) }
@@ -148,6 +154,19 @@ pub fn Schema.add_remedy(edit self, number: Int, remedy: Pair) -> Pair? {
 
   @remedies.get_or_insert(number, no_remedies).push(remedy)
   none
+}
+
+// Takes back the remedy whose OLD matches the value, and returns it.
+pub fn Schema.withdraw_remedy(edit self, number: Int, value: Tree) -> Pair {
+  claim succeeds == ((old self).remedies_for(number).find(value) is not none)
+  claim if succeeds { (old self).remedies_for(number).find(value) == result }
+  claim if succeeds { @has_withdrawn(old self, number, value) } else { identical(self, old self) }
+
+  @check_registered(number)
+  remedy = copy (@remedies_for(number).find(value) else fail Refusal.no_remedy(number, value))
+  rest = @remedies_for(number).without(value)
+  if rest.pairs.is_empty() { @remedies.swap_remove(number) } else { @remedies[number] = rest }
+  remedy
 }
 
 // Takes a record through the steps that it's missing, or fails with Stuck.
@@ -208,6 +227,14 @@ pub spec fn Schema.has_added(self, before: Schema, number: Int, remedy: Pair) ->
   identical(@steps, before.steps)
     and @keeps_other_remedies(before, number)
     and @remedies_for(number).pairs == before.remedies_for(number).pairs + [remedy]
+}
+
+// Whether this is the schema `before`, without that step's remedy for the value.
+pub spec fn Schema.has_withdrawn(self, before: Schema, number: Int, value: Tree) -> Bool {
+  identical(@steps, before.steps)
+    and @keeps_other_remedies(before, number)
+    and @remedies_for(number).pairs
+      == before.remedies_for(number).pairs.filter(pair => not matches(pair.from, value))
 }
 
 pub spec fn Schema.keeps_other_remedies(self, before: Schema, number: Int) -> Bool {

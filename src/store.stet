@@ -217,6 +217,20 @@ pub fn Store.add_remedy(take self, number: Int, remedy: Pair) -> Pair {
   remedy
 }
 
+// Returns the remedy that was withdrawn. Records that it has freed keep their values.
+pub fn Store.withdraw_remedy(take self, number: Int, value: json.Tree) -> Pair {
+  claim before write_schema(at, saved) {
+    at == @folder and saved.has_withdrawn(@schema, number, value)
+  }
+
+  claim if fails Refusal(_) { write_schema never called }
+  claim if succeeds { write_schema returned _ }
+
+  remedy = @schema.withdraw_remedy(number, value)
+  write_schema(@folder, @schema)
+  remedy
+}
+
 // Adds a record or replaces it. It's stored at the version that it names.
 pub fn Store.save(self, id: Id, record: Record) {
   claim if succeeds { Store.write_record(id: id, record: record) returned _ }

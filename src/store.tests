@@ -88,6 +88,22 @@ test "any steps that are registered read back the same" (drawn_steps: List<Drawn
   }
 }
 
+test "any remedies read back the same, as they're added and withdrawn" (
+  drawn: List<(Sample, Sample)>,
+) {
+  init(store)
+  change = Change.convert(Conversion { from: :mm, to: :inch })
+  step = Step { field: Field { hops: [:member("depth")] }, change, if_present: true }
+  expect open(store).add_step(1, step) == :added
+  remedies =
+    usable_pairs(drawn).pairs.filter(it => not step.accepts(it.from) and step.accepts(it.to))
+  for remedy in remedies { expect open(store).add_remedy(1, remedy) == remedy }
+  for index, remedy in remedies {
+    expect open(store).schema.remedies_for(1).pairs == remedies[index..]
+    expect open(store).withdraw_remedy(1, remedy.from) == remedy
+  }
+}
+
 test "a record reads back with any default, under any name" (name: Name, sample: Sample) {
   step = Step { field: Field { hops: [:member(name)] }, change: :default(sample.tree()) }
   expect stored_after(step, Sample.object([]).tree()) == object_with(name, sample.tree())
