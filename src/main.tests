@@ -4,7 +4,7 @@ import server/scenarios {
   CommandResult, check_all_or_nothing, check_concurrent, main_host, power_loss, read_file,
   remove_file, run_command, start_command, wait, write_file,
 }
-import ./drawing { Draft, Sketch }
+import ./drawing { Draft, Sketch, SwapDraft }
 import ./model { Key, ModelRecord, ModelStep }
 
 // Runs a test's commands on a machine that has an empty store.
@@ -969,6 +969,8 @@ type Event =
   | inspect(House)
   | list
   | values(Draft, aimed_at: House, before_step: u8?)
+  | add_remedy(which: u8, SwapDraft, aimed_at: House)
+  | withdraw_remedy(which: u8, SwapDraft, aimed_at: House)
 
 type Withdrawn = last | last_but_one | next
 
@@ -1075,6 +1077,38 @@ fn Expected.withdraw_step(edit self, which: Withdrawn) {
   }
 }
 
+fn Expected.add_remedy(edit self, which: u8, draft: SwapDraft, aimed_at: House) {
+  if @steps.is_empty() { return }
+  index = which % @steps.size
+  remedy = draft.aimed_at(@target(aimed_at, @steps[..index]), @steps[index].path)
+  reply = run_command("add-remedy {index + 1} {remedy.arguments()}")
+  edit step = @steps[index]
+  if not (remedy.was.is_scalar() and remedy.now.is_scalar()) {
+    expect reply == failed(2, model.not_scalar)
+  } else if step.remedy_objection(index + 1, remedy) is some(objection) {
+    expect reply == failed(1, objection)
+  } else {
+    earlier = step.remedy_for(remedy.was)
+    expect reply == printed("step {index + 1} now {(earlier else remedy).as_remedy()}\n")
+    if earlier is none { step.remedies.push(remedy) }
+  }
+}
+
+fn Expected.withdraw_remedy(edit self, which: u8, draft: SwapDraft, aimed_at: House) {
+  if @steps.is_empty() { return }
+  index = which % @steps.size
+  value = draft.aimed_at(@target(aimed_at, @steps[..index]), @steps[index].path).was
+  reply = run_command("withdraw-remedy {index + 1} '{value.json()}'")
+  if not value.is_scalar() {
+    expect reply == failed(2, model.not_scalar)
+  } else if @steps[index].remedy_for(value) is some(remedy) {
+    expect reply == printed("step {index + 1} no longer {remedy.as_remedy()}\n")
+    @steps[index].remedies.retain(other => other != remedy)
+  } else {
+    expect reply == failed(1, "step {index + 1} has no remedy for {value.json()}")
+  }
+}
+
 fn Expected.inspect(self, house: House) {
   expect run_command("inspect {house.id}") == match @houses.get(house) {
     some(saved) => printed(saved.line())
@@ -1118,7 +1152,11 @@ fn Expected.values(self, draft: Draft, aimed_at: House, before_step: u8?) {
 
 fn Expected.check_steps(self) {
   var lines = ""
-  for index, step in @steps { lines.add("{index + 1}: {step.described()}\n") }
+  for index, step in @steps {
+    lines.add("{index + 1}: {step.described()}\n")
+    for remedy in step.remedies { lines.add("  {remedy.as_remedy()}\n") }
+  }
+
   expect run_command("steps") == printed(lines)
 }
 
@@ -1155,6 +1193,8 @@ fn check_history(events: [Event]) {
         :read(house) => expected.read(house)
         :inspect(house) => expected.inspect(house)
         :list => expected.list()
+        :add_remedy(which, draft, aimed_at) => expected.add_remedy(which, draft, aimed_at)
+        :withdraw_remedy(which, draft, aimed_at) => expected.withdraw_remedy(which, draft, aimed_at)
         :values(draft, aimed_at, before_step) => expected.values(draft, aimed_at, before_step)
       }
 
@@ -1230,4 +1270,34 @@ test "any steps with --if-present are warned of as the model says" (
       expected.register(step, is_lost: false)
     }
   })
+}
+
+type Mends = List<(SwapDraft, Mend)> where it.size <= 12
+type Mend = add | add_and_read | withdraw
+
+// Left to chance, a history hardly ever has a remedy that frees a record.
+test "any remedies for a stuck conversion match the model" (
+  stuck: drawing.Atom,
+  other: Sketch,
+  to: model.Measure,
+  if_present: Bool,
+  mends: Mends,
+) with scenarios {
+  set_time_limit(120s)
+  fields = Map.of_pairs([(Key.a, Sketch.list([:atom(stuck), other]))])
+  convert = Draft { intent: :convert_anything(:cm, to), pick: 1, overshoot: none, if_present }
+  var events: List<Event> = [:save(:mill, 0, fields), :add_step(convert, :mill, false)]
+  for (draft, mend) in mends {
+    events.push(
+      if mend is :withdraw {
+        :withdraw_remedy(0, draft, :mill)
+      } else {
+        :add_remedy(0, draft, :mill)
+      }
+    )
+    if mend is :add_and_read { events.append([:save(:twin, 1, fields), :read(:twin)]) }
+    events.push(:values(convert, :mill, none))
+  }
+
+  check_history(events)
 }

@@ -63,6 +63,7 @@ pub const not_scalar =
 pub data Swap { was: Value, now: Value }
 
 pub fn Swap.arguments(self) -> Text { "'{@was.json()}' '{@now.json()}'" }
+pub fn Swap.as_remedy(self) -> Text { "takes {@was.json()} as {@now.json()}" }
 
 pub type Turn = into(Key) | each_item
 pub type RoundTo = Int where 0 <= it <= 3
@@ -74,7 +75,7 @@ pub type Action =
   | convert(Measure, Measure, RoundTo?)
   | replace(List<Swap>)
 
-pub data ModelStep { path: List<Turn>, action: Action, if_present: Bool }
+pub data ModelStep { path: List<Turn>, action: Action, if_present: Bool, remedies: List<Swap> = [] }
 
 pub fn ModelStep.field(self) -> Text {
   @path.map(turn => if turn is :into(key) { ".{key.typed}" } else { "[]" }).join("")[1..]
@@ -129,12 +130,39 @@ fn objection_to(swaps: [Swap]) -> Text? {
   if is_ambiguous { "two of the old values match" } else { none }
 }
 
+pub fn ModelStep.remedy_for(self, value: Value) -> Swap? {
+  @remedies.first_where(remedy => remedy.was.matches(value))
+}
+
+// Whether a length fits this conversion without its remedies.
+pub fn ModelStep.takes(self, length: Value) -> Bool {
+  :number(digits) = length else return @if_present and length == :atom("null")
+  _ = @converted(digits, "") catch _ { return false }
+  true
+}
+
+// Says why this step, which has that number, can't be given the remedy.
+pub fn ModelStep.remedy_objection(self, number: Int, remedy: Swap) -> Text? {
+  if @action is not :convert(_, _, _) { return "step {number} isn't a conversion" }
+  if @takes(remedy.was) { return "{remedy.was.json()} already fits step {number}" }
+  if not @takes(remedy.now) {
+    return "{remedy.now.json()} doesn't fit step {number} either"
+  }
+
+  earlier = try @remedy_for(remedy.was)
+  if earlier.now.matches(remedy.now) { none } else { "step {number} already {earlier.as_remedy()}" }
+}
+
 data Complaint { text: Text }
 
 // Returns what the step makes of a value. `place` has a dot before each name, even the first.
 fn ModelStep.changed(self, value: Value, path: [Turn], place: Str) -> Value {
   if path.is_empty() and @action is :replace(swaps) {
     return swaps.first_where(it => it.was.matches(value))?.now else value
+  }
+
+  if path.is_empty() and @remedy_for(value) is some(remedy) and not @takes(value) {
+    return @changed(remedy.now, path, place)
   }
 
   if @if_present and value == :atom("null") { return value }
