@@ -722,6 +722,46 @@ test "whatever fails, a command happens completely or not at all" with scenarios
   with_old_record(() => check_all_or_nothing(command.arguments, reads: state))
 }
 
+// Runs a test on a store with two records that don't fit its step. One of them has a remedy.
+fn with_stuck_records(scene: fn()) {
+  with_store(() => {
+    save("mill", 0, `{"depth":true}`)
+    save("barn", 0, `{"depth":null}`)
+    add_steps(["convert depth inch mm"])
+    add_remedies(["1 true 4"])
+    scene()
+  })
+}
+
+const remedy_commands: List<Text> = ["add-remedy 1 null 0", "withdraw-remedy 1 true"]
+
+test "whatever fails, a remedy is added, withdrawn or used completely or not at all"
+    with scenarios {
+  set_time_limit(120s)
+  command = each(remedy_commands + ["read mill", "withdraw-step 1"])
+  with_stuck_records(() => check_all_or_nothing(command, reads: state))
+}
+
+test "a remedy's command that was cut off can be repeated, and then outlasts a power cut"
+    with scenarios {
+  set_time_limit(120s)
+  (command, remedies) =
+    each((remedy_commands[0], "  takes true as 4\n  takes null as 0\n"), (remedy_commands[1], ""))
+  with_stuck_records(() => {
+    _ = simulate(() => run_command(command))
+    _ = run_command(command)
+    power_loss()
+    expect run_command("steps") == printed("1: convert depth from inch to mm\n{remedies}")
+  })
+}
+
+test "a remedy's command and another at once act as if one ran after the other" with scenarios {
+  set_time_limit(120s)
+  first = each(remedy_commands)
+  second = each("add-remedy 1 null 1", "withdraw-step 1", "read mill", "values depth")
+  with_stuck_records(() => check_concurrent(first, second, reads: state))
+}
+
 test "whatever fails in init, running it again makes a store" with scenarios {
   scenarios.run(main, autostart: false, () => check_all_or_nothing("init", reads: ["list"]))
 }
