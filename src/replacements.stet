@@ -72,7 +72,7 @@ pub fn Replacements.find(self, value: Tree) -> read Pair? {
 }
 
 pub fn Replacements.push(edit self, pair: Pair) {
-  require @find(pair.from) is none
+  proved require @find(pair.from) is none
   claim identical(@pairs, old @pairs + [pair])
 
   @positions[meaning(pair.from)] = @pairs.size

@@ -92,7 +92,23 @@ pub fn Step.apply(self, take fields: Tree, remedies: Replacements) -> Tree {
     @is_first_misfit(misfit, old fields, "", @field.hops, remedies)
   }
 
+  // Fields that fit without the remedies still fit, and each length is converted as it was stored.
+  claim if @fits(old fields, @field.hops, no_remedies) {
+    succeeds and @keeps_the_rest(old fields, result, @field.hops, no_remedies)
+  }
+
+  spec stored = fields
+  prove if @fits(stored, @field.hops, no_remedies) { @fits(stored, @field.hops, remedies) } by {
+    remedies_are_unused(self, stored, stored, @field.hops, remedies)
+  }
+
   @apply_below(edit fields, "", @field.hops, remedies)
+  prove if @fits(stored, @field.hops, no_remedies) {
+    @keeps_the_rest(stored, fields, @field.hops, no_remedies)
+  } by {
+    remedies_are_unused(self, stored, fields, @field.hops, remedies)
+  }
+
   fields
 }
 
@@ -208,7 +224,7 @@ fn Step.passes_over_below(self, value: Tree, hops: [Hop]) -> Bool {
   claim if @change is :rename(_) | :remove { result == @is_idle(value, hops) }
 
   match (hops.first(), value) {
-    (none, :null) => @change is :convert(_)
+    (none, :null) => @change is not :replace(_)
     (some(_), :null) => true
     (some(:each_item), :list(items)) => items.all(item => @passes_over_below(item, hops[1..]))
     (some(:member(name)), :object(_)) => {
@@ -413,4 +429,40 @@ spec fn Misfit.is_wrong_kind(self, place: [u8], needed: [u8], value: Tree) -> Bo
     and @reason is :wrong_kind(expected, found)
     and expected == needed
     and found == describe(value)
+}
+
+proof fn remedies_are_unused(
+  step: Step,
+  before: Tree,
+  after: Tree,
+  hops: [Hop],
+  remedies: Replacements,
+) {
+  require step.fits(before, hops, no_remedies)
+  decreases hops.size
+  claim step.fits(before, hops, remedies)
+  claim if step.keeps_the_rest(before, after, hops, remedies) {
+    step.keeps_the_rest(before, after, hops, no_remedies)
+  }
+
+  hop = hops.first() else return
+  if hop is :member(name) and before.member_named(name) is some(inner) {
+    if step.fits(inner, hops[1..], no_remedies) {
+      remedies_are_unused(step, inner, after.member_named(name) else inner, hops[1..], remedies)
+    }
+  }
+
+  if hop is :each_item and before is :list(was) {
+    prove every i in 0..was.size { step.fits(was[i], hops[1..], remedies) } by {
+      remedies_are_unused(step, was[i], was[i], hops[1..], remedies)
+    }
+
+    if after is :list(now) and step.keeps_the_rest(before, after, hops, remedies) {
+      prove every i in 0..was.size {
+        step.keeps_the_rest(was[i], now[i], hops[1..], no_remedies)
+      } by {
+        remedies_are_unused(step, was[i], now[i], hops[1..], remedies)
+      }
+    }
+  }
 }

@@ -357,7 +357,7 @@ fn Store.write_record(self, id: Id, record: Record) {
 
 fn write_schema(folder: Path, schema: Schema) {
   claim before io.save(file, text, _) {
-    file == steps_file(folder) and identical(json.decode_saved<Schema>(text), schema)
+    file == steps_file(folder) and json.decode_saved<Schema>(text) == schema
   }
 
   claim if succeeds { io.save returned _ }
