@@ -1341,3 +1341,20 @@ test "any remedies for a stuck conversion match the model" (
 
   check_history(events)
 }
+
+// Here there's always a list of values for the OLDs to be drawn from.
+test "any replace step on a list matches the model" (
+  numbers: List<i16>,
+  other: Sketch,
+  swaps: drawing.SwapDrafts,
+  if_present: Bool,
+) with scenarios {
+  set_time_limit(120s)
+  items = [Sketch.atom(:null), other] + numbers.map(number => Sketch.hundredths(number))
+  draft = Draft { intent: :replace(swaps), pick: 0, overshoot: none, if_present }
+  check_history([
+    :save(:mill, 0, Map.of_pairs([(Key.a, Sketch.list(items))])),
+    :add_step(draft, :mill, false),
+    :values(draft, :mill, none),
+  ])
+}
