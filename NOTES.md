@@ -75,3 +75,6 @@
   whose syncs fail, even `inspect` fails, though the files can still be read as plain JSON.
 - `init` leaves an existing store alone, and refuses a folder that has records but no steps.json.
 - A record whose version is beyond the last step can be inspected, but not read.
+- A steps.json that has a remedy for anything but one of its conversions is damaged.
+- A build from before remedies takes steps.json for damaged while it has a remedy or a `replace`.
+- Putting back an older steps.json puts back its remedies too, and nothing warns of that.

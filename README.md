@@ -54,9 +54,9 @@ standard error, if such a step would pass over every place in every record. It j
 it would be after its missing steps, and leaves out any that can't get that far. The step is still
 registered. There's no warning if no record is left to judge, for a repeat, or with `--lost`.
 
-The exit code is 1 if the store refuses (no such record, a step number that's taken, lost steps), 2
-for a bad command line or input, 3 if a record doesn't fit a step or would grow too large to read
-back, and 4 for a damaged file or a disk error.
+The exit code is 1 if the store refuses (no such record, step or remedy, a step number that's taken,
+lost steps, a remedy that can't be added), 2 for a bad command line or input, 3 if a record doesn't
+fit a step or would grow too large to read back, and 4 for a damaged file or a disk error.
 
 ## Steps
 | Step | What it does | A record doesn't fit if |
@@ -73,11 +73,11 @@ over a place where the field or its object is missing, such as a house with no l
 `--round PLACES`, a conversion rounds to that many decimal places, with halves going away from zero.
 
 ## What surveyors typed
-`values FIELD` prints `COUNT VALUE` for each value that the field holds, counting places and skipping
-those that lack it. The commonest comes first, ties go by the value's bytes, and `4` and `4.0` get a
-line each. It takes each record as it would be at the latest version, or with `--before N` just
-before step N. If any are damaged, can't be opened, can't get that far or are already further, it
-ends with `records left out: COUNT`, and still exits with 0.
+`values FIELD` prints `COUNT VALUE` for each value that the field holds, counting places and
+skipping those that lack it. The commonest comes first, ties go by the value's bytes, and `4` and
+`4.0` get a line each. It takes each record as it would be at the latest version, or with `--before
+N` just before step N. If any are damaged, can't be opened, can't get that far or are already
+further, it ends with `records left out: COUNT`, and still exits with 0.
 
 OLD and NEW are each a JSON text, number, `true`, `false` or `null`. Texts match exactly. Numbers
 match by value, so `4` matches `4.0` and `40e-1`, but never `"4"`. A number beyond a conversion's
@@ -89,7 +89,8 @@ may match. It never passes over a field that's there, even a null one.
 `add-remedy N OLD NEW` frees the records that are stuck at conversion N, even if others have been
 through it. Where that step finds a length that doesn't fit and matches OLD, it goes on as if NEW
 were stored there, so NEW is in the old unit. It's refused if OLD already fits, if NEW doesn't, or
-if OLD already has another NEW. So null is a good NEW only with `--if-present`. A repeat is harmless.
+if OLD already has another NEW. So null is a good NEW only with `--if-present`. A repeat is
+harmless.
 
 ```console
 $ surveys values loft.depth --before 1
@@ -102,14 +103,15 @@ $ surveys read old-barn
 ```
 
 `read`, `list`, `values` and the warning of `add-step` all apply remedies. A remedy is like mending
-by hand, and isn't part of its step. Repeating the `add-step` keeps it, and `withdraw-step` drops it.
+by hand, and isn't part of its step. Repeating the `add-step` keeps it, and `withdraw-step` drops
+it.
 
 ## Files and crashes
-A store holds `steps.json` and a `records/ID.json` for each record. A record's version and fields
-are in the same file, which is only ever replaced whole, by a synced write and a rename. A crash
-leaves the old pair or the new pair, so there's nothing to recover. Runs take turns by a lock on the
-folder. A store is for one computer at a time, since on a network drive that lock may not keep out
-the others.
+A store holds `steps.json`, which has the steps and their remedies, and a `records/ID.json` for each
+record. A record's version and fields are in the same file, which is only ever replaced whole, by a
+synced write and a rename. A crash leaves the old pair or the new pair, so there's nothing to
+recover. Runs take turns by a lock on the folder. A store is for one computer at a time, since on a
+network drive that lock may not keep out the others.
 
 Back the folder up and restore it whole, while no command is running, since the versions mean
 nothing without the steps. If a record is beyond the latest version, steps have been lost, and
@@ -127,19 +129,31 @@ Proved, for every input:
 - A `convert` step converts each length that it names exactly once. The result is the same length,
   or with `--round` the nearest at that many places, with halves going away from zero. Reading a
   number's digits, the limit on them and writing them out again are only tested.
-- A step refuses a record just for the reasons under Steps, for a number beyond that limit, or for
-  something else where the field needs an object or a list, unless `--if-present` passes over the
-  place. A length "would need rounding" only if no number of places would hold it. A refusal gives
-  the first place that doesn't fit, and what's wrong there. Its wording is only tested.
+- A `replace` step leaves each value in its field as the NEW of the OLD that it matched, or as it
+  was if it matched none. A value matches itself, and otherwise only a number can match a number.
+  Which numbers match is only tested.
+- A conversion takes a remedy's NEW just where a length doesn't fit and matches its OLD, and only
+  from its own remedies. If a record fits a step without them, it still does, and each length is
+  converted as it was stored.
+- A step refuses a record just for the reasons under Steps, for a length beyond the limit on digits,
+  or for something else where the field needs an object or a list, unless `--if-present` passes over
+  the place or a remedy mends it. A length "would need rounding" only if no number of places would
+  hold it. A refusal gives the first place that doesn't fit, and what's wrong there. Its wording is
+  only tested.
 - `read` saves nothing but that upgrade of the stored record, so a record that doesn't fit isn't
   written. `save` writes nothing but the record that it read from its input, and has written it if
   it succeeds. No command writes a record other than the one that it was asked to read or save, or
   at a version that has no step. Which file an id names is only tested.
-- Only three commands write steps.json. `init` writes an empty list, if it finds no steps and no
+- Only five commands write steps.json. `init` writes an empty list, if it finds no steps and no
   records. `add-step` writes the steps that it found, with one added as the next unless it's a
   repeat. That this is the step that you typed is only tested. `withdraw-step` writes them without
   the last, after it has inspected every record in the folder's listing and found that none has
-  reached that step.
+  reached that step. Neither changes another step's remedies, and none is left without its
+  conversion.
+- The other two are `add-remedy` and `withdraw-remedy`. They write the same steps, with one remedy
+  added as its step's newest or taken away, and write nothing if they refuse. A remedy is only added
+  to a conversion that its NEW fits and its OLD doesn't, and no two of a step's OLDs match. That
+  these are the values that you typed is only tested.
 - Without `--lost`, `add-step` only writes a new step after it has tried every record in the
   folder's listing, and none that it could inspect has reached that number. If it refuses because
   steps were lost, the record that it names has reached it. That this is the first one in `list`'s
@@ -163,6 +177,6 @@ Only tested:
 - That a record reads back from its file as it was written, on generated names and values. The
   proofs are about one run, so "never twice" from one run to the next also rests on this.
 - The command line, what's printed and the exit codes, and that a sound command isn't refused. That
-  includes what `list` says of each record.
+  includes what `list` says of each record, and all that `values` counts and leaves out.
 - Generated histories of every command but `init`, with older copies of steps.json put back,
-  against a plain model. A script tries a store of 50,000 records.
+  against a plain model. Scripts try a store of 50,000 records, and a `replace` of 20,000 pairs.
