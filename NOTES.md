@@ -1,10 +1,7 @@
 # Notes
 
 ## Open questions
-- **Should `steps` and `add-step` print a control character in OLD or NEW as it is?** Values are to
-  be printed as `inspect` prints them, which leaves a few unescaped, such as U+0085 and U+2028. But
-  these two commands show each one as U+FFFD, to keep a step on one line, and they still do.
-  `values`, `add-remedy` and `withdraw-remedy` print the value exactly.
+None.
 
 ## Rules that must always hold
 1. Whenever the program is killed, each record is still readable, under one version, with the
@@ -13,9 +10,9 @@
    depth is never converted twice.
 3. A record that doesn't fit a step is left exactly as it was, without even the earlier steps that
    it did fit, and I'm told which step and why.
-4. No value is guessed or lost. A step changes only the field that it names, never overwrites
-   another, and doesn't round unless it was asked to. A value is only exchanged for another where
-   a `replace` step or a remedy names both.
+4. No value is guessed or lost. A step changes only the field that it names, and the object that a
+   `nest` moves it into. It never overwrites another, and doesn't round unless it was asked to. A
+   value is only exchanged for another where a `replace` step or a remedy names both.
 5. Records that nobody reads stay as they are.
 6. A step can't change while any record in the store has been through it, and trying a
    registration again never registers the step twice.
@@ -26,6 +23,8 @@
 10. `replace` changes only matching values in its field, each once.
 11. `values`, `add-remedy` and `withdraw-remedy` never change a record, and change nothing at all
     when they refuse.
+12. In an upgraded record, each value that a `nest` step moved is at its new place and gone from its
+    old one.
 
 ## Other rules
 - An id is 1 to 250 ASCII letters, digits, `-`, `_` or `.`, and doesn't begin with `.`. It's a file's
@@ -40,11 +39,17 @@
   a stored record that does is damaged. Each message gives the depth as its reason.
 - A record whose upgraded fields would take 1 GiB or more couldn't be read back. It's left as it
   was, and `read` and `list` report it as they do a misfit, with the version and not one step.
+- So it is with a record that `nest` steps would leave over 100 levels deep, and the message gives the
+  depth as its reason. It counts as too large for every command, so a later `remove` can free it.
 - A number keeps its digits as they were written, until it's converted. A converted one has no
   exponent and no trailing zeros.
 - A number with over 1,000 digits, or an exponent beyond ±1,000, doesn't fit a conversion.
 - A null field is a value: a default leaves it, a rename moves it, and it doesn't fit a conversion.
-  With `--if-present`, a step passes over a null length, and a null in place of an object or a list.
+  With `--if-present`, a step passes over a null length, and a null in place of an object or a list
+  on the way to its field.
+- A field doesn't fit a `nest` if OBJECT is null, or has a null called NAME, even with
+  `--if-present`, since that null would be overwritten. Where the field is missing, OBJECT isn't
+  looked at.
 - A renamed or defaulted field goes at the end of its object.
 - `convert`, `replace` and `values` take a field that ends in `[]`. The other steps don't.
 - An OLD of null matches a null field or item. It doesn't match a missing one, or a null in place of
@@ -76,5 +81,5 @@
 - `init` leaves an existing store alone, and refuses a folder that has records but no steps.json.
 - A record whose version is beyond the last step can be inspected, but not read.
 - A steps.json that has a remedy for anything but one of its conversions is damaged.
-- A build from before remedies takes steps.json for damaged while it has a remedy or a `replace`.
+- A build from before remedies, `replace` or `nest` takes steps.json for damaged while it has one.
 - Putting back an older steps.json puts back its remedies too, and nothing warns of that.
