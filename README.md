@@ -66,11 +66,17 @@ fit a step or would grow too large to read back, and 4 for a damaged file or a d
 | `remove FIELD` | Drops a field | the field is missing |
 | `convert FIELD FROM TO` | Converts among `mm`, `cm`, `m`, `inch` and `foot` | it's missing or not a number, or the result would need rounding |
 | `replace FIELD OLD NEW [OLD NEW ...]` | Changes each value that matches an OLD to its NEW | the field is missing |
+| `nest FIELD OBJECT NAME` | Moves a field into the object beside it, as NAME | the field is missing, OBJECT is there but isn't an object, or NAME is taken in it |
 
 `loft.depth` is a field of an object, and `walls[].depth` is that field in each item of a list. Put
 a backslash before a `.`, `[`, `]` or `\` that's part of a name. With `--if-present`, a step passes
 over a place where the field or its object is missing, such as a house with no loft. With
 `--round PLACES`, a conversion rounds to that many decimal places, with halves going away from zero.
+
+`nest loft_depth loft depth` turns `{"loft_depth":4,"built":1930}` into
+`{"built":1930,"loft":{"depth":4}}`. A missing object is made at the end of the one that held the
+field, but not in a place that's passed over. One that's there stays where it is, and gets NAME at
+its end. OBJECT and NAME are each one name, and only NAME may be the field's own.
 
 ## What surveyors typed
 `values FIELD` prints `COUNT VALUE` for each value that the field holds, counting places and

@@ -9,7 +9,7 @@ import ./lengths { Conversion, Places, Unit }
 import ./records { Id }
 import ./replacements { Pair, Replacements, Scalar }
 import ./schema { Registration, Schema, StepNumber, describe_remedy }
-import ./steps { Change, Step }
+import ./steps { Change, Nesting, Step }
 import ./store
 
 // A file only changes by an atomic save, and a run makes at most one, so no crash comes between
@@ -54,6 +54,7 @@ type StepKind =
   | remove(field: Text)  // drop a field
   | convert(field: Text, from: Unit, to: Unit, Rounding)  // change a length's unit
   | replace(field: Text, old_and_new: List<Text>)  // change each OLD value to the NEW after it
+  | nest(field: Text, object: Text, name: Text)  // move a field into the OBJECT beside it, as NAME
 
 data Rounding {
   round: Places?,  // round to this many decimal places; without it, a result has to be exact
@@ -225,6 +226,7 @@ fn NewStep.step(self) -> Step {
     :convert(field, from, to, rounding) =>
       (field, Change.convert(Conversion { from, to, round: rounding.round }))
     :replace(field, old_and_new) => (field, Change.replace(parse_replacements(old_and_new)))
+    :nest(field, object, name) => (field, Change.nest(parse_nesting(object, name)))
   }
 
   field = parse_field(argument)
@@ -239,9 +241,19 @@ fn parse_field(argument: Str) -> Field {
 
 // Taken as it's typed, the second half of `rename loft.a loft.b` would name a field "loft.b".
 fn new_name(argument: Str) -> Name {
-  [:member(name)] = parse_field(argument).hops
-    else fail BadInput { reason: "give just the new name, since a field stays in its object" }
+  one_name(argument, "give just the new name, since a field stays in its object")
+}
 
+fn parse_nesting(object: Str, name: Str) -> Nesting {
+  Nesting {
+    object: one_name(object, "give just the object's name, since it's beside the field"),
+    name: one_name(name, "give just the name that the field will have in the object"),
+  }
+}
+
+// `reason` is given for a field that's more than one name.
+fn one_name(argument: Str, reason: Str) -> Name {
+  [:member(name)] = parse_field(argument).hops else fail BadInput { reason }
   name
 }
 

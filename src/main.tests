@@ -694,6 +694,55 @@ test "what surveyors typed is seen, remedied and replaced, in an older store" wi
   })
 }
 
+test "flat fields are gathered into objects" with scenarios {
+  with_store(() => {
+    save(
+      "mill",
+      0,
+      `{"loft_depth":4,"built":1930,`
+        + `"walls":[{"fill_depth":2.50,"side":"north"},{"side":"east"},{"fill_depth":null}]}`,
+    )
+    save("barn", 0, `{"loft":{"type":"wool"},"built":1890,"loft_depth":10.5}`)
+    save("flat", 0, `{"built":1972,"walls":[]}`)
+    expect run_command("add-step 1 nest loft_depth loft depth")
+      == printed("registered step 1: nest loft_depth in loft as depth\n")
+    expect run_command("add-step 2 convert loft.depth inch mm")
+      == printed("registered step 2: convert loft.depth from inch to mm\n")
+    expect run_command("add-step 3 nest 'walls[].fill_depth' fill depth --if-present")
+      == printed("registered step 3: nest walls[].fill_depth in fill as depth, if present\n")
+
+    mill = `{"built":1930,"walls":[{"side":"north","fill":{"depth":2.50}},{"side":"east"},`
+      + `{"fill":{"depth":null}}],"loft":{"depth":101.6}}`
+    expect run_command("read mill") == printed(record(3, mill))
+    expect run_command("read barn")
+      == printed(record(3, `{"loft":{"type":"wool","depth":266.7},"built":1890}`))
+    expect run_command("read flat") == failed(
+      3,
+      "flat is left at version 0: step 1 (nest loft_depth in loft as depth) failed: "
+        + "loft_depth is missing",
+    )
+  })
+}
+
+test "a nest step needs a named field, and one name each for its object and in it" with scenarios {
+  (arguments, reason) = each(
+    ("built built year", "the object can't have the field's own name"),
+    (`house.built 'b\uilt' year`, "the object can't have the field's own name"),
+    ("'walls[]' b c", "the field has to end in a name, not in []"),
+    (
+      "'walls[].fill_depth' 'walls[].fill' depth",
+      "give just the object's name, since it's beside the field",
+    ),
+    ("a 'b[]' c", "give just the object's name, since it's beside the field"),
+    ("a b b.c", "give just the name that the field will have in the object"),
+    ("a b ''", "'' must be a field, such as depth, loft.depth or walls[].depth"),
+  )
+  with_store(() => {
+    expect run_command("add-step 1 nest {arguments}") == failed(2, reason)
+    expect run_command("steps") == printed("")
+  })
+}
+
 // Runs a test on a store whose one record is two steps behind. Either step would show if it were
 // applied twice.
 fn with_old_record(scene: fn()) {
@@ -955,6 +1004,8 @@ table Blank     | step: Str               | before: Str      | after: Str {
   removed_field | "remove x*"             | `{"x*":1}`       | `{}`
   old_value     | `replace a '"*"' 1`     | `{"a":"*"}`      | `{"a":1}`
   new_value     | `replace a 1 '"*"'`     | `{"a":1}`        | `{"a":"*"}`
+  nested_field  | "nest x* a b"           | `{"x*":1}`       | `{"a":{"b":1}}`
+  nested_names  | "nest a x* y*"          | `{"a":1}`        | `{"x*":{"y*":1}}`
   length        | "convert x*.a inch mm"  | `{"x*":{"a":1}}` | `{"x*":{"a":25.4}}`
 }
 

@@ -11,6 +11,10 @@ pub type Change =
   | remove
   | convert(Conversion)
   | replace(Replacements)
+  | nest(Nesting)
+
+// Where a field moves to: the object beside it, and its name in there.
+pub data Nesting { object: Name, name: Name }
 
 // With `if_present`, the step passes over a place where the field is missing, or where what would
 // hold it is missing or null. A conversion then passes over a null length too.
@@ -26,6 +30,8 @@ pub type Reason =
   | missing
   | wrong_kind(expected: Text, found: Text)
   | name_taken(Name)
+  | nested_name_taken(Nesting)
+  | not_an_object(name: Name, found: Text)
   | inexact(length: Text)
   | too_long
 
@@ -40,6 +46,7 @@ pub Step is Shown {
         pairs = replacements.pairs.map(pair => "{pair.from.json()} with {pair.to.json()}")
         "replace {@field}: {pairs.join(", ")}"
       }
+      :nest(to) => "nest {@field} in {member_place("", to.object)} as {member_place("", to.name)}"
     }
 
     if @if_present { "{action}, if present" } else { action }
@@ -52,6 +59,12 @@ pub Misfit is Shown {
       :missing => "{@place} is missing"
       :wrong_kind(expected, found) => "{@place} is {found}, not {expected}"
       :name_taken(name) => "{@place} can't be renamed, since {name} is already there"
+      :nested_name_taken(to) => {
+        taken = member_place(member_place("", to.object), to.name)
+        "{@place} can't be nested, since {taken} is already there"
+      }
+      :not_an_object(name, found) =>
+        "{@place} can't be nested, since {member_place("", name)} is {found}, not an object"
       :inexact(length) => "{@place} is {length}, which can't be converted without rounding"
       :too_long => "{@place} has more than {lengths.max_digits} digits, or an exponent beyond that"
     }
@@ -74,6 +87,7 @@ pub fn flaw(field: Field, change: Change) -> Str? {
   some(:member(name)) = field.hops.last() else return "the field has to end in a name, not in []"
   match change {
     :rename(to) if to == name => "the field already has that name"
+    :nest(to) if to.object == name => "the object can't have the field's own name"
     :default(value) if not can_be_stored(value, field) => value_too_deep
     else => none
   }
@@ -163,6 +177,7 @@ fn Step.apply_to_member(
     :default(value) if is_field => if object.get(name) is none { _ = object.put(name, value) }
     _ if object.get(name) is none => if not @if_present { fail Misfit { place, reason: :missing } }
     :rename(to) if is_field => rename(edit object, name, to, place)
+    :nest(to) if is_field => nest(edit object, name, to, place)
     :remove if is_field => _ = object.remove(name)
     else => _ = object.edit_at([name], inner => @apply_below(edit inner, place, below, remedies))
   }
@@ -172,6 +187,19 @@ fn rename(edit object: Tree, name: Str, to: Name, place: Str) {
   if object.get(to) is not none { fail Misfit { place, reason: :name_taken(to) } }
   value = object.remove(name) else panic("the caller found this member")
   _ = object.put(to, value)
+}
+
+fn nest(edit holder: Tree, name: Str, to: Nesting, place: Str) {
+  var value = holder.remove(name) else panic("the caller found this member")
+  if holder.get(to.object) is none { _ = holder.put(to.object, json.from_members([])) }
+  _ = holder.edit_at([to.object], object => {
+    if object is not :object(_) {
+      fail Misfit { place, reason: :not_an_object(to.object, describe(object)) }
+    }
+
+    if object.get(to.name) is not none { fail Misfit { place, reason: :nested_name_taken(to) } }
+    object.put(to.name, replace(edit value, :null))  // A closure would otherwise copy the value.
+  })
 }
 
 // A remedy is only looked for once the stored length has failed.

@@ -166,3 +166,52 @@ test "a remedy never touches a length that fits, and never leads to another" {
   expect outcome(step("a", inches_to_mm), `{"a":"x"}`, `"x" "y" "y" 1`)
     == `a is the text "y", not a number`
 }
+
+const into_loft = Change.nest(Nesting { object: "loft", name: "depth" })
+
+test "nest moves any value to the end of its object, which is made last if it's missing" {
+  nest = step("a", into_loft, if_present: each(false, true))
+  value = each("4.50", "1E+9999", "null", `"x"`, `{"z":[1],"a":{}}`)
+  (before, after) = each(
+    (`{"a":*,"b":1}`, `{"b":1,"loft":{"depth":*}}`),
+    (`{"loft":{"z":2},"b":1,"a":*}`, `{"loft":{"z":2,"depth":*},"b":1}`),
+    (`{"a":*,"loft":{},"depth":1}`, `{"loft":{"depth":*},"depth":1}`),
+  )
+  expect outcome(nest, before.replace("*", value)) == after.replace("*", value)
+}
+
+test "nest never overwrites a value, even a null one" {
+  (loft, reason) = each(
+    (`{"depth":4}`, "loft.depth is already there"),
+    (`{"depth":null}`, "loft.depth is already there"),
+    ("null", "loft is null, not an object"),
+    ("[]", "loft is a list, not an object"),
+    (`"none"`, `loft is the text "none", not an object`),
+  )
+  expect outcome(step("a", into_loft, if_present: each(false, true)), "\{\"a\":4,\"loft\":{loft}}")
+    == "a can't be nested, since {reason}"
+}
+
+test "nest gives each item its own object, and a misfit says which item it's in" {
+  nest = step("wings[].depth", into_loft)
+  expect outcome(nest, `{"wings":[{"depth":1},{"depth":2}],"loft":0}`)
+    == `{"wings":[{"loft":{"depth":1}},{"loft":{"depth":2}}],"loft":0}`
+  expect outcome(nest, `{"wings":[{"depth":1},{"loft":{"depth":2}}]}`)
+    == "wings[1].depth is missing"
+  expect outcome(nest, `{"wings":[{"depth":1},{"depth":2,"loft":0}]}`)
+    == "wings[1].depth can't be nested, since loft is 0, not an object"
+}
+
+test "nest passes over what a rename would, whatever its object is, and makes none there" {
+  fields = each(
+    `{}`,
+    `{"wings":null}`,
+    `{"wings":[]}`,
+    `{"wings":[null,{},{"loft":0},{"loft":{"depth":1}}]}`,
+  )
+  expect outcome(step("wings[].a", into_loft, if_present: true), fields) == fields
+  expect is_passed_over("wings[].a", into_loft, fields)
+}
+
+expect not is_passed_over("a", into_loft, each(`{"a":null}`, `{"a":1,"loft":null}`))
+expect not is_passed_over("wings[].a", into_loft, each(`{"wings":{}}`, `{"wings":[4]}`))

@@ -5,7 +5,7 @@ import system { FakeDisk }
 import ./fields { Hop, Name }
 import ./lengths { Conversion }
 import ./replacements { Replacements, Scalar }
-import ./steps { Change }
+import ./steps { Change, Nesting }
 
 with Fs, Disk, FileInfo, FileControl = FakeDisk.new()
 
@@ -51,6 +51,7 @@ type DrawnChange =
   | remove
   | convert(Conversion)
   | replace(List<(Sample, Sample)>)
+  | nest(Nesting)
 
 data DrawnStep { first: Name, rest: List<Hop>, change: DrawnChange, if_present: Bool }
 
@@ -77,6 +78,7 @@ test "any steps that are registered read back the same" (drawn_steps: List<Drawn
       :remove => :remove
       :convert(conversion) => :convert(conversion)
       :replace(pairs) => :replace(usable_pairs(pairs))
+      :nest(to) => :nest(to)
     }
 
     if steps.flaw(field, change) is not none { continue }
@@ -113,6 +115,12 @@ test "a record reads back with a field renamed to any name" (name: Name, sample:
   step = Step { field: Field { hops: [:member("{name}!")] }, change: :rename(name) }
   expect stored_after(step, object_with("{name}!", sample.tree()))
     == object_with(name, sample.tree())
+}
+
+test "a record reads back with a field nested under any names" (to: Nesting, sample: Sample) {
+  step = Step { field: Field { hops: [:member("{to.object}!")] }, change: :nest(to) }
+  expect stored_after(step, object_with("{to.object}!", sample.tree()))
+    == object_with(to.object, object_with(to.name, sample.tree()))
 }
 
 test "a record reads back with any converted length" (
