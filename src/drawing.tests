@@ -67,6 +67,7 @@ pub type Intent =
   | convert_length(Measure, Measure, RoundTo?)
   | convert_anything(Measure, Measure)
   | replace(SwapDrafts)
+  | nest(object: Key, name: Key)
 
 // `pick` chooses among the record's fields, and now and then `overshoot` goes a turn past that one.
 pub data Draft { intent: Intent, pick: u8, overshoot: Turn?, if_present: Bool }
@@ -92,6 +93,7 @@ pub fn Draft.aimed_at(self, fields: Value) -> ModelStep {
     :convert_length(from, to, round) => :convert(from, to, round)
     :convert_anything(from, to) => :convert(from, to, none)
     :replace(swaps) => :replace(swaps.map(draft => draft.aimed_at(fields, path)))
+    :nest(object, name) => :nest(object, name)
   }
 
   ModelStep { path, action, if_present: @if_present }

@@ -1409,3 +1409,36 @@ test "any replace step on a list matches the model" (
     :values(draft, :mill, none),
   ])
 }
+
+// A wall may have a flat field, and an object beside it with any of the names.
+data Wall { flat: Sketch?, object: Map<Key, Sketch>?, is_object_first: Bool }
+
+type Walls = List<Wall> where it.size <= 4
+
+fn Wall.sketch(self) -> Sketch {
+  var members = List<(Key, Sketch)>()
+  if @flat is some(value) { members.push((:a, value)) }
+  members.push((:b, :whole(0)))
+  if @object is some(inside) { members.push((:dotted, :object(inside))) }
+  if @is_object_first { members.reverse() }
+  :object(Map.of_pairs(members))
+}
+
+// Left to chance, a nest step hardly ever finds its object there already.
+test "any nest step on a list of walls matches the model" (
+  walls: Walls,
+  name: Key,
+  if_present: Bool,
+) with scenarios {
+  set_time_limit(120s)
+  path: List<model.Turn> = [:into(:a), :each_item, :into(:a)]
+  with_store(() => {
+    var expected = Expected {}
+    expected.save(:mill, 0, Map.of_pairs([(Key.a, Sketch.list(walls.map(wall => wall.sketch())))]))
+    expected.register(ModelStep { path, action: :nest(:dotted, name), if_present }, is_lost: false)
+    expected.read(:mill)
+    expected.add_again(0, is_changed: false)
+    expected.withdraw_step(:last)
+    expected.read(:mill)
+  })
+}

@@ -74,6 +74,7 @@ pub type Action =
   | remove
   | convert(Measure, Measure, RoundTo?)
   | replace(List<Swap>)
+  | nest(object: Key, name: Key)
 
 pub data ModelStep { path: List<Turn>, action: Action, if_present: Bool, remedies: List<Swap> = [] }
 
@@ -90,6 +91,7 @@ pub fn ModelStep.arguments(self) -> Text {
     :convert(from, to, some(places)) =>
       "convert '{@field()}' {from.name} {to.name} --round {places}"
     :replace(swaps) => "replace '{@field()}' " + swaps.map(it => it.arguments()).join(" ")
+    :nest(object, name) => "nest '{@field()}' '{object.typed}' '{name.typed}'"
   }
 
   if @if_present { "{words} --if-present" } else { words }
@@ -107,6 +109,7 @@ pub fn ModelStep.described(self) -> Text {
     }
     :replace(swaps) =>
       "replace {@field()}: " + swaps.map(it => "{it.was.json()} with {it.now.json()}").join(", ")
+    :nest(object, name) => "nest {@field()} in {object.typed} as {name.typed}"
   }
 
   if @if_present { "{words}, if present" } else { words }
@@ -119,6 +122,8 @@ pub fn ModelStep.objection(self) -> Text? {
     (:replace(swaps), _) => objection_to(swaps)
     (_, some(:each_item)) => "the field has to end in a name, not in []"
     (:rename(to), some(:into(key))) if key == to => "the field already has that name"
+    (:nest(object, _), some(:into(key))) if key == object =>
+      "the object can't have the field's own name"
     else => none
   }
 }
@@ -204,6 +209,18 @@ fn ModelStep.changed_members(
       }
 
       members[to] = members[key]
+    }
+
+    if @action is :nest(object, name) {
+      found = members.get(object) else Value.object(Map())
+      refusal = "{place} can't be nested, since {object.typed}"
+      :object(inside) = found
+        else fail Complaint { text: "{refusal} is {found.described()}, not an object" }
+      if inside.has(name) {
+        fail Complaint { text: "{refusal}.{name.typed} is already there" }
+      }
+
+      members[object] = :object(Map.of_pairs(inside.map((k, v) => (k, v)) + [(name, members[key])]))
     }
 
     members.retain((other, _) => other != key)
