@@ -743,6 +743,31 @@ test "a nest step needs a named field, and one name each for its object and in i
   })
 }
 
+test "a record that nest would make too deep is left, until a later step frees it" with scenarios {
+  shape: Shape = each([true], [false], [true, false])
+  problem = "deep is left as it was: at version 1 it would be too large to read back, "
+    + "with fields nested over 100 levels deep"
+  with_store(() => {
+    deepest = "\{\"a\":{nested(shape, 99)}}"
+    save("deep", 0, deepest)
+    save("fits", 0, "\{\"a\":{nested(shape, 98)}}")
+    add_steps(["nest a b c"])
+    for command in ["read", "inspect"] {
+      expect run_command("{command} fits")
+        == printed(record(1, "\{\"b\":\{\"c\":{nested(shape, 98)}}}"))
+    }
+
+    expect run_command("read deep") == failed(3, problem)
+    expect run_command("list")
+      == CommandResult { exit_code: 3, stdout: "{problem}\nfits is at version 1 of 1\n" }
+    expect run_command("values a") == printed("records left out: 1\n")
+    expect stored("deep") == record(0, deepest)
+
+    expect run_command("add-step 2 remove b.c").exit_code == 0
+    expect run_command("read deep") == printed(record(2, `{"b":{}}`))
+  })
+}
+
 // Runs a test on a store whose one record is two steps behind. Either step would show if it were
 // applied twice.
 fn with_old_record(scene: fn()) {

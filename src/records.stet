@@ -42,4 +42,16 @@ pub fn is_deeper_than(levels: Int, text: [u8]) -> Bool {
 // JSON is written whatever its size, but is only read within these limits.
 pub fn Record.is_readable(self) -> Bool { @fields.is_within(json.max_size, max_levels) }
 
+pub fn Record.is_too_deep(self) -> Bool { has_more_levels(@fields, max_levels) }
+
+fn has_more_levels(value: Tree, levels: Size) -> Bool {
+  inside = match value {
+    :list(items) => items[..]
+    :object(members) => members.values[..]
+    else => return false
+  }
+
+  levels == 0 or inside.any(item => has_more_levels(item, levels - 1))
+}
+
 pub fn Record.line(self) -> Text { "{json.encode(self)}\n" }

@@ -9,7 +9,7 @@
 import io
 import json
 import ./fields { Field }
-import ./records { Id, Record, Version }
+import ./records { Id, Record, Version, max_levels }
 import ./replacements { Pair }
 import ./schema { Refusal, Registration, Schema, StepNumber, Stuck }
 import ./steps { Step }
@@ -22,7 +22,7 @@ pub type Problem =
   | damaged(file: Text, reason: Text)
   | unknown_version(id: Id, version: Version, latest: Version)
   | stuck(id: Id, version: Version, at: Stuck)
-  | too_large(id: Id, version: Version)
+  | too_large(id: Id, version: Version, is_too_deep: Bool)
 
 pub Problem is Shown {
   fn text(self) -> Text {
@@ -34,8 +34,10 @@ pub Problem is Shown {
       :unknown_version(id, version, latest) =>
         "{id} is at version {version}, but the store's latest version is {latest}"
       :stuck(id, version, at) => "{id} is left at version {version}: {at}"
-      :too_large(id, version) =>
-        "{id} is left as it was: at version {version} it would be too large to read back"
+      :too_large(
+        id, version, is_too_deep,
+      ) => "{id} is left as it was: at version {version} it would be too large to read back"
+        + if is_too_deep { ", with fields nested over {max_levels} levels deep" } else { "" }
     }
   }
 }
@@ -342,8 +344,11 @@ fn Store.check_version(self, id: Id, record: Record) {
 }
 
 // A small record can grow without limit, as when a long default goes into each item of a list.
+// Each `nest` step can also make it a level deeper.
 fn check_readable(id: Id, record: Record) {
-  if not record.is_readable() { fail Problem.too_large(id, record.version) }
+  if not record.is_readable() {
+    fail Problem.too_large(id, record.version, record.is_too_deep())
+  }
 }
 
 fn Store.write_record(self, id: Id, record: Record) {
