@@ -836,6 +836,23 @@ test "a remedy's command and another at once act as if one ran after the other" 
   with_stuck_records(() => check_concurrent(first, second, reads: state))
 }
 
+test "whatever fails while three runs read a record, a nested value is in just one place"
+    with scenarios {
+  flat = `{"depth":4,"type":"wool"}`
+  upgraded = record(2, `{"loft":{"depth":4,"type":"wool"}}`)
+  with_store(() => {
+    save("mill", 0, flat)
+    add_steps(["nest depth loft depth", "nest type loft type"])
+    for reader in simulate(() => tasks.map_index(3, _ => run_command("read mill"))) {
+      if reader.exit_code == 0 { expect reader.stdout == upgraded }
+    }
+
+    power_loss()
+    expect stored("mill") == record(0, flat) or stored("mill") == upgraded
+    expect run_command("read mill") == printed(upgraded)
+  })
+}
+
 test "whatever fails in init, running it again makes a store" with scenarios {
   scenarios.run(main, autostart: false, () => check_all_or_nothing("init", reads: ["list"]))
 }
