@@ -128,6 +128,7 @@ pub fn Step.apply(self, take fields: Tree, remedies: Replacements) -> Tree {
 
 // Follows the remaining hops down from `value`, which is at `place`.
 fn Step.apply_below(self, edit value: Tree, place: Str, hops: [Hop], remedies: Replacements) {
+  proved require hops.is_empty() or hops.last() == @field.hops.last()
   claim if succeeds { @keeps_the_rest(old value, value, hops, remedies) }
   claim succeeds == @fits(old value, hops, remedies)
   claim if fails misfit { @is_first_misfit(misfit, old value, place, hops, remedies) }
@@ -163,6 +164,14 @@ fn Step.apply_to_member(
   remedies: Replacements,
 ) {
   require object is :object(_)
+
+  // The way ends at the field's own name, which a nest's OBJECT never has.
+  proved require if below.is_empty() {
+    @field.hops.last() is some(:member(own)) and own == name
+  } else {
+    below.last() == @field.hops.last()
+  }
+
   claim if succeeds {
     @keeps_other_members(old object, object, name, below, remedies)
   }
@@ -239,7 +248,7 @@ pub fn Step.passes_over(self, fields: Tree) -> Bool {
   claim if result { @if_present and @is_idle(fields, @field.hops) }
 
   // The other steps can find their field and change nothing, as a conversion of 0 does.
-  claim if @if_present and @change is :rename(_) | :remove {
+  claim if @if_present and @change is :rename(_) | :remove | :nest(_) {
     result == @is_idle(fields, @field.hops)
   }
 
@@ -249,7 +258,7 @@ pub fn Step.passes_over(self, fields: Tree) -> Bool {
 fn Step.passes_over_below(self, value: Tree, hops: [Hop]) -> Bool {
   require @if_present
   claim if result { @is_idle(value, hops) }
-  claim if @change is :rename(_) | :remove { result == @is_idle(value, hops) }
+  claim if @change is :rename(_) | :remove | :nest(_) { result == @is_idle(value, hops) }
 
   match (hops.first(), value) {
     (none, :null) => @change is not :replace(_)
@@ -341,10 +350,10 @@ spec fn Step.keeps_other_members(
 
   was = before.member_named(name)
   now = after.member_named(name)
-  new_name = if below.is_empty() and was is not none and @change is :rename(to) {
-    to[..]
-  } else {
-    name
+  new_name = match @change {
+    :rename(to) if below.is_empty() and was is not none => to[..]
+    :nest(to) if below.is_empty() and was is not none => to.object[..]
+    else => name
   }
 
   after is :object(_)
@@ -356,11 +365,23 @@ spec fn Step.keeps_other_members(
       _ if was is none => now is none and @if_present
       :rename(to) if below.is_empty() =>
         now is none and before.member_named(to) is none and after.member_named(to) == was
+      :nest(to) if below.is_empty() => now is none
+        and after.member_named(to.object) is some(object)
+        and to.member_inside(before, to.name) is none
+        and object.member_named(to.name) == was
+        and every other: Text {
+          other == to.name or object.member_named(other) == to.member_inside(before, other)
+        }
       :remove if below.is_empty() => now is none
       else => was is some(inner)
         and now is some(changed)
         and @keeps_the_rest(inner, changed, below, remedies)
     }
+}
+
+// A member of the holder's OBJECT, which has none if it's missing.
+spec fn Nesting.member_inside(self, holder: Tree, name: Str) -> Tree? {
+  (try holder.member_named(@object)).member_named(name)
 }
 
 // Whether a value has all that the step needs, on the way along `hops` and at their end.
@@ -389,6 +410,8 @@ spec fn Step.member_fits(
   member = object.member_named(name) else return @if_present
   match @change {
     :rename(to) if below.is_empty() => object.member_named(to) is none
+    :nest(to) if below.is_empty() => object.member_named(to.object) is none | some(:object(_))
+      and to.member_inside(object, to.name) is none
     :remove if below.is_empty() => true
     else => @fits(member, below, remedies)
   }
@@ -447,6 +470,14 @@ spec fn Step.is_member_misfit(
   member = object.member_named(name) else return misfit.place == place and misfit.reason is :missing
   if below.is_empty() and @change is :rename(to) {
     misfit.place == place and misfit.reason is :name_taken(taken) and taken == to
+  } else if below.is_empty() and @change is :nest(to) {
+    misfit.place == place and match object.member_named(to.object) {
+      some(:object(_)) => misfit.reason is :nested_name_taken(taken) and taken == to
+      some(other) => misfit.reason is :not_an_object(named, found)
+        and named == to.object
+        and found == describe(other)
+      none => false
+    }
   } else {
     @is_first_misfit(misfit, member, place, below, remedies)
   }
