@@ -39,8 +39,8 @@ None.
   a stored record that does is damaged. Each message gives the depth as its reason.
 - A record whose upgraded fields would take 1 GiB or more couldn't be read back. It's left as it
   was, and `read` and `list` report it as they do a misfit, with the version and not one step.
-- So it is with a record that `nest` steps would leave over 100 levels deep, and the message gives the
-  depth as its reason. It counts as too large for every command, so a later `remove` can free it.
+- So it is with a record that `nest` steps would leave over 100 levels deep, and the message gives
+  the depth as its reason. Every command counts it as too large, so a later `remove` can free it.
 - A number keeps its digits as they were written, until it's converted. A converted one has no
   exponent and no trailing zeros.
 - A number with over 1,000 digits, or an exponent beyond ±1,000, doesn't fit a conversion.

@@ -56,7 +56,7 @@ registered. There's no warning if no record is left to judge, for a repeat, or w
 
 The exit code is 1 if the store refuses (no such record, step or remedy, a step number that's taken,
 lost steps, a remedy that can't be added), 2 for a bad command line or input, 3 if a record doesn't
-fit a step or would grow too large to read back, and 4 for a damaged file or a disk error.
+fit a step or would grow too large or deep to read back, and 4 for a damaged file or a disk error.
 
 ## Steps
 | Step | What it does | A record doesn't fit if |
@@ -132,6 +132,9 @@ Proved, for every input:
   the latest version. If a step fails, `read` fails with that step and that step's reason.
 - A step that succeeds changes its field as it says, and keeps every other value. Neither a rename
   nor a default overwrites one. The order of an object's members is only tested.
+- After a `nest` step, each value of its field is in OBJECT as NAME, unchanged, and is gone from its
+  old place. It overwrites nothing, OBJECT keeps its other members, and none is made where the field
+  is missing.
 - A `convert` step converts each length that it names exactly once. The result is the same length,
   or with `--round` the nearest at that many places, with halves going away from zero. Reading a
   number's digits, the limit on them and writing them out again are only tested.
@@ -165,8 +168,8 @@ Proved, for every input:
   steps were lost, the record that it names has reached it. That this is the first one in `list`'s
   order is only tested. `add-step` never writes a record, and writes nothing if it refuses a number.
 - A step is only judged to find nothing in a record if the record fits it and would keep every
-  value. A `rename` or a `remove` with `--if-present` is then always so judged. The rest of the
-  warning is only tested: just what a `default` or a `convert` passes over, and which records count.
+  value. A `rename`, a `remove` or a `nest` with `--if-present` is then always so judged. The rest
+  of the warning is only tested: just what the other steps pass over, and which records count.
 - A run saves at most one file, and by a durable, atomic save. Opening the store takes its lock,
   syncs both folders and then reads the steps, and comes before any record is inspected or written.
   That the lock is kept to the end is only tested.
@@ -185,4 +188,5 @@ Only tested:
 - The command line, what's printed and the exit codes, and that a sound command isn't refused. That
   includes what `list` says of each record, and all that `values` counts and leaves out.
 - Generated histories of every command but `init`, with older copies of steps.json put back,
-  against a plain model. Scripts try a store of 50,000 records, and a `replace` of 20,000 pairs.
+  against a plain model. Scripts try a store of 50,000 records, a `replace` of 20,000 pairs, and a
+  `nest` in each of 200,000 walls.
