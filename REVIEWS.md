@@ -1,0 +1,64 @@
+# Reviews
+
+## 2027-01-06, at a97b8a9, after `nest`
+No wrong answer, lost data or panic was found, outside the gaps listed for the owner below. There's
+one bug of speed and memory, and two small ones.
+
+### What was tried
+All of it was run on the built program.
+- About 170,000 generated commands, against a model written for this review. They covered all six
+  steps, remedies, `values`, withdrawals, repeats and the `--if-present` warning. None differed.
+- `nest` with nulls, taken names, escaped names and bad arguments, and at 100 and 101 levels.
+- Fields of 1 GiB and of one byte less, an object of 500,000 members, odd numbers, texts and ids.
+- 180 kills during `read`, beside other runs, and 100 races of `read` with `withdraw-step`.
+- Files cut short, links, a named pipe, a store inside a store, a full output, and `read | save`.
+
+### Bugs, worst first
+**1. When many records don't fit a long `replace`, `values` takes a minute and `list` takes
+gigabytes.** It needs both of the sizes that README.md says are tested, and one misspelled field.
+
+```sh
+surveys init
+for n in $(seq 50000); do
+  echo '{"version":0,"fields":{"depth":4,"code":1}}' > survey-store/records/h$n.json
+done
+surveys add-step 1 replace cdoe $(for n in $(seq 20000); do echo $n $((n+1)); done)
+surveys values depth
+surveys list
+```
+
+- Right: each answers in seconds. With the same number of records and pairs, both take 0.3 s when
+  the records fit, and `list` is how README.md says to find a misspelled step.
+- Seen: `values` took 54 s to print `records left out: 50000`, and an `inspect` had to wait for it.
+  With the store cut to 5,000 records, `list` took 11 s and 1.7 GB of memory, and printed 1.7 GB,
+  with all 20,000 pairs on every line. It wasn't run on all 50,000, which would come to 17 GB. Even
+  with 300 pairs, `list` prints 200 MB for 50,000 records.
+
+**2. `list` calls a record readable that `read` refuses, if its file is a link.** Save `a` at
+version 0, add a step that it fits, and run `ln -s a.json survey-store/records/b.json`.
+- Right: NOTES.md says that `list` exits with the highest code that `read` would give for any.
+- Seen: `list` prints `b is at version 0 of 1` and exits with 0. `read b` says "access is denied"
+  and exits with 4. Nothing is lost.
+
+**3. A `rename` misfit names the wrong field, if the new name has a dot.** Save the fields
+`{"d":1,"a.b":2}`, run `add-step 1 rename d 'a\.b'`, and read the record.
+- Right: "`a\.b` is already there", since README.md says that `a.b` is a field of the object `a`.
+- Seen: "`a.b` is already there", though the record has no `a`.
+
+### For the owner to decide
+Each was tried, and none gave a warning. README.md or NOTES.md names all but the first.
+- **Should there be a way back from a misspelled OBJECT?** On
+  `{"loft":{"type":"wool"},"loft_depth":4}`, `nest loft_depth lfot depth` fits, so `list` shows
+  nothing wrong. After one `read` the step can't be withdrawn. No step moves a field out of an
+  object, and `rename lfot loft` doesn't fit where there's a `loft`. So the records that have been
+  read can only be mended by hand.
+- **Should `add-step` warn when it goes past a damaged record?** Convert a depth of 4 inches to mm
+  as step 1, and read the record. Put back the older steps.json, and cut the record's file short.
+  Add another step 1, and the conversion as step 2, and then restore the record. It reads as
+  2580.64 and not 101.6, so it has been converted twice, without `--lost`.
+- **Should a record say which steps it has been through?** Keep a copy of a record after
+  `convert depth inch cm`. Save the original again, withdraw the step, add `convert depth inch mm`
+  and save the copy. Its 4 inches then read as 10.16 mm, and not 101.6.
+- **Should putting back an older steps.json be noticed when only its remedies differ?** Correct a
+  remedy from `"thin"` as 10 to `"thin"` as 1, and put back the earlier file. The next `read` saves
+  254 mm and not 25.4, and the record no longer shows that it said `"thin"`.
