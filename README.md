@@ -127,55 +127,58 @@ had that number. That's taken on trust, and with the wrong step a depth could be
 The option lifts no other refusal, isn't part of the step, and is harmless if nothing was lost.
 
 ## What's proved, and what's tested
-Proved, for every input:
+The proofs are about one run of the program, and take a record's version and steps.json on trust.
+They begin once your command has been read. So it's only tested that a step or a remedy is the one
+that you typed, that an id names the right file, and that the right thing is printed.
+
+Proved about steps, for every input:
 - An upgrade applies exactly the steps that a record is missing, in order and once each, and ends at
   the latest version. If a step fails, `read` fails with that step and that step's reason.
 - A step that succeeds changes its field as it says, and keeps every other value. Neither a rename
   nor a default overwrites one. The order of an object's members is only tested.
 - After a `nest` step, each value of its field is in OBJECT as NAME, unchanged, and is gone from its
-  old place. It overwrites nothing, OBJECT keeps its other members, and none is made where the field
-  is missing.
+  old place. Nothing is overwritten, and OBJECT keeps its other members. No object is made where the
+  field is missing.
 - A `convert` step converts each length that it names exactly once. The result is the same length,
   or with `--round` the nearest at that many places, with halves going away from zero. Reading a
   number's digits, the limit on them and writing them out again are only tested.
-- A `replace` step leaves each value in its field as the NEW of the OLD that it matched, or as it
-  was if it matched none. A value matches itself, and otherwise only a number can match a number.
-  Which numbers match is only tested.
-- A conversion takes a remedy's NEW just where a length doesn't fit and matches its OLD, and only
-  from its own remedies. If a record fits a step without them, it still does, and each length is
-  converted as it was stored.
-- A step refuses a record just for the reasons under Steps, for a length beyond the limit on digits,
-  or for something else where the field needs an object or a list, unless `--if-present` passes over
-  the place or a remedy mends it. A length "would need rounding" only if no number of places would
-  hold it. A refusal gives the first place that doesn't fit, and what's wrong there. Its wording is
-  only tested.
-- `read` saves nothing but that upgrade of the stored record, so a record that doesn't fit isn't
-  written. `save` writes nothing but the record that it read from its input, and has written it if
-  it succeeds. No command writes a record other than the one that it was asked to read or save, or
-  at a version that has no step. Which file an id names is only tested.
-- Only five commands write steps.json. `init` writes an empty list, if it finds no steps and no
-  records. `add-step` writes the steps that it found, with one added as the next unless it's a
-  repeat. That this is the step that you typed is only tested. `withdraw-step` writes them without
-  the last, after it has inspected every record in the folder's listing and found that none has
-  reached that step. Neither changes another step's remedies, and none is left without its
-  conversion.
-- The other two are `add-remedy` and `withdraw-remedy`. They write the same steps, with one remedy
-  added as its step's newest or taken away, and write nothing if they refuse. A remedy is only added
-  to a conversion that its NEW fits and its OLD doesn't, and no two of a step's OLDs match. That
-  these are the values that you typed is only tested.
-- Without `--lost`, `add-step` only writes a new step after it has tried every record in the
-  folder's listing, and none that it could inspect has reached that number. If it refuses because
-  steps were lost, the record that it names has reached it. That this is the first one in `list`'s
-  order is only tested. `add-step` never writes a record, and writes nothing if it refuses a number.
-- A step is only judged to find nothing in a record if the record fits it and would keep every
-  value. A `rename`, a `remove` or a `nest` with `--if-present` is then always so judged. The rest
-  of the warning is only tested: just what the other steps pass over, and which records count.
-- A run saves at most one file, and by a durable, atomic save. Opening the store takes its lock,
-  syncs both folders and then reads the steps, and comes before any record is inspected or written.
-  That the lock is kept to the end is only tested.
+- A `replace` step changes each value that matches an OLD to that OLD's NEW, and leaves the rest.
+- In a `replace` or a remedy, a value always matches itself, and two different values can only match
+  if both are numbers. Which numbers match, such as `4` and `4.0`, is only tested.
+- A conversion uses one of its own remedies just where a length doesn't fit and matches the OLD. If
+  a record fits the step without remedies, they make no difference to it.
+- A step refuses a record just for the reasons under Steps, for a length with too many digits, or
+  because an object or a list on the way to the field is something else. It doesn't refuse a place
+  that `--if-present` passes over or a remedy mends. A length "would need rounding" only if no
+  number of places would hold it. A refusal gives the first place that doesn't fit, and why.
+- For the warning of `add-step`, a step only counts as finding nothing in a record if the record
+  fits it and no value would change. For `rename`, `remove` and `nest` with `--if-present`, every
+  such record counts. Whether the warning is then given is only tested.
+
+Proved about what's written, for every input:
+- `read` saves nothing but the stored record's upgrade, so a record that doesn't fit isn't written.
+- `save` writes nothing but the record that it was given, and has written it if it succeeds.
+- No other command writes a record. These two write only the one that they were asked for, and never
+  at a version that has no step.
+- Only these commands write steps.json:
+  - `init` writes an empty list, and only if it finds no steps.json and no records.
+  - `add-step` adds one step at the end, unless it's a repeat, and keeps every remedy. Without
+    `--lost`, it first checks that no record has reached that number, apart from any that are
+    damaged or can't be opened. If it says that steps were lost, the record that it names has
+    reached that number.
+  - `withdraw-step` drops the last step and its remedies, and keeps the rest. It first inspects
+    every record, and checks that none has reached that step.
+  - `add-remedy` adds one remedy, and only to a conversion that its NEW fits and its OLD doesn't.
+    No two of a step's OLDs match. `withdraw-remedy` takes one away. Neither changes anything else.
+- `add-step` writes nothing if it refuses a number, and nor do `add-remedy` and `withdraw-remedy` if
+  they refuse.
+- A run saves at most one file, by a save that's synced and replaces the file whole.
+- Before any record is inspected or written, the run locks the store, syncs its folders and then
+  reads the steps. That the lock is kept to the end is only tested.
 
 Checked at run time, before every write:
-- A record's fields are within the size and depth that JSON's reader accepts.
+- A record is small and shallow enough to be read back. So `read` can refuse one that fits every
+  step, as when `nest` would take it over 100 levels deep.
 - The text of steps.json reads back as the same steps.
 
 Only tested:
@@ -183,10 +186,11 @@ Only tested:
   operation of each command that writes, and then a power cut after the command that comes next. A
   script kills the real program mid-upgrade.
 - Commands that run at the same time.
-- That a record reads back from its file as it was written, on generated names and values. The
-  proofs are about one run, so "never twice" from one run to the next also rests on this.
-- The command line, what's printed and the exit codes, and that a sound command isn't refused. That
-  includes what `list` says of each record, and all that `values` counts and leaves out.
+- That a record reads back from its file as it was written, on generated names and values. "Never
+  twice" from one run to the next rests on this, and on the two points above.
+- The exit codes, and that a sound command isn't refused.
+- What `list` says of each record, all that `values` counts and leaves out, and that `add-step`
+  names the first record that shows lost steps.
 - Generated histories of every command but `init`, with older copies of steps.json put back,
   against a plain model. Scripts try a store of 50,000 records, a `replace` of 20,000 pairs, and a
   `nest` in each of 200,000 walls.
