@@ -62,3 +62,64 @@ Each was tried, and none gave a warning. README.md or NOTES.md names all but the
 - **Should putting back an older steps.json be noticed when only its remedies differ?** Correct a
   remedy from `"thin"` as 10 to `"thin"` as 1, and put back the earlier file. The next `read` saves
   254 mm and not 25.4, and the record no longer shows that it said `"thin"`.
+
+## 2027-01-06, at 56d3d58, where the review above didn't look
+One small bug was found, in a message. There was no wrong answer, lost data or panic, outside the
+gaps listed for the owner below. The code hasn't changed, so the findings above still stand.
+
+### What was tried
+All of it was run on the built program.
+- The command line: negative values, `--`, ids and fields that look like options, extreme step
+  numbers, odd `--store` paths, and a pipe as FILE.
+- Every Unicode character but NUL, as a name and a value in steps and remedies. Odd defaults, and
+  ones at the depth limit. A steps.json that's missing, or was edited by hand.
+- 170,000 conversions against exact fractions, for every pair of units, exact and at up to 1,000
+  places. None differed.
+- 500 steps over 20,000 records, 20,000 steps on one record, 20,000 remedies over 50,000 records,
+  and 2 million different values. The slowest command took under 5 s.
+- 480 runs of the six commands that change a store, each sent SIGHUP, SIGINT, SIGTERM or SIGKILL at
+  a random moment. Each left the old files or the new ones.
+- Twelve callers at once, from `init` to `read`, 40 times. Stalled, closed and non-blocking output,
+  hard links, file modes, and limits on a file's size and on open files.
+
+Not tried: a store that several users share or that's read-only, and a disk that ignores case.
+
+### Bugs
+**1. A refused remedy command hides a control character that it should spell out.** After
+`add-step 1 convert d inch mm`, run `withdraw-remedy 1 '"4\u007f"'` or
+`add-remedy 1 '"x"' '"4\u007f"'`.
+- Right: the message has `"4\x7f"`, as `read`'s does for that value. NOTES.md gives U+FFFD to
+  `steps`, `list` and `add-step`, and says that other error messages spell the character out.
+- Seen: `step 1 has no remedy for "4�"`, and `"4�" doesn't fit step 1 either`. Nothing is lost.
+
+### For the owner to decide
+Each was tried, and they're worst first. None breaks a rule of README.md or NOTES.md about the
+command that's used.
+- **Should `add-step` warn of the same conversion under the next number?** Add
+  `convert depth inch mm` as step 1, and again as step 2, as a retry would if it worked out the next
+  number afresh. Both are registered in silence, and 4 inches read as 2580.64. They count as two
+  steps, but NOTES.md also says flatly that a depth is never converted twice.
+- **Should a mistyped `--lost` step be correctable?** Save `a` and `b` with a depth of 4, convert
+  from inch to mm as step 1, read `a`, and put back the older steps.json. Then type
+  `add-step 1 convert depth inch m --lost`. Even at once, `withdraw-step 1` is refused because of
+  `a`, and the right step is refused because its number is taken. Unless steps.json is edited by
+  hand, `b` reads as 0.1016 beside `a`'s 101.6.
+- **Should one odd record silence the warning about a misspelled field?** With
+  `{"loft":{"depth":4}}` and `{"loft":"none"}` stored, `convert loft.dpeth inch mm --if-present`
+  gets no warning. `list` blames only the second record, and is clean once its loft is null. After
+  `rename loft.depth depth_mm --if-present`, the 4 inches read as a `depth_mm` of 4.
+- **Should a record with a missing field have a remedy?** Add `convert loft.depth inch mm`,
+  forgetting `--if-present`, and read one house with a loft. The step can no longer be withdrawn,
+  and no remedy matches a missing field, so each flat with no loft has to be mended by hand.
+- **Should `--lost` work when steps.json itself is lost?** Delete it from a store with records.
+  `inspect` and `add-step --lost` say "there's no store at survey-store (init makes one)", and
+  `init` refuses. Writing `{"steps":[]}` by hand gets past that, but nothing says so.
+- **Should a record's file with a bad name be reported?** Rename an upgraded `a.json` to
+  `a (1).json`, as a sync tool might. `list` omits it, `values` doesn't count it as left out, and
+  `withdraw-step` takes back the step that it has been through.
+- **Should `save` notice that the record has changed since it was read?** Read a record twice,
+  correct its depth in one copy and add a field in the other, and save both. The correction is lost
+  in silence.
+- **Should a run notice that its folder was replaced?** Move a backup into the store's place during
+  a slow `read`, which README.md says not to do. The `read` exits with 0, and has overwritten the
+  backup's record with the upgrade of the old folder's.
