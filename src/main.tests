@@ -50,6 +50,14 @@ fn steps_lost(id: Str, version: Int, number: Int) -> CommandResult {
   )
 }
 
+fn converted_already(earlier: Int, field: Str, unit: Str) -> CommandResult {
+  failed(
+    1,
+    "step {earlier} already converts {field} from {unit}. "
+      + "If you mean to convert it from {unit} again, add this step with --again",
+  )
+}
+
 fn warning(number: Int, field: Str) -> Text {
   "surveys: warning: step {number} finds no {field} to work on in any record. "
     + "If that's misspelled, run withdraw-step {number} before a record is read\n"
@@ -388,6 +396,15 @@ test "a depth is converted once, however often it's read and saved again" with s
     expect run_command("read mill") == printed(record(2, `{"depth":10.16}`))
     expect run_command("save mill", input: taken_away).exit_code == 0
     expect run_command("read mill") == printed(record(2, `{"depth":10.16}`))
+  })
+}
+
+test "a depth isn't converted again under the next step number" with scenarios {
+  with_store(() => {
+    save("mill", 0, `{"depth":4}`)
+    add_steps(["convert depth inch mm"])
+    expect run_command("add-step 2 convert depth inch mm") == converted_already(1, "depth", "inch")
+    expect run_command("read mill") == printed(record(1, `{"depth":101.6}`))
   })
 }
 
