@@ -45,6 +45,7 @@ data Stage {
 data NewStep {
   if_present: Bool,  // pass over a record or an item that doesn't have the field
   lost: Bool,        // this is the very step that had this number, before steps were lost
+  again: Bool,       // convert a field from the unit that it was last converted from
   kind: StepKind,
 }
 
@@ -105,11 +106,12 @@ fn run(folder: Path, command: Command) -> Reply {
     store.Store.withdraw_remedy,
   ]
   claim before store.init(at) { command is :init and at == folder }
-  claim before store.Store.add_step(_, number, step, is_lost) {
+  claim before store.Store.add_step(_, number, step, is_lost, is_again) {
     command is :add_step(named, described)
       and number == named
       and identical(step, described.step())
       and is_lost == described.lost
+      and is_again == described.again
   }
 
   claim before store.Store.withdraw_step(_, number) {
@@ -154,7 +156,8 @@ fn run(folder: Path, command: Command) -> Reply {
     }
     :add_step(number, described) => {
       step = described.step()
-      return add_step_reply(number, step, store.open(folder).add_step(number, step, described.lost))
+      registration = store.open(folder).add_step(number, step, described.lost, described.again)
+      return add_step_reply(number, step, registration)
     }
     :withdraw_step(number) => {
       store.open(folder).withdraw_step(number)

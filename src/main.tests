@@ -1156,12 +1156,18 @@ fn Expected.target(self, house: House, steps: [ModelStep]) -> model.Value {
   was.upgraded(steps).fields catch _ { was.fields }
 }
 
-fn Expected.register(edit self, step: ModelStep, is_lost: Bool) {
+// A conversion that's refused as a repeat is then tried with --again.
+fn Expected.register(edit self, step: ModelStep, is_lost: Bool, is_again: Bool = false) {
   number = @steps.size + 1
   file = read_file("survey-store/steps.json") else panic("a store has its steps")
-  reply = run_command("add-step {number} {step.arguments()} {if is_lost { "--lost" } else { "" }}")
+  options = (if is_lost { " --lost" } else { "" }) + if is_again { " --again" } else { "" }
+  reply = run_command("add-step {number} {step.arguments()}{options}")
   if step.objection() is some(objection) {
     expect reply == failed(2, objection)
+  } else if not is_again and step.repeated(@steps) is some((earlier, from)) {
+    expect reply == converted_already(earlier, step.field(), from.name)
+    expect read_file("survey-store/steps.json") == file
+    @register(step, is_lost, is_again: true)
   } else if not is_lost and House.all.first_where(house => @is_ahead(house)) is some(house) {
     expect reply == steps_lost(house.id, @houses[house].version, number)
   } else {
@@ -1403,6 +1409,41 @@ test "any steps that are added after some were lost match the model" (
       + [Event.put_back_steps(backup)]
       + after.map(((draft, is_lost)) => Event.add_step(draft, :mill, is_lost))
   )
+}
+
+// A conversion of one of a few fields. Without its units, it's a step that renames the field.
+data Typed {
+  key: Key,
+  is_list: Bool,
+  units: (model.Measure, model.Measure)?,
+  round: model.RoundTo?,
+  if_present: Bool,
+  is_lost: Bool,
+  is_again: Bool,
+}
+
+type TypedSteps = List<Typed> where it.size <= 30
+
+// Left to chance, a history hardly ever converts one field twice.
+test "any conversions are refused as repeats just when the model says" (typed: TypedSteps)
+    with scenarios {
+  set_time_limit(120s)
+  with_store(() => {
+    var expected = Expected {}
+    for step in typed + typed.reversed() {
+      Typed { key, is_list, units, round, if_present, is_lost, is_again } = step
+      path: List<model.Turn> = if is_list { [:into(key), :each_item] } else { [:into(key)] }
+      action: model.Action = if units is some((from, to)) {
+        :convert(from, to, round)
+      } else {
+        :rename(:b)
+      }
+
+      expected.register(ModelStep { path, action, if_present }, is_lost, is_again)
+    }
+
+    expected.check_steps()
+  })
 }
 
 // The steps are aimed at fields that aren't stored, so they often find nothing.

@@ -135,6 +135,17 @@ fn objection_to(swaps: [Swap]) -> Text? {
   if is_ambiguous { "two of the old values match" } else { none }
 }
 
+// Returns the number of the conversion that this step would repeat after `earlier`, and its FROM.
+pub fn ModelStep.repeated(self, earlier: [ModelStep]) -> (Int, Measure)? {
+  var latest = Map<Text, (Int, Measure)>()
+  for index, step in earlier {
+    if step.action is :convert(from, _, _) { latest[step.field()] = (index + 1, from) }
+  }
+
+  (number, left) = try latest.get(@field())
+  if @action is :convert(from, _, _) and from == left { (number, from) } else { none }
+}
+
 pub fn ModelStep.remedy_for(self, value: Value) -> Swap? {
   @remedies.first_where(remedy => remedy.was.matches(value))
 }

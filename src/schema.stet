@@ -1,5 +1,7 @@
 // The registered steps, in order. Step n takes a record from version n - 1 to version n.
 import json { Json, Tree }
+import ./fields { Field }
+import ./lengths { Unit }
 import ./records { Id, Record, Version }
 import ./replacements { Pair, Replacements, matches }
 import ./steps { Misfit, Step, no_remedies }
@@ -27,6 +29,7 @@ pub type Registration = added | added_in_vain | already_there
 pub type Refusal =
   | number_taken(number: StepNumber, by: Step)
   | out_of_order(number: StepNumber, next: StepNumber)
+  | already_converted(earlier: StepNumber, field: Field, from: Unit)
   | steps_lost(number: StepNumber, id: Id, version: Version)
   | no_step(number: Int)
   | not_last(number: StepNumber, latest: Version)
@@ -42,6 +45,9 @@ pub Refusal is Shown {
     match self {
       :number_taken(number, by) => "step {number} is already registered, as: {by}"
       :out_of_order(number, next) => "the next step is {next}, not {number}"
+      :already_converted(earlier, field, from) =>
+        "step {earlier} already converts {field} from {from.name}. "
+          + "If you mean to convert it from {from.name} again, add this step with --again"
       :steps_lost(number, id, version) =>
         "{id} is already at version {version}, so steps have been lost. "
           + "If this is the very step that was number {number}, add it with --lost"
@@ -210,6 +216,22 @@ pub fn Schema.upgrade(self, record: Record) -> Record {
   }
 
   Record { version: @latest(), fields }
+}
+
+pub spec fn Schema.is_repeat(self, step: Step) -> Bool {
+  any index in 0..@steps.size { @is_repeat_of(index + 1, step) }
+}
+
+// Whether that number's step is the latest conversion of this one's field, and from the same unit.
+pub spec fn Schema.is_repeat_of(self, number: Int, step: Step) -> Bool {
+  earlier = @steps.get(number - 1) else return false
+  earlier.field == step.field
+    and earlier.change is :convert(first)
+    and step.change is :convert(second)
+    and first.from == second.from
+    and every later in number..@steps.size {
+      @steps[later].field != step.field or @steps[later].change is not :convert(_)
+    }
 }
 
 pub spec fn Schema.allows_remedy(self, number: Int, remedy: Pair) -> Bool {

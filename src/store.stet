@@ -111,12 +111,14 @@ pub fn open(folder: Path) -> Store {
 }
 
 // Registers a step. No record changes until it's read. With `is_lost`, the caller vouches that it's
-// the very step that had this number, so the records aren't looked at.
+// the very step that had this number, so the records aren't looked at. With `is_again`, the caller
+// means to convert a field from the unit that it was last converted from.
 pub fn Store.add_step(
   take self,
   number: StepNumber,
   step: Step,
   is_lost: Bool = false,
+  is_again: Bool = false,
 ) -> Registration {
   // All that's saved is the steps that were there, with this one added unless it's a repeat.
   claim before write_schema(at, saved) {
@@ -138,6 +140,23 @@ pub fn Store.add_step(
         (any Store.inspect(_, seen) returned record { seen == id and record.version < number })
           or Store.inspect(id: id) failed _
       })
+  }
+
+  // Without `is_again`, no new step converts a field from the unit that its latest conversion took
+  // it out of. Just such a step gets this refusal, which names that conversion.
+  claim before write_schema(_, _) {
+    is_again or number <= @schema.latest() or not @schema.is_repeat(step)
+  }
+
+  claim (fails Refusal.already_converted(_, _, _))
+    == (not is_again and number == @schema.latest() + 1 and @schema.is_repeat(step))
+  claim if fails Refusal.already_converted(earlier, _, _) { @schema.is_repeat_of(earlier, step) }
+
+  // So a retry that works out the next number afresh never adds its conversion a second time.
+  claim before write_schema(_, _) {
+    if step.change is :convert(_) and @schema.steps.last() == step {
+      is_again or number <= @schema.latest()
+    }
   }
 
   // Steps are only said to be lost on the evidence of a record, and only of a new step.
