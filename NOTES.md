@@ -6,8 +6,8 @@ None.
 ## Rules that must always hold
 1. Whenever the program is killed, each record is still readable, under one version, with the
    contents of that version. What a command has reported as saved stays saved.
-2. A record goes through the steps that it's missing, in order, and through each of them once. A
-   depth is never converted twice.
+2. A record goes through the steps that it's missing, in order, and through each of them once. So
+   no step converts a depth twice.
 3. A record that doesn't fit a step is left exactly as it was, without even the earlier steps that
    it did fit, and I'm told which step and why.
 4. No value is guessed or lost. A step changes only the field that it names, and the object that a
@@ -25,6 +25,8 @@ None.
     when they refuse.
 12. In an upgraded record, each value that a `nest` step moved is at its new place and gone from its
     old one.
+13. Without `--again`, no new step converts a field from the unit that its latest conversion already
+    took it out of.
 
 ## Other rules
 - An id is 1 to 250 ASCII letters, digits, `-`, `_` or `.`, and doesn't begin with `.`. It's a file's
@@ -70,7 +72,8 @@ None.
 - A step that renames a field to its own name, or converts a unit to itself, is refused.
 - `list` goes on past a record that can't be read, and exits with the highest code that `read` would
   give for any. It ignores files in records/ that aren't named as an id and `.json`.
-- `add-step` only says that steps have been lost when nothing else is wrong with the command.
+- `add-step` only says that steps have been lost when nothing else is wrong with the command, so a
+  repeated conversion is refused for that first.
 - For the warning about `--if-present`, an empty list has no places, so a store with only empty ones
   gets it. A place that doesn't fit isn't passed over, and nor is a field that a default finds set.
   A record that the earlier steps would make too large to save is still judged, since the new step

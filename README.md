@@ -55,8 +55,9 @@ it would be after its missing steps, and leaves out any that can't get that far.
 registered. There's no warning if no record is left to judge, for a repeat, or with `--lost`.
 
 The exit code is 1 if the store refuses (no such record, step or remedy, a step number that's taken,
-lost steps, a remedy that can't be added), 2 for a bad command line or input, 3 if a record doesn't
-fit a step or would grow too large or deep to read back, and 4 for a damaged file or a disk error.
+a repeated conversion, lost steps, a remedy that can't be added), 2 for a bad command line or input,
+3 if a record doesn't fit a step or would grow too large or deep to read back, and 4 for a damaged
+file or a disk error.
 
 ## Steps
 | Step | What it does | A record doesn't fit if |
@@ -72,6 +73,13 @@ fit a step or would grow too large or deep to read back, and 4 for a damaged fil
 a backslash before a `.`, `[`, `]` or `\` that's part of a name. With `--if-present`, a step passes
 over a place where the field or its object is missing, such as a house with no loft. With
 `--round PLACES`, a conversion rounds to that many decimal places, with halves going away from zero.
+
+`add-step` refuses a new conversion if the latest conversion of the same FIELD has the same FROM,
+whatever their TO, their options and the steps in between, and gives that step's number. Add
+`--again` if you mean it. That option lifts no other refusal, isn't part of the step, and is
+harmless where it isn't needed. A field isn't followed through a `rename` or a `nest`: under its new
+name it can be converted again with no objection, and another field that takes its old name counts
+as the same one.
 
 `nest loft_depth loft depth` turns `{"loft_depth":4,"built":1930}` into
 `{"built":1930,"loft":{"depth":4}}`. A missing object is made at the end of the one that held the

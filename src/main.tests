@@ -408,6 +408,68 @@ test "a depth isn't converted again under the next step number" with scenarios {
   })
 }
 
+test "a repeat is refused whatever its TO, its options and the steps in between" with scenarios {
+  step = each(
+    "depth inch cm --if-present",
+    "depth inch foot --round 2",
+    "depth inch mm --lost",
+    `'d\epth' inch mm`,
+  )
+  with_store(() => {
+    save("mill", 0, `{"depth":4,"width":10}`)
+    add_steps(["convert depth inch mm", "convert width foot m", "remove depth", "default depth 4"])
+    steps_before = read_file("survey-store/steps.json")
+    expect run_command("add-step 5 convert {step}") == converted_already(1, "depth", "inch")
+    expect read_file("survey-store/steps.json") == steps_before
+  })
+}
+
+test "only a field's latest conversion counts, and only under that name" with scenarios {
+  with_store(() => {
+    add_steps([
+      "convert depth inch mm",
+      "convert depth mm inch",
+      "convert depth inch mm",
+      "rename depth d",
+      "convert d inch mm",
+      "nest d loft d",
+      "convert loft.d inch mm",
+    ])
+    expect run_command("add-step 8 convert depth inch mm") == converted_already(3, "depth", "inch")
+  })
+}
+
+test "--again lets a conversion be repeated, and isn't part of the step" with scenarios {
+  with_store(() => {
+    save("mill", 0, `{"depth":4}`)
+    add_steps(["default a 0 --again", "convert depth inch mm --again", "convert depth mm cm"])
+    expect run_command("add-step 4 convert depth mm cm --again")
+      == printed("registered step 4: convert depth from mm to cm\n")
+    number = each(3, 4)
+    expect run_command("add-step {number} convert depth mm cm {each("", "--again")}")
+      == printed("step {number} was already registered: convert depth from mm to cm\n")
+    expect run_command("add-step 5 remove a") == printed("registered step 5: remove a\n")
+    expect run_command("read mill") == printed(record(5, `{"depth":1.016}`))
+  })
+}
+
+test "--again lifts no other refusal" with scenarios {
+  option = each("", "--again")
+  with_store(() => {
+    add_steps(["convert a inch mm"])
+    write_file("survey-store/records/mill.json", record(2, `{}`))
+    expect run_command("add-step 1 convert a inch cm {option}")
+      == failed(1, "step 1 is already registered, as: convert a from inch to mm")
+    expect run_command("add-step 3 convert a inch mm {option}")
+      == failed(1, "the next step is 2, not 3")
+    expect run_command("add-step 2 convert a inch inch {option}")
+      == failed(2, "the two units are the same")
+    expect run_command("add-step 2 convert a inch mm") == converted_already(1, "a", "inch")
+    expect run_command("add-step 2 convert a inch mm --again") == steps_lost("mill", 2, 2)
+    expect run_command("add-step 2 convert a inch mm --again --lost").exit_code == 0
+  })
+}
+
 test "a conversion rounds only where its step says so" with scenarios {
   with_store(() => {
     add_steps(["convert a mm inch --round 1", "convert b mm inch"])
@@ -879,6 +941,14 @@ test "two commands at once act as if one ran after the other" with scenarios {
   first = each(StoreCommand.all)
   second = each(StoreCommand.all)
   with_old_record(() => check_concurrent(first.arguments, second.arguments, reads: state))
+}
+
+test "a conversion and its repeat at once act as if one ran after the other" with scenarios {
+  (first, second) = each((3, 4), (4, 3))
+  step = "convert depth cm m"
+  with_old_record(() => {
+    check_concurrent("add-step {first} {step}", "add-step {second} {step}", reads: state)
+  })
 }
 
 test "whatever fails while three runs read a record, its depth is converted once" with scenarios {

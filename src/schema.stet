@@ -98,12 +98,18 @@ pub fn Schema.short_of(self, number: Int) -> Schema {
 
 // The caller gives the number, so that a registration which may have been cut off can be repeated
 // without adding the step again.
-pub fn Schema.register(edit self, number: StepNumber, step: Step) -> Registration {
-  claim fails == not (number == old @steps.size + 1 or (old @steps).get(number - 1) == step)
+pub fn Schema.register(edit self, number: StepNumber, step: Step, is_again: Bool) -> Registration {
+  claim succeeds
+    == if number == old @steps.size + 1 {
+      is_again or not (old self).is_repeat(step)
+    } else {
+      (old @steps).get(number - 1) == step
+    }
+
   claim if succeeds { @steps.get(number - 1) == step }
   claim identical(
     @steps,
-    if number == old @steps.size + 1 { old @steps + [step] } else { old @steps },
+    if succeeds and number == old @steps.size + 1 { old @steps + [step] } else { old @steps },
   )
 
   claim identical(@remedies, old @remedies)
@@ -114,8 +120,19 @@ pub fn Schema.register(edit self, number: StepNumber, step: Step) -> Registratio
   }
 
   if number != @latest() + 1 { fail Refusal.out_of_order(number, @latest() + 1) }
+  if not is_again { @check_not_converted(step) }
   @steps.push(step)
   :added
+}
+
+// Refuses to convert a field from the unit that its latest conversion took it out of.
+fn Schema.check_not_converted(self, step: Step) {
+  from = step.converts_from() else return
+  index =
+    @steps.find_last_where(it => it.field == step.field and it.change is :convert(_)) else return
+  if @steps[index].converts_from() == from {
+    fail Refusal.already_converted(index + 1, step.field, from)
+  }
 }
 
 // Takes back the last step, as long as none of the stored records' `versions` depends on it.

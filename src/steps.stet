@@ -1,7 +1,7 @@
 // A schema step, and what it does to a record's fields.
 import json { Json, Tree }
 import ./fields { Field, Hop, Name, member_place, place_of_member }
-import ./lengths { Conversion }
+import ./lengths { Conversion, Unit }
 import ./records { max_levels }
 import ./replacements { Replacements }
 
@@ -95,6 +95,10 @@ pub fn flaw(field: Field, change: Change) -> Str? {
 
 fn can_be_stored(value: Tree, field: Field) -> Bool {
   field.hops.size <= max_levels and value.is_within(json.max_size, max_levels - field.hops.size)
+}
+
+pub fn Step.converts_from(self) -> Unit? {
+  if @change is :convert(conversion) { conversion.from } else { none }
 }
 
 // Returns the fields as they are after this step, or fails with the first Misfit. Where a

@@ -171,10 +171,12 @@ pub fn Store.add_step(
   claim if fails Refusal(_) { write_schema never called }
   claim if succeeds { write_schema returned _ }
 
-  is_new = number == @schema.latest() + 1
+  // The schema's own refusals come before any talk of lost steps.
+  var updated = copy @schema
+  registration = updated.register(number, step, is_again)
+  is_new = registration is :added
   rehearsal: Rehearsal = if is_new and not is_lost { @rehearse(step) } else { :none_judged }
-  registration = @schema.register(number, step)
-  write_schema(@folder, @schema)
+  write_schema(@folder, updated)
   if rehearsal is :passes_over_all { :added_in_vain } else { registration }
 }
 
