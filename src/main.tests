@@ -280,6 +280,24 @@ test "a misspelled field is warned of, while its step can still be withdrawn" wi
   })
 }
 
+test "one odd record doesn't hide a misspelled field, but an odd value is a field" with scenarios {
+  with_store(() => {
+    save("mill", 0, `{"loft":{"depth":4}}`)
+    save("flat", 0, `{"loft":"none"}`)
+    step = "convert loft.dpeth from inch to mm, if present"
+    expect run_command("add-step 1 convert loft.dpeth inch mm --if-present")
+      == CommandResult { stdout: "registered step 1: {step}\n", stderr: warning(1, "loft.dpeth") }
+    reason = `loft is the text "none", not an object`
+    expect run_command("read flat")
+      == failed(3, "flat is left at version 0: step 1 ({step}) failed: {reason}")
+
+    expect run_command("withdraw-step 1").exit_code == 0
+    save("mill", 0, `{"loft":{"depth":"thin"}}`)
+    expect run_command("add-step 1 convert loft.depth inch mm --if-present")
+      == printed("registered step 1: convert loft.depth from inch to mm, if present\n")
+  })
+}
+
 test "a step is judged on the records as they'd be after the earlier steps" with scenarios {
   with_store(() => {
     add_steps(["rename loft.d depth"])
