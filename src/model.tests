@@ -274,16 +274,15 @@ fn plain_decimal(digits: Str, places: Int) -> Text {
 }
 
 // What's at a place that a path leads to, or why the path stops short of it.
-type Place = holds(Value) | vacant | no_holder | wrong_holder
+type Place = holds(Value) | vacant | no_holder
 
 fn places(value: Value, path: [Turn]) -> List<Place> {
   match (path.first(), value) {
     (none, _) => [:holds(value)]
-    (_, :atom("null")) => [:no_holder]
     (some(:each_item), :list(items)) => items.flat_map(item => places(item, path[1..]))
     (some(:into(key)), :object(members)) if members.has(key) => places(members[key], path[1..])
     (some(:into(_)), :object(_)) => [if path.size == 1 { :vacant } else { :no_holder }]
-    else => [:wrong_holder]
+    else => [:no_holder]
   }
 }
 
@@ -292,7 +291,6 @@ fn ModelStep.skips(self, place: Place) -> Bool {
     :no_holder => true
     :vacant => @action is not :default(_)
     :holds(value) => value == :atom("null") and @action is :convert(_, _, _)
-    :wrong_holder => false
   }
 }
 

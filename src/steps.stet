@@ -249,6 +249,7 @@ fn Step.convert(self, edit value: Tree, place: Str) {
 
 // Whether the step would pass over every place in these fields, and so find nothing to work on.
 pub fn Step.passes_over(self, fields: Tree) -> Bool {
+  claim result == (@if_present and not @has_work(fields, @field.hops))
   claim if result { @if_present and @is_idle(fields, @field.hops) }
 
   // The other steps can find their field and change nothing, as a conversion of 0 does.
@@ -418,6 +419,36 @@ spec fn Step.member_fits(
       and to.member_inside(object, to.name) is none
     :remove if below.is_empty() => true
     else => @fits(member, below, remedies)
+  }
+}
+
+// Whether the field is there, be it fitting or not. A default only needs an object to put it in,
+// and a null isn't a length.
+spec fn Step.has_work(self, value: Tree, hops: [Hop]) -> Bool {
+  match @change {
+    :default(_) if hops.last() is some(:member(_)) =>
+      leads_to(:object, value, hops[..hops.size - 1])
+    :convert(_) => leads_to(:not_null, value, hops)
+    else => leads_to(:anything, value, hops)
+  }
+}
+
+spec type Sought = anything | not_null | object
+
+// Whether any of the values at the end of `hops` is of that kind.
+spec fn leads_to(sought: Sought, value: Tree, hops: [Hop]) -> Bool {
+  decreases hops.size
+
+  match hops.first() {
+    some(:member(name)) =>
+      value.member_named(name) is some(member) and leads_to(sought, member, hops[1..])
+    some(:each_item) => value is :list(items)
+      and any item in items { leads_to(sought, item, hops[1..]) }
+    none => match sought {
+      :anything => true
+      :not_null => value is not :null
+      :object => value is :object(_)
+    }
   }
 }
 
