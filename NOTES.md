@@ -27,6 +27,7 @@ None.
     old one.
 13. Without `--again`, no new step converts a field from the unit that its latest conversion already
     took it out of.
+14. A record with nothing for a step to work on never silences its warning.
 
 ## Other rules
 - An id is 1 to 250 ASCII letters, digits, `-`, `_` or `.`, and doesn't begin with `.`. It's a file's
@@ -75,9 +76,9 @@ None.
 - `add-step` only says that steps have been lost when nothing else is wrong with the command, so a
   repeated conversion is refused for that first.
 - For the warning about `--if-present`, an empty list has no places, so a store with only empty ones
-  gets it. A place that doesn't fit isn't passed over, and nor is a field that a default finds set.
-  A record that the earlier steps would make too large to save is still judged, since the new step
-  could shrink it again.
+  gets it. A default has something to work on wherever its object is there, even if the field is
+  already set. A record that the earlier steps would make too large to save is still judged, since
+  the new step could shrink it again.
 - `withdraw-step` refuses while any record is damaged, since that one's version is unknown.
 - Every command syncs the store before it looks, so what it shows outlasts a power cut. On a disk
   whose syncs fail, even `inspect` fails, though the files can still be read as plain JSON.

@@ -50,9 +50,12 @@ Each takes `--store DIR`, which is `survey-store` by default.
 
 Run `list` after `add-step` to see what the step would trip over, while it can still be withdrawn.
 A misspelled field in a step with `--if-present` fits every record, so `add-step` itself warns, on
-standard error, if such a step would pass over every place in every record. It judges each record as
-it would be after its missing steps, and leaves out any that can't get that far. The step is still
-registered. There's no warning if no record is left to judge, for a repeat, or with `--lost`.
+standard error, if such a step has nothing to work on in any record. There's nothing in a place that
+it passes over, or where an object or a list on the way to the field is something else, though such
+a record still doesn't fit. A field that's there and doesn't fit means no warning. It judges each
+record as it would be after its missing steps, and leaves out any that can't get that far. The step
+is still registered. There's no warning if no record is left to judge, for a step that was already
+registered, or with `--lost`.
 
 The exit code is 1 if the store refuses (no such record, step or remedy, a step number that's taken,
 a repeated conversion, lost steps, a remedy that can't be added), 2 for a bad command line or input,

@@ -247,35 +247,37 @@ fn Step.convert(self, edit value: Tree, place: Str) {
   value = :number(converted)
 }
 
-// Whether the step would pass over every place in these fields, and so find nothing to work on.
-pub fn Step.passes_over(self, fields: Tree) -> Bool {
+// Whether this is a step with `if_present` that has nothing to work on in these fields. They may
+// still not fit it, if an object or a list on the way to its field is something else.
+pub fn Step.finds_nothing(self, fields: Tree) -> Bool {
   claim result == (@if_present and not @has_work(fields, @field.hops))
-  claim if result { @if_present and @is_idle(fields, @field.hops) }
+  claim if result and @fits(fields, @field.hops, no_remedies) { @is_idle(fields, @field.hops) }
 
   // The other steps can find their field and change nothing, as a conversion of 0 does.
   claim if @if_present and @change is :rename(_) | :remove | :nest(_) {
-    result == @is_idle(fields, @field.hops)
+    result or not @is_idle(fields, @field.hops)
   }
 
-  @if_present and @passes_over_below(fields, @field.hops)
+  @if_present and @finds_nothing_below(fields, @field.hops)
 }
 
-fn Step.passes_over_below(self, value: Tree, hops: [Hop]) -> Bool {
+fn Step.finds_nothing_below(self, value: Tree, hops: [Hop]) -> Bool {
   require @if_present
-  claim if result { @is_idle(value, hops) }
-  claim if @change is :rename(_) | :remove | :nest(_) { result == @is_idle(value, hops) }
+  claim result == not @has_work(value, hops)
+  claim if result and @fits(value, hops, no_remedies) { @is_idle(value, hops) }
+  claim if @change is :rename(_) | :remove | :nest(_) and hops.last() is some(:member(_)) {
+    result or not @is_idle(value, hops)
+  }
 
   match (hops.first(), value) {
-    (none, :null) => @change is not :replace(_)
-    (some(_), :null) => true
-    (some(:each_item), :list(items)) => items.all(item => @passes_over_below(item, hops[1..]))
+    (none, _) => value is :null and @change is :convert(_)
+    (some(:each_item), :list(items)) => items.all(item => @finds_nothing_below(item, hops[1..]))
     (some(:member(name)), :object(_)) => {
-      is_field = hops.size == 1
-      if is_field and @change is :default(_) { return false }
+      if hops.size == 1 and @change is :default(_) { return false }
       member = value.get(name) else return true
-      (not is_field or @change is :convert(_)) and @passes_over_below(member, hops[1..])
+      @finds_nothing_below(member, hops[1..])
     }
-    else => false
+    (some(_), _) => true
   }
 }
 

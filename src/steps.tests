@@ -77,35 +77,45 @@ test "convert doesn't guess a length" {
     == "a has more than 1000 digits, or an exponent beyond that"
 }
 
-fn is_passed_over(field: Str, change: Change, fields: Str) -> Bool {
-  step(field, change, if_present: true).passes_over(tree(fields))
+fn finds_nothing(field: Str, change: Change, fields: Str) -> Bool {
+  step(field, change, if_present: true).finds_nothing(tree(fields))
 }
 
 test "every step passes over a missing or null holder, and an empty list has no places" {
   change = each(Change.rename("b"), Change.default(:null), Change.remove, inches_to_mm)
   fields = each(`{}`, `{"walls":null}`, `{"walls":[]}`, `{"walls":[null,null]}`)
-  expect is_passed_over("walls[].a", change, fields)
+  expect finds_nothing("walls[].a", change, fields)
 }
 
-test "no step passes over its field, or a place that doesn't fit" {
-  change = each(Change.rename("b"), Change.default(:null), Change.remove, inches_to_mm)
-  fields = each(
-    `{"walls":[null,{"a":0}]}`,
-    `{"walls":[{"a":"4","b":1}]}`,
-    `{"walls":[null,4]}`,
-    `{"walls":{}}`,
+fn every_change() -> List<Change> {
+  [:rename("b"), :default(:null), :remove, inches_to_mm, :replace(pairs("1 2")), into_loft]
+}
+
+test "a holder of the wrong kind has nothing to work on, and still doesn't fit" {
+  change = each(every_change())
+  (fields, misfit) = each(
+    (`{"walls":[null,4]}`, "walls[1] is 4, not an object"),
+    (`{"walls":[[{"a":1}]]}`, "walls[0] is a list, not an object"),
+    (`{"walls":{}}`, "walls is an object, not a list"),
   )
-  expect not is_passed_over("walls[].a", change, fields)
+  expect finds_nothing("walls[].a", change, fields)
+  expect outcome(step("walls[].a", change, if_present: true), fields) == misfit
+}
+
+test "every step finds its field, whether or not that fits" {
+  change = each(every_change())
+  fields = each(`{"walls":[null,{"a":0}]}`, `{"walls":[{"a":"4","b":1}]}`, `{"walls":[4,{"a":0}]}`)
+  expect not finds_nothing("walls[].a", change, fields)
 }
 
 test "only a default works on a missing field, and only a conversion passes over a null one" {
   change = each(Change.rename("b"), Change.default(:null), Change.remove, inches_to_mm)
-  expect is_passed_over("a", change, `{}`) == (change is not :default(_))
-  expect is_passed_over("a", change, `{"a":null}`) == (change is :convert(_))
+  expect finds_nothing("a", change, `{}`) == (change is not :default(_))
+  expect finds_nothing("a", change, `{"a":null}`) == (change is :convert(_))
 }
 
-expect is_passed_over("a[]", inches_to_mm, each(`{"a":[]}`, `{"a":[null]}`))
-expect not is_passed_over("a[]", inches_to_mm, `{"a":[null,0]}`)
+expect finds_nothing("a[]", inches_to_mm, each(`{"a":[]}`, `{"a":[null]}`))
+expect not finds_nothing("a[]", inches_to_mm, `{"a":[null,0]}`)
 
 // Reads values that are typed as on the command line, as in `1 2 2 1`.
 fn pairs(typed: Str) -> Replacements {
@@ -134,9 +144,9 @@ test "to replace, a null field is a value, but a null holder isn't" {
 
 test "replace never passes over a field that's there, whether or not it matches" {
   change = Change.replace(pairs("1 2"))
-  expect not is_passed_over("a", change, each(`{"a":null}`, `{"a":3}`, `{"a":[]}`))
-  expect not is_passed_over("a[]", change, each(`{"a":[null]}`, `{"a":[3]}`))
-  expect is_passed_over("a[]", change, each(`{}`, `{"a":null}`, `{"a":[]}`))
+  expect not finds_nothing("a", change, each(`{"a":null}`, `{"a":3}`, `{"a":[]}`))
+  expect not finds_nothing("a[]", change, each(`{"a":[null]}`, `{"a":[3]}`))
+  expect finds_nothing("a[]", change, each(`{}`, `{"a":null}`, `{"a":[]}`))
 }
 
 const mm_to_inches = Change.convert(Conversion { from: :mm, to: :inch })
@@ -210,8 +220,8 @@ test "nest passes over what a rename would, whatever its object is, and makes no
     `{"wings":[null,{},{"loft":0},{"loft":{"depth":1}}]}`,
   )
   expect outcome(step("wings[].a", into_loft, if_present: true), fields) == fields
-  expect is_passed_over("wings[].a", into_loft, fields)
+  expect finds_nothing("wings[].a", into_loft, fields)
 }
 
-expect not is_passed_over("a", into_loft, each(`{"a":null}`, `{"a":1,"loft":null}`))
-expect not is_passed_over("wings[].a", into_loft, each(`{"wings":{}}`, `{"wings":[4]}`))
+expect not finds_nothing("a", into_loft, each(`{"a":null}`, `{"a":1,"loft":null}`))
+expect finds_nothing("wings[].a", into_loft, each(`{"wings":{}}`, `{"wings":[4]}`))

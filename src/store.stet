@@ -177,10 +177,10 @@ pub fn Store.add_step(
   is_new = registration is :added
   rehearsal: Rehearsal = if is_new and not is_lost { @rehearse(step) } else { :none_judged }
   write_schema(@folder, updated)
-  if rehearsal is :passes_over_all { :added_in_vain } else { registration }
+  if rehearsal is :finds_nothing { :added_in_vain } else { registration }
 }
 
-type Rehearsal = none_judged | passes_over_all | finds_work
+type Rehearsal = none_judged | finds_nothing | finds_work
 
 // Tries the next step on the records, and saves nothing. It fails if one has reached that number,
 // since that record has been through a lost step with the same number, and would skip this one.
@@ -192,7 +192,7 @@ fn Store.rehearse(self, step: Step) -> Rehearsal {
     if stored.version >= number { fail Refusal.steps_lost(number, id, stored.version) }
     if step.if_present and found is not :finds_work {
       ready = @schema.upgrade(stored) catch _ { continue }
-      found = if step.passes_over(ready.fields) { :passes_over_all } else { :finds_work }
+      found = if step.finds_nothing(ready.fields) { :finds_nothing } else { :finds_work }
     }
   }
 
