@@ -612,6 +612,30 @@ test "a replace step swaps two codes once, however often it's added or read" wit
   })
 }
 
+test "read and list show the first three pairs of a failed replace" with scenarios {
+  three = "1 with 2, 2 with 3, 3 with 4"
+  long = "replace loft.type 1 2 2 3 3 4 4 5 5 6 --if-present"
+  in_full = "replace loft.type: {three}, 4 with 5, 5 with 6, if present"
+  with_store(() => {
+    save("barn", 0, `{"loft":{"type":1}}`)
+    save("flat", 0, `{"code":1,"loft":"none"}`)
+    save("mill", 0, `{"code":1,"loft":{"type":5}}`)
+    add_steps(["replace code 1 2 2 3 3 4"])
+    expect run_command("add-step 2 {long}") == printed("registered step 2: {in_full}\n")
+    expect run_command("add-step 2 {long}") == printed("step 2 was already registered: {in_full}\n")
+    expect run_command("add-step 2 remove a")
+      == failed(1, "step 2 is already registered, as: {in_full}")
+    expect run_command("steps") == printed("1: replace code: {three}\n2: {in_full}\n")
+
+    barn = "barn is left at version 0: step 1 (replace code: {three}) failed: code is missing"
+    flat = "flat is left at version 0: step 2 (replace loft.type: {three}, and 2 more, if present) "
+      + `failed: loft is the text "none", not an object`
+    expect run_command("read flat") == failed(3, flat)
+    expect run_command("list")
+      == CommandResult { exit_code: 3, stdout: "{barn}\n{flat}\nmill is at version 0 of 2\n" }
+  })
+}
+
 test "a replace step needs whole pairs of single values, with no two OLDs alike" with scenarios {
   (values, reason) = each(
     ("", "there are no values to replace"),
