@@ -1622,6 +1622,25 @@ test "any replace step on a list matches the model" (
   ])
 }
 
+// A drawn replace has few pairs, since more would seldom have OLDs that all differ.
+test "a failed replace of each length is named as the model says" with scenarios {
+  swaps = List.filled_by(each(1..=6), n => model.Swap { was: :number("{n}"), now: :atom("true") })
+  step = ModelStep {
+    path: [:into(:a), :each_item],
+    action: :replace(swaps),
+    if_present: each(false, true),
+  }
+
+  with_store(() => {
+    var expected = Expected {}
+    expected.save(:mill, 0, Map.of_pairs([(Key.a, Sketch.whole(0))]))
+    expected.register(step, is_lost: false)
+    expected.read(:mill)
+    expected.list()
+    expected.check_steps()
+  })
+}
+
 // A wall may have a flat field, and an object beside it with any of the names.
 data Wall { flat: Sketch?, object: Map<Key, Sketch>?, is_object_first: Bool }
 

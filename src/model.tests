@@ -115,6 +115,14 @@ pub fn ModelStep.described(self) -> Text {
   if @if_present { "{words}, if present" } else { words }
 }
 
+// How `read` and `list` name the step when a record doesn't fit it.
+fn ModelStep.blamed(self) -> Text {
+  :replace(swaps) = @action else return @described()
+  [a, b, c, _, ..] = swaps else return @described()
+  start = ModelStep { path: @path, action: :replace([a, b, c]), if_present: false }.described()
+  "{start}, and {swaps.size - 3} more" + if @if_present { ", if present" } else { "" }
+}
+
 // Says why the step can't be registered.
 pub fn ModelStep.objection(self) -> Text? {
   match (@action, @path.last()) {
@@ -312,9 +320,7 @@ pub fn ModelRecord.upgraded(self, steps: [ModelStep]) -> ModelRecord {
   for index, step in steps {
     if index < @version { continue }
     fields = step.changed(fields, step.path, "") catch complaint {
-      fail ModelMisfit {
-        text: "step {index + 1} ({step.described()}) failed: {complaint.text[1..]}",
-      }
+      fail ModelMisfit { text: "step {index + 1} ({step.blamed()}) failed: {complaint.text[1..]}" }
     }
   }
 
