@@ -1,7 +1,8 @@
 # Notes
 
 ## Open questions
-None.
+- Should `read` and `list` shorten a failed `default`, as they do a `replace`? Its value is shown
+  whole, so a very long one fills the line of each record that doesn't fit.
 
 ## Rules that must always hold
 1. Whenever the program is killed, each record is still readable, under one version, with the

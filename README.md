@@ -101,7 +101,9 @@ match by value, so `4` matches `4.0` and `40e-1`, but never `"4"`. A number beyo
 limits matches only its own spelling.
 
 A `replace` step changes a value once at most, so `1 2 2 1` swaps two codes, and no two of its OLDs
-may match. It never passes over a field that's there, even a null one.
+may match. It never passes over a field that's there, even a null one. Where `read` or `list` names
+a failed `replace` of over three pairs, it shows the first three and counts the rest, as in
+`1 with 2, 2 with 3, 3 with 4, and 19997 more`. `steps` and `add-step` show every pair.
 
 `add-remedy N OLD NEW` frees the records that are stuck at conversion N, even if others have been
 through it. Where that step finds a length that doesn't fit and matches OLD, it goes on as if NEW

@@ -316,7 +316,7 @@ fn one_line(text: Str) -> Text { "{printf.replace_control_chars(text)}\n" }
 fn exit_for(problem: store.Problem) -> Exit {
   match problem {
     :not_a_store(_) | :no_record(_) | :unknown_version(_, _, _) => :refused
-    :stuck(_, _, _) | :too_large(_, _, _) => :misfit
+    :stuck(_, _, _, _) | :too_large(_, _, _) => :misfit
     :inaccessible(_) | :damaged(_, _) => :storage
   }
 }

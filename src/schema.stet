@@ -65,12 +65,8 @@ pub Refusal is Shown {
 
 pub fn describe_remedy(remedy: Pair) -> Text { "takes {remedy.from.json()} as {remedy.to.json()}" }
 
-// The step that a record's data doesn't fit.
-pub data Stuck { number: StepNumber, step: Step, misfit: Misfit }
-
-pub Stuck is Shown {
-  fn text(self) -> Text { "step {@number} ({@step}) failed: {@misfit}" }
-}
+// Which step a record's data doesn't fit. A step can be too long to copy for each such record.
+pub data Stuck { number: StepNumber, misfit: Misfit }
 
 pub fn Schema.empty() -> Schema { Schema { steps: [] } }
 
@@ -220,15 +216,14 @@ pub fn Schema.upgrade(self, record: Record) -> Record {
   // A failure names the step that failed, with that step's own reason.
   claim if fails stuck {
     stuck.number == record.version + Step.apply.calls.size
-      and identical(stuck.step, @steps[stuck.number - 1])
+      and stuck.number <= @steps.size
       and any Step.apply failed misfit { misfit == stuck.misfit }
   }
 
   var fields = record.fields
   for index in record.version..@steps.size {
-    step = @steps[index]
-    fields = step.apply(fields, @remedies_for(index + 1)) catch misfit {
-      fail Stuck { number: index + 1, step, misfit }
+    fields = @steps[index].apply(fields, @remedies_for(index + 1)) catch misfit {
+      fail Stuck { number: index + 1, misfit }
     }
   }
 

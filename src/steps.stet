@@ -36,21 +36,29 @@ pub type Reason =
   | too_long
 
 pub Step is Shown {
-  fn text(self) -> Text {
-    action = match @change {
-      :rename(to) => "rename {@field} to {member_place("", to)}"
-      :default(value) => "default {@field} to {value.json()}"
-      :remove => "remove {@field}"
-      :convert(conversion) => "convert {@field} {conversion}"
-      :replace(replacements) => {
-        pairs = replacements.pairs.map(pair => "{pair.from.json()} with {pair.to.json()}")
-        "replace {@field}: {pairs.join(", ")}"
-      }
-      :nest(to) => "nest {@field} in {member_place("", to.object)} as {member_place("", to.name)}"
-    }
+  fn text(self) -> Text { @spelled(max_pairs: none) }
+}
 
-    if @if_present { "{action}, if present" } else { action }
+// How a step is named beside a record that doesn't fit it. `list` does that for every record.
+pub fn Step.summary(self) -> Text { @spelled(max_pairs: 3) }
+
+fn Step.spelled(self, max_pairs: Size?) -> Text {
+  action = match @change {
+    :rename(to) => "rename {@field} to {member_place("", to)}"
+    :default(value) => "default {@field} to {value.json()}"
+    :remove => "remove {@field}"
+    :convert(conversion) => "convert {@field} {conversion}"
+    :replace(replacements) => {
+      pairs = replacements.pairs
+      shown = pairs.first_items(max_pairs else pairs.size)
+      var parts = shown.map(pair => "{pair.from.json()} with {pair.to.json()}")
+      if shown.size < pairs.size { parts.push("and {pairs.size - shown.size} more") }
+      "replace {@field}: {parts.join(", ")}"
+    }
+    :nest(to) => "nest {@field} in {member_place("", to.object)} as {member_place("", to.name)}"
   }
+
+  if @if_present { "{action}, if present" } else { action }
 }
 
 pub Misfit is Shown {

@@ -21,7 +21,7 @@ pub type Problem =
   | inaccessible(io.Error)
   | damaged(file: Text, reason: Text)
   | unknown_version(id: Id, version: Version, latest: Version)
-  | stuck(id: Id, version: Version, at: Stuck)
+  | stuck(id: Id, version: Version, at: Stuck, summary: Text)
   | too_large(id: Id, version: Version, is_too_deep: Bool)
 
 pub Problem is Shown {
@@ -33,7 +33,8 @@ pub Problem is Shown {
       :damaged(file, reason) => "{file} is damaged: {reason}"
       :unknown_version(id, version, latest) =>
         "{id} is at version {version}, but the store's latest version is {latest}"
-      :stuck(id, version, at) => "{id} is left at version {version}: {at}"
+      :stuck(id, version, at, summary) =>
+        "{id} is left at version {version}: step {at.number} ({summary}) failed: {at.misfit}"
       :too_large(
         id, version, is_too_deep,
       ) => "{id} is left as it was: at version {version} it would be too large to read back"
@@ -284,10 +285,13 @@ pub fn Store.read(self, id: Id) -> Record {
 
   // A misfit is reported just when a step fails, and is that step's.
   claim every Schema.upgrade failed at {
-    fails Problem.stuck(named, _, told) and named == id and identical(told, at)
+    fails Problem.stuck(named, _, told, summary)
+      and named == id
+      and identical(told, at)
+      and summary == @schema.steps[at.number - 1].summary()
   }
 
-  claim if fails Problem.stuck(_, _, _) { Schema.upgrade failed _ }
+  claim if fails Problem.stuck(_, _, _, _) { Schema.upgrade failed _ }
 
   stored = @inspect(id)
   upgraded = @upgrade(id, stored)
@@ -354,7 +358,10 @@ fn Store.preview(self, id: Id, schema: Schema) -> Record? {
 
 fn Store.upgrade(self, id: Id, stored: Record) -> Record {
   @check_version(id, stored)
-  upgraded = @schema.upgrade(stored) catch at { fail Problem.stuck(id, stored.version, at) }
+  upgraded = @schema.upgrade(stored) catch at {
+    fail Problem.stuck(id, stored.version, at, @schema.steps[at.number - 1].summary())
+  }
+
   check_readable(id, upgraded)
   upgraded
 }
