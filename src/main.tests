@@ -263,6 +263,35 @@ test "lost steps are blamed on the first record in list's order, and no bad file
   })
 }
 
+fn steps_missing() -> CommandResult {
+  failed(
+    4,
+    "survey-store has records but no steps.json. "
+      + "Put that file back, or add each step again with --lost, from step 1",
+  )
+}
+
+// Runs a test on a store that has lost its steps.json, after one record went through a conversion.
+fn with_steps_deleted(scene: fn()) {
+  with_store(() => {
+    add_steps(["convert depth inch mm"])
+    save("barn", 0, `{"depth":6}`)
+    save("mill", 1, `{"depth":101.6}`)
+    remove_file("survey-store/steps.json")
+    scene()
+  })
+}
+
+test "the steps can be typed again with --lost, after steps.json is deleted" with scenarios {
+  with_steps_deleted(() => {
+    expect run_command("add-step 1 convert depth inch mm") == steps_missing()
+    expect run_command("add-step 1 convert depth inch mm --lost")
+      == printed("registered step 1: convert depth from inch to mm\n")
+    expect run_command("read barn") == printed(record(1, `{"depth":152.4}`))
+    expect run_command("read mill") == printed(record(1, `{"depth":101.6}`))
+  })
+}
+
 test "a misspelled field is warned of, while its step can still be withdrawn" with scenarios {
   with_store(() => {
     save("mill-lane", 0, `{"loft":{"depth":4}}`)
