@@ -292,6 +292,59 @@ test "the steps can be typed again with --lost, after steps.json is deleted" wit
   })
 }
 
+// One of each command but init, and with no --lost.
+const store_commands: List<Text> = [
+  "save mill",
+  "read barn",
+  "inspect mill",
+  "list",
+  "values depth",
+  "add-step 1 convert depth inch mm --if-present --again",
+  "withdraw-step 1",
+  "add-remedy 1 true 0",
+  "withdraw-remedy 1 true",
+  "steps",
+]
+
+test "with records but no steps.json, every command says so, and changes nothing" with scenarios {
+  command = each(store_commands + ["init"])
+  with_steps_deleted(() => {
+    expect run_command(command, input: record(0, `{}`)) == steps_missing()
+    expect read_file("survey-store/steps.json") is none
+    expect stored("barn") == record(0, `{"depth":6}`)
+    expect stored("mill") == record(1, `{"depth":101.6}`)
+  })
+}
+
+test "with records but no steps.json, any step with --lost answers as if there were no steps" (
+  draft: Draft,
+  fields: Map<Key, Sketch>,
+  is_first: Bool,
+) with scenarios {
+  step = draft.aimed_at(Sketch.object(fields).value())
+  command = "add-step {if is_first { 1 } else { 2 }} {step.arguments()} --lost"
+  with_steps_deleted(() => {
+    reply = run_command(command)
+    written = read_file("survey-store/steps.json")
+    write_file("survey-store/steps.json", no_steps)
+    expect reply == run_command(command)
+    expect written == if reply.exit_code == 0 { read_file("survey-store/steps.json") } else { none }
+  })
+}
+
+test "with no records and no steps.json, there's no store until init makes one" with scenarios {
+  folder: Path = each("elsewhere", "survey-store", "survey-store/records")
+  scenarios.run(main, autostart: false, () => {
+    main_host().run_function(() => io.make_folders(folder))
+    for command in store_commands + ["add-step 1 remove a --lost"] {
+      expect run_command(command, input: record(0, `{}`))
+        == failed(1, "there's no store at survey-store (init makes one)")
+    }
+
+    expect run_command("init") == CommandResult {}
+  })
+}
+
 test "a misspelled field is warned of, while its step can still be withdrawn" with scenarios {
   with_store(() => {
     save("mill-lane", 0, `{"loft":{"depth":4}}`)

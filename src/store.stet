@@ -94,6 +94,9 @@ pub fn open(folder: Path) -> Store {
       and identical(json.decode_saved<Schema>(saved), result.schema)
   }
 
+  // It only points to `init` where that wouldn't refuse for the records' sake.
+  claim if fails Problem.not_a_store(_) { has_found_no_records(folder) }
+
   file = steps_file(folder)
   if not io.exists(file) { fail Problem.not_a_store(folder.display()) }
   lock = io.lock(lock_path(folder))
@@ -404,6 +407,13 @@ fn write_schema(folder: Path, schema: Schema) {
 
 spec fn is_locked(folder: Path) -> Bool {
   any io.lock(path, _, is_shared) returned _ { path == lock_path(folder) and not is_shared }
+}
+
+spec fn has_found_no_records(folder: Path) -> Bool {
+  (last io.list_names(records_folder(folder)) returned names and names.is_empty())
+    or any io.list_names(listed) failed e {
+      listed == records_folder(folder) and e.reason is :missing | :not_folder
+    }
 }
 
 fn lock_path(folder: Path) -> Path { "{folder}/" }
