@@ -29,6 +29,7 @@
 13. Without `--again`, no new step converts a field from the unit that its latest conversion already
     took it out of.
 14. A record with nothing for a step to work on never silences its warning.
+15. Without `--lost`, nothing writes to a folder that has records but no steps.json.
 
 ## Other rules
 - An id is 1 to 250 ASCII letters, digits, `-`, `_` or `.`, and doesn't begin with `.`. It's a file's
@@ -83,7 +84,9 @@
 - `withdraw-step` refuses while any record is damaged, since that one's version is unknown.
 - Every command syncs the store before it looks, so what it shows outlasts a power cut. On a disk
   whose syncs fail, even `inspect` fails, though the files can still be read as plain JSON.
-- `init` leaves an existing store alone, and refuses a folder that has records but no steps.json.
+- `init` leaves an existing store alone.
+- Where there's no steps.json, anything in records/ counts as a record, whatever its name. A bad
+  command line or input still exits with 2 there, since it's refused before the folder is looked at.
 - A record whose version is beyond the last step can be inspected, but not read.
 - A steps.json that has a remedy for anything but one of its conversions is damaged.
 - A build from before remedies, `replace` or `nest` takes steps.json for damaged while it has one.

@@ -60,7 +60,7 @@ registered, or with `--lost`.
 The exit code is 1 if the store refuses (no such record, step or remedy, a step number that's taken,
 a repeated conversion, lost steps, a remedy that can't be added), 2 for a bad command line or input,
 3 if a record doesn't fit a step or would grow too large or deep to read back, and 4 for a damaged
-file or a disk error.
+file, records with no steps.json, or a disk error.
 
 ## Steps
 | Step | What it does | A record doesn't fit if |
@@ -138,6 +138,10 @@ nothing without the steps. If a record is beyond the latest version, steps have 
 or can't be opened. Type each lost step again with `--lost`, which says that it's the very step that
 had that number. That's taken on trust, and with the wrong step a depth could be converted twice.
 The option lifts no other refusal, isn't part of the step, and is harmless if nothing was lost.
+
+If a folder has records but no steps.json, put that file back, or type the steps again from step 1:
+`add-step` with `--lost` answers there as if the store had no steps. Every other command, `init`
+too, exits with 4 and changes nothing.
 
 ## What's proved, and what's tested
 The proofs are about one run of the program, and take a record's version and steps.json on trust.

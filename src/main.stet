@@ -83,9 +83,16 @@ data Reply { output: Text, warning: Text? = none, exit: Exit = :success }
 // be piped into another.
 fn run(folder: Path, command: Command) -> Reply {
   // Records are only reached once the store has been opened, which locks and syncs it.
-  claim before store.open(at) { at == folder }
+  claim before store.open(at, _) { at == folder }
   claim before store.Store.inspect(_, _) { store.open returned _ }
   claim before io.save(_, _, _) { command is :init or store.open returned _ }
+
+  // Only `init`, which checks for records, and `add-step --lost` write where there's no steps.json.
+  claim before io.save(_, _, _) {
+    command is :init
+      or (command is :add_step(_, described) and described.lost)
+      or store.has_read_steps(folder)
+  }
 
   // A record is only written by a command that reads or saves that very record.
   claim before store.Store.write_record(_, id, _) {
@@ -156,7 +163,8 @@ fn run(folder: Path, command: Command) -> Reply {
     }
     :add_step(number, described) => {
       step = described.step()
-      registration = store.open(folder).add_step(number, step, described.lost, described.again)
+      surveys = store.open(folder, described.lost)
+      registration = surveys.add_step(number, step, described.lost, described.again)
       return add_step_reply(number, step, registration)
     }
     :withdraw_step(number) => {
@@ -317,7 +325,7 @@ fn exit_for(problem: store.Problem) -> Exit {
   match problem {
     :not_a_store(_) | :no_record(_) | :unknown_version(_, _, _) => :refused
     :stuck(_, _, _, _) | :too_large(_, _, _) => :misfit
-    :inaccessible(_) | :damaged(_, _) => :storage
+    :steps_missing(_) | :inaccessible(_) | :damaged(_, _) => :storage
   }
 }
 

@@ -146,12 +146,11 @@ test "damaged or lost steps are never replaced by none" with scenarios {
   with_store(() => {
     save("mill", 0, `{}`)
     write_file("survey-store/steps.json", `{}`)
-    expect run_command("add-step 1 rename a b")
+    expect run_command("add-step 1 rename a b {each("", "--lost")}")
       == failed(4, `survey-store/steps.json is damaged: "steps": is needed`)
 
     remove_file("survey-store/steps.json")
-    expect run_command("init")
-      == failed(4, "survey-store is damaged: it has records, but no steps.json")
+    expect run_command("init") == steps_missing()
   })
 }
 
@@ -329,6 +328,15 @@ test "with records but no steps.json, any step with --lost answers as if there w
     write_file("survey-store/steps.json", no_steps)
     expect reply == run_command(command)
     expect written == if reply.exit_code == 0 { read_file("survey-store/steps.json") } else { none }
+  })
+}
+
+test "whatever in records/ makes init refuse, --lost gets past it" with scenarios {
+  name = each("mill (1).json", ".hidden", "mill.json", "folder/inside")
+  scenarios.run(main, autostart: false, () => {
+    write_file("survey-store/records/{name}", "")
+    for command in ["init", "list"] { expect run_command(command) == steps_missing() }
+    add_steps(["remove a --lost"])
   })
 }
 
@@ -1058,6 +1066,19 @@ test "whatever fails while three runs read a record, a nested value is in just o
 
 test "whatever fails in init, running it again makes a store" with scenarios {
   scenarios.run(main, autostart: false, () => check_all_or_nothing("init", reads: ["list"]))
+}
+
+const retyped_step = "add-step 1 convert depth inch mm --lost"
+
+test "whatever fails, --lost makes a whole steps.json or none" with scenarios {
+  with_steps_deleted(() => check_all_or_nothing(retyped_step))
+}
+
+test "making steps.json with --lost and another command at once act as if in turn" with scenarios {
+  set_time_limit(120s)
+  other = each("add-step 1 remove depth --lost", "add-step 1 remove depth", "init", "read barn")
+  (first, second) = each((retyped_step, other), (other, retyped_step))
+  with_steps_deleted(() => check_concurrent(first, second, reads: state))
 }
 
 test "two commands at once act as if one ran after the other" with scenarios {

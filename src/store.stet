@@ -17,6 +17,7 @@ import ./tallies { Tally }
 
 pub type Problem =
   | not_a_store(folder: Text)
+  | steps_missing(folder: Text)
   | no_record(id: Id)
   | inaccessible(io.Error)
   | damaged(file: Text, reason: Text)
@@ -28,6 +29,8 @@ pub Problem is Shown {
   fn text(self) -> Text {
     match self {
       :not_a_store(folder) => "there's no store at {folder} (init makes one)"
+      :steps_missing(folder) => "{folder} has records but no steps.json. "
+        + "Put that file back, or add each step again with --lost, from step 1"
       :no_record(id) => "there's no record {id}"
       :inaccessible(error) => "{error}"
       :damaged(file, reason) => "{file} is damaged: {reason}"
@@ -56,8 +59,7 @@ pub fn init(folder: Path) {
     at == folder
       and schema.steps.is_empty()
       and last io.exists(steps_file(folder)) returned false
-      and last io.list_names(records_folder(folder)) returned names
-      and names.is_empty()
+      and has_found_no_records(folder)
   }
 
   claim before io.exists(_) { is_locked(folder) }
@@ -74,31 +76,39 @@ pub fn init(folder: Path) {
   if io.exists(steps_file(folder)) { return io.sync(folder) }
 
   // Numbering the steps afresh would give these records' versions another meaning.
-  if not io.list_names(records_folder(folder)).is_empty() {
-    fail Problem.damaged(folder.display(), "it has records, but no steps.json")
-  }
-
+  if has_records(folder) { fail Problem.steps_missing(folder.display()) }
   write_schema(folder, Schema.empty())
 }
 
-pub fn open(folder: Path) -> Store {
+// With `is_lost`, a folder that has records but no steps.json opens as a store with no steps.
+pub fn open(folder: Path, is_lost: Bool = false) -> Store {
   // It takes the lock, then syncs both folders, and only then reads the steps.
   claim before io.sync(_) { is_locked(folder) }
   claim before io.read(_, _) {
     io.sync(folder) returned _ and io.sync(records_folder(folder)) returned _
   }
 
+  claim before read_schema(_) {
+    io.sync(folder) returned _ and io.sync(records_folder(folder)) returned _
+  }
+
+  // The steps are the file's, unless they're said to be lost and there's no such file.
+  claim if succeeds { result.folder == folder and read_schema returned _ }
   claim if succeeds {
-    result.folder == folder
-      and last io.read(steps_file(folder)) returned saved
-      and identical(json.decode_saved<Schema>(saved), result.schema)
+    (last io.read(steps_file(folder)) returned saved
+        and identical(json.decode_saved<Schema>(saved), result.schema))
+      or (is_lost
+        and last io.exists(steps_file(folder)) returned false
+        and result.schema.steps.is_empty())
   }
 
   // It only points to `init` where that wouldn't refuse for the records' sake.
   claim if fails Problem.not_a_store(_) { has_found_no_records(folder) }
 
-  file = steps_file(folder)
-  if not io.exists(file) { fail Problem.not_a_store(folder.display()) }
+  if not io.exists(steps_file(folder)) and not has_records(folder) {
+    fail Problem.not_a_store(folder.display())
+  }
+
   lock = io.lock(lock_path(folder))
 
   // A run that was cut off may have renamed a file and not synced its folder. We'd see the new file
@@ -107,11 +117,28 @@ pub fn open(folder: Path) -> Store {
   io.sync(folder)
   io.sync(records_folder(folder))
 
-  schema = json.decode_saved<Schema>(io.read(file)) catch json.Error(e) {
-    fail Problem.damaged(file.display(), e.public_message())
+  // Another run may have written steps.json while this one waited for the lock.
+  saved = read_schema(folder)
+  if saved is none and not is_lost { fail Problem.steps_missing(folder.display()) }
+  Store { folder, lock, schema: saved else Schema.empty() }
+}
+
+// Any name counts, since it may be a record's file that has been misnamed.
+fn has_records(folder: Path) -> Bool {
+  names = io.list_names(records_folder(folder)) catch e {
+    if e.reason is :missing | :not_folder { return false }
+    fail e
   }
 
-  Store { folder, lock, schema }
+  not names.is_empty()
+}
+
+fn read_schema(folder: Path) -> Schema? {
+  file = steps_file(folder)
+  if not io.exists(file) { return none }
+  json.decode_saved<Schema>(io.read(file)) catch json.Error(e) {
+    fail Problem.damaged(file.display(), e.public_message())
+  }
 }
 
 // Registers a step. No record changes until it's read. With `is_lost`, the caller vouches that it's
@@ -408,6 +435,8 @@ fn write_schema(folder: Path, schema: Schema) {
 spec fn is_locked(folder: Path) -> Bool {
   any io.lock(path, _, is_shared) returned _ { path == lock_path(folder) and not is_shared }
 }
+
+pub spec fn has_read_steps(folder: Path) -> Bool { io.read(steps_file(folder)) returned _ }
 
 spec fn has_found_no_records(folder: Path) -> Bool {
   (last io.list_names(records_folder(folder)) returned names and names.is_empty())
