@@ -1213,6 +1213,17 @@ test "a new name has a dot in it only on purpose" with scenarios {
   })
 }
 
+test "a rename's misfit spells the name that's taken as it would be typed" with scenarios {
+  problem = `mill is left at version 0: step 1 (rename d to a\.b) failed: `
+    + `d can't be renamed, since a\.b is already there`
+  with_store(() => {
+    save("mill", 0, `{"d":1,"a.b":2}`)
+    add_steps([`rename d 'a\.b'`])
+    expect run_command("read mill") == failed(3, problem)
+    expect run_command("list") == CommandResult { exit_code: 3, stdout: "{problem}\n" }
+  })
+}
+
 test "a step is shown on one line, and keeps a name that has a control character" with scenarios {
   control = each("\n", "\r", "\t", "\u{1b}", "\u{7f}", "\u{85}", "\u{2028}")
   step = "rename 'a{control}b' 'c{control}' --if-present"
