@@ -224,7 +224,7 @@ fn ModelStep.changed_members(
   } else {
     if @action is :rename(to) {
       if members.has(to) {
-        fail Complaint { text: "{place} can't be renamed, since {to.member} is already there" }
+        fail Complaint { text: "{place} can't be renamed, since {to.typed} is already there" }
       }
 
       members[to] = members[key]
