@@ -66,7 +66,8 @@ pub Misfit is Shown {
     match @reason {
       :missing => "{@place} is missing"
       :wrong_kind(expected, found) => "{@place} is {found}, not {expected}"
-      :name_taken(name) => "{@place} can't be renamed, since {name} is already there"
+      :name_taken(name) =>
+        "{@place} can't be renamed, since {member_place("", name)} is already there"
       :nested_name_taken(to) => {
         taken = member_place(member_place("", to.object), to.name)
         "{@place} can't be nested, since {taken} is already there"
