@@ -6,17 +6,18 @@
 
 ## Rules that must always hold
 1. Whenever the program is killed, each record is still readable, under one version, with the
-   contents of that version. What a command has reported as saved stays saved.
+   contents of that version. What a command has reported as saved stays saved, until a later one
+   replaces it.
 2. A record goes through the steps that it's missing, in order, and through each of them once. So
-   no step converts a depth twice.
+   no step converts a depth twice. That goes by the record's version, which is taken on trust.
 3. A record that doesn't fit a step is left exactly as it was, without even the earlier steps that
    it did fit, and I'm told which step and why.
-4. No value is guessed or lost. A step changes only the field that it names, and the object that a
+4. No step guesses or loses a value. It changes only the field that it names, and the object that a
    `nest` moves it into. It never overwrites another, and doesn't round unless it was asked to. A
    value is only exchanged for another where a `replace` step or a remedy names both.
 5. Records that nobody reads stay as they are.
-6. A step can't change while any record in the store has been through it, and trying a
-   registration again never registers the step twice.
+6. No command changes a step while any record in the store has been through it, and trying a
+   registration again under the same number never registers the step twice.
 7. Without `--lost`, no new step is given a number that a stored record has already been through,
    unless that record is damaged or can't be opened.
 8. `add-step` never changes a record, and a refused one changes nothing.
@@ -34,6 +35,8 @@
 ## Other rules
 - An id is 1 to 250 ASCII letters, digits, `-`, `_` or `.`, and doesn't begin with `.`. It's a file's
   name, so on a disk that ignores case, so do ids.
+- In a store, a file in records/ is only a record if it's named as an id and `.json`. Every command
+  ignores any other in silence, even `withdraw-step` and the check for lost steps.
 - A save's version is taken on trust, so it has to be given, and never defaults to the latest.
 - A record says how many steps it has been through, and has no fingerprint of which.
 - A length with no exact value in the new unit doesn't fit, unless the step says how far to round.
@@ -71,10 +74,12 @@
   so they exit with 1.
 - Every command refuses a name or a value that isn't UTF-8.
 - `steps`, `list` and `add-step` show each control character in a step or a remedy as U+FFFD, and
-  the real one is kept. Other error messages spell one out, as in `\x0a`.
+  the real one is kept. So do `add-remedy` and `withdraw-remedy` when they refuse with 1. Other
+  error messages spell one out, as in `\x0a`.
 - A step that renames a field to its own name, or converts a unit to itself, is refused.
 - `list` goes on past a record that can't be read, and exits with the highest code that `read` would
-  give for any. It ignores files in records/ that aren't named as an id and `.json`.
+  give for any, short of saving it. It tries no save, so it calls a record readable whose upgrade
+  `read` can't save, as when its file is a link.
 - `add-step` only says that steps have been lost when nothing else is wrong with the command, so a
   repeated conversion is refused for that first.
 - For the warning about `--if-present`, an empty list has no places, so a store with only empty ones

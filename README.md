@@ -29,7 +29,8 @@ $ surveys inspect old-barn
 A record always carries its version, which is the number of the last step that it has been through.
 So you can edit what `read` or `inspect` prints and `save` it, even after more steps have been
 added. That's also how to mend a record that doesn't fit. The version is taken on trust, so leave it
-as it is, and throw away any copy that has been through a step that you withdraw.
+as it is, and throw away any copy that has been through a step that you withdraw. `save` doesn't
+notice if the record has changed since you read it, so of two edits, the later drops the earlier.
 
 ## Commands
 Each takes `--store DIR`, which is `survey-store` by default.
@@ -87,7 +88,8 @@ as the same one.
 `nest loft_depth loft depth` turns `{"loft_depth":4,"built":1930}` into
 `{"built":1930,"loft":{"depth":4}}`. A missing object is made at the end of the one that held the
 field, but not in a place that's passed over. One that's there stays where it is, and gets NAME at
-its end. OBJECT and NAME are each one name, and only NAME may be the field's own.
+its end. OBJECT and NAME are each one name, and only NAME may be the field's own. Check their
+spelling before a record is read: a misspelled one fits, and no step moves a field out of an object.
 
 ## What surveyors typed
 `values FIELD` prints `COUNT VALUE` for each value that the field holds, counting places and
@@ -130,18 +132,22 @@ A store holds `steps.json`, which has the steps and their remedies, and a `recor
 record. A record's version and fields are in the same file, which is only ever replaced whole, by a
 synced write and a rename. A crash leaves the old pair or the new pair, so there's nothing to
 recover. Runs take turns by a lock on the folder. A store is for one computer at a time, since on a
-network drive that lock may not keep out the others.
+network drive that lock may not keep out the others. A file in `records/` that isn't named as an id
+and `.json`, such as `a (1).json`, is ignored in silence, so it doesn't stop a step that it has been
+through from being withdrawn.
 
 Back the folder up and restore it whole, while no command is running, since the versions mean
 nothing without the steps. If a record is beyond the latest version, steps have been lost, and
 `add-step` refuses a new step and names the first such record. It goes past a record that's damaged
-or can't be opened. Type each lost step again with `--lost`, which says that it's the very step that
-had that number. That's taken on trust, and with the wrong step a depth could be converted twice.
-The option lifts no other refusal, isn't part of the step, and is harmless if nothing was lost.
+or can't be opened, with no warning, so that one could be converted twice once it's restored. Type
+each lost step again with `--lost`, which says that it's the very step that had that number. That's
+taken on trust, and with the wrong step a depth could be converted twice. Nor can a mistyped one be
+withdrawn, even at once, while a record has reached its number.
 
 If a folder has records but no steps.json, put that file back, or type the steps again from step 1:
 `add-step` with `--lost` answers there as if the store had no steps. Every other command, `init`
-too, exits with 4 and changes nothing.
+too, exits with 4 and changes nothing. `--lost` lifts no other refusal, isn't part of the step, and
+is harmless if nothing was lost.
 
 ## What's proved, and what's tested
 The proofs are about one run of the program, and take a record's version and steps.json on trust.

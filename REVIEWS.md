@@ -1,4 +1,7 @@
 # Reviews
+Nothing in the two reviews of 2027-01-06 is still open. Five findings have been fixed: the repeated
+conversion, the silenced warning, the long `replace`, the deleted steps.json and the `rename`
+message. The owner has settled that the program stays as it is in the rest.
 
 ## 2027-01-06, at a97b8a9, after `nest`
 No wrong answer, lost data or panic was found, outside the gaps listed for the owner below. There's
