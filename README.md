@@ -174,9 +174,10 @@ Proved about steps, for every input:
   because an object or a list on the way to the field is something else. It doesn't refuse a place
   that `--if-present` passes over or a remedy mends. A length "would need rounding" only if no
   number of places would hold it. A refusal gives the first place that doesn't fit, and why.
-- For the warning of `add-step`, a step only counts as finding nothing in a record if the record
-  fits it and no value would change. For `rename`, `remove` and `nest` with `--if-present`, every
-  such record counts. Whether the warning is then given is only tested.
+- For the warning of `add-step`, a step with `--if-present` counts as finding nothing in a record
+  just when its field is nowhere in it. A null length counts as none, and a default only needs its
+  object. If such a record fits, no value would change. Which records are judged, and whether the
+  warning is then given, is only tested.
 
 Proved about what's written, for every input:
 - `read` saves nothing but the stored record's upgrade, so a record that doesn't fit isn't written.
@@ -185,16 +186,20 @@ Proved about what's written, for every input:
   at a version that has no step.
 - Only these commands write steps.json:
   - `init` writes an empty list, and only if it finds no steps.json and no records.
-  - `add-step` adds one step at the end, unless it's a repeat, and keeps every remedy. Without
-    `--lost`, it first checks that no record has reached that number, apart from any that are
-    damaged or can't be opened. If it says that steps were lost, the record that it names has
+  - `add-step` adds one step at the end, unless it has that number already, and keeps every remedy.
+    Without `--lost`, it first checks that no record has reached that number, apart from any that
+    are damaged or can't be opened. If it says that steps were lost, the record that it names has
     reached that number.
   - `withdraw-step` drops the last step and its remedies, and keeps the rest. It first inspects
     every record, and checks that none has reached that step.
   - `add-remedy` adds one remedy, and only to a conversion that its NEW fits and its OLD doesn't.
     No two of a step's OLDs match. `withdraw-remedy` takes one away. Neither changes anything else.
-- `add-step` writes nothing if it refuses a number, and nor do `add-remedy` and `withdraw-remedy` if
-  they refuse.
+- Without `--again`, no new step converts a field from the same unit as its latest conversion. Just
+  such a step is refused as a repeated conversion, and the refusal has that conversion's number.
+- `add-step`, `add-remedy` and `withdraw-remedy` write nothing if they refuse.
+- Only `init` and `add-step --lost` save a file without having read steps.json, and `--lost` only
+  starts from no steps if it finds no such file. A folder is only said to have no store if no
+  records were found in it.
 - A run saves at most one file, by a save that's synced and replaces the file whole.
 - Before any record is inspected or written, the run locks the store, syncs its folders and then
   reads the steps. That the lock is kept to the end is only tested.
@@ -217,3 +222,5 @@ Only tested:
 - Generated histories of every command but `init`, with older copies of steps.json put back,
   against a plain model. Scripts try a store of 50,000 records, a `replace` of 20,000 pairs, and a
   `nest` in each of 200,000 walls.
+- That `values`, `list` and `add-step` take about as long when records don't fit a long `replace` as
+  when they do.
