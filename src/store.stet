@@ -151,7 +151,7 @@ pub fn Store.add_step(
   is_lost: Bool = false,
   is_again: Bool = false,
 ) -> Registration {
-  // All that's saved is the steps that were there, with this one added unless it's a repeat.
+  // All that's saved is the steps that were there, with this one added if its number is new.
   claim before write_schema(at, saved) {
     at == @folder
       and saved.steps.get(number - 1) == step
