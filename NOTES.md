@@ -1,9 +1,5 @@
 # Notes
 
-## Open questions
-- Should `read` and `list` shorten a failed `default`, as they do a `replace`? Its value is shown
-  whole, so a very long one fills the line of each record that doesn't fit.
-
 ## Rules that must always hold
 1. Whenever the program is killed, each record is still readable, under one version, with the
    contents of that version. What a command has reported as saved stays saved, until a later one
@@ -63,6 +59,7 @@
 - An OLD of null matches a null field or item. It doesn't match a missing one, or a null in place of
   the object or the list that would hold it.
 - `-0` matches `0`. Texts are matched once their JSON escapes are read, so `"\u0041"` matches `"A"`.
+- Where `read` or `list` names a failed `default`, its value is shown whole, however long it is.
 - A `replace` step only counts as repeated if it has the same pairs in the same order, with their
   numbers spelled the same. An OLD may match its own NEW, so `4 4` respells `4.0`.
 - `withdraw-remedy` takes any OLD that matches, and prints the remedy as it was first given.
