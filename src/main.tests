@@ -7,9 +7,17 @@ import server/scenarios {
 import ./drawing { Draft, Sketch, SwapDraft }
 import ./model { Key, ModelRecord, ModelStep }
 
+const steps_file = "survey-store/steps.json"
+const records_folder = "survey-store/records"
+
+fn record_file(id: Str) -> Text { "{records_folder}/{id}.json" }
+
+// Runs a test's commands on a machine that has no store yet.
+fn with_machine(scene: fn()) { scenarios.run(main, autostart: false, scene) }
+
 // Runs a test's commands on a machine that has an empty store.
 fn with_store(scene: fn()) {
-  scenarios.run(main, autostart: false, () => {
+  with_machine(() => {
     expect run_command("init") == CommandResult {}
     scene()
   })
@@ -32,7 +40,7 @@ fn add_remedies(remedies: [Str]) {
   for remedy in remedies { expect run_command("add-remedy {remedy}").exit_code == 0 }
 }
 
-fn stored(id: Str) -> Text? { read_file("survey-store/records/{id}.json") }
+fn stored(id: Str) -> Text? { read_file(record_file(id)) }
 
 fn printed(stdout: Str) -> CommandResult { CommandResult { stdout } }
 
@@ -41,6 +49,9 @@ fn printed_lines(lines: [Str]) -> CommandResult { printed(lines.join("\n") + "\n
 fn failed(exit_code: Int, message: Str) -> CommandResult {
   CommandResult { exit_code, stderr: "surveys: {message}\n" }
 }
+
+// What's said of a record's file that has only a version.
+fn lacks_fields(id: Str) -> Text { "{record_file(id)} is damaged: \"fields\": is needed" }
 
 fn steps_lost(id: Str, version: Int, number: Int) -> CommandResult {
   failed(
@@ -99,9 +110,8 @@ test "stores are apart, and only init makes one" with scenarios {
 
 test "a damaged record is reported" with scenarios {
   with_store(() => {
-    write_file("survey-store/records/mill.json", `{"version":0}`)
-    expect run_command("inspect mill")
-      == failed(4, `survey-store/records/mill.json is damaged: "fields": is needed`)
+    write_file(record_file("mill"), `{"version":0}`)
+    expect run_command("inspect mill") == failed(4, lacks_fields("mill"))
   })
 }
 
@@ -145,11 +155,11 @@ test "a record may be saved at any version that the store has" with scenarios {
 test "damaged or lost steps are never replaced by none" with scenarios {
   with_store(() => {
     save("mill", 0, `{}`)
-    write_file("survey-store/steps.json", `{}`)
+    write_file(steps_file, `{}`)
     expect run_command("add-step 1 rename a b {each("", "--lost")}")
-      == failed(4, `survey-store/steps.json is damaged: "steps": is needed`)
+      == failed(4, "{steps_file} is damaged: " + `"steps": is needed`)
 
-    remove_file("survey-store/steps.json")
+    remove_file(steps_file)
     expect run_command("init") == steps_missing()
   })
 }
@@ -177,7 +187,7 @@ test "a record that doesn't fit a step is untouched, until someone mends it" wit
   with_store(() => {
     add_steps(["rename a b", "rename walls[].x y"])
     by_hand = `{ "version": 0, "fields": { "a": 1, "walls": [{ "x": 1 }, { "z": 2 }] } }`
-    write_file("survey-store/records/mill.json", by_hand)
+    write_file(record_file("mill"), by_hand)
     expect run_command("read mill") == failed(
       3,
       "mill is left at version 0: step 2 (rename walls[].x to y) failed: walls[1].x is missing",
@@ -191,7 +201,7 @@ test "a record that doesn't fit a step is untouched, until someone mends it" wit
 
 test "a record from beyond the last step isn't passed off as the latest" with scenarios {
   with_store(() => {
-    write_file("survey-store/records/mill.json", record(1, `{}`))
+    write_file(record_file("mill"), record(1, `{}`))
     expect run_command("read mill")
       == failed(1, "mill is at version 1, but the store's latest version is 0")
     expect stored("mill") == record(1, `{}`)
@@ -207,10 +217,10 @@ test "a depth isn't converted again after its step is lost" with scenarios {
     converted = record(1, `{"depth":101.6}`)
     expect run_command("read mill") == printed(converted)
 
-    write_file("survey-store/steps.json", no_steps)
+    write_file(steps_file, no_steps)
     expect run_command(`add-step 1 default surveyor '"unknown"'`) == steps_lost("mill", 1, 1)
     expect run_command("add-step 2 convert depth inch mm") == failed(1, "the next step is 1, not 2")
-    expect read_file("survey-store/steps.json") == no_steps
+    expect read_file(steps_file) == no_steps
     expect stored("mill") == converted
   })
 }
@@ -218,8 +228,8 @@ test "a depth isn't converted again after its step is lost" with scenarios {
 test "lost steps are put back one at a time, with --lost" with scenarios {
   with_store(() => {
     save("barn", 0, `{"depth":6}`)
-    write_file("survey-store/records/cut-short.json", `{"version":0,"fie`)
-    write_file("survey-store/records/mill-lane.json", record(2, `{"depth_mm":101.6}`))
+    write_file(record_file("cut-short"), `{"version":0,"fie`)
+    write_file(record_file("mill-lane"), record(2, `{"depth_mm":101.6}`))
     expect run_command(`add-step 1 default surveyor '"unknown"'`) == steps_lost("mill-lane", 2, 1)
     expect run_command("add-step 1 convert depth inch mm --lost")
       == printed("registered step 1: convert depth from inch to mm\n")
@@ -235,7 +245,7 @@ test "lost steps are put back one at a time, with --lost" with scenarios {
 test "--lost lifts no other refusal, and isn't part of the step" with scenarios {
   option = each("", "--lost")
   with_store(() => {
-    write_file("survey-store/records/mill.json", record(3, `{}`))
+    write_file(record_file("mill"), record(3, `{}`))
     add_steps(["remove a --lost"])
     expect run_command("add-step 1 remove a {option}")
       == printed("step 1 was already registered: remove a\n")
@@ -251,13 +261,13 @@ test "--lost lifts no other refusal, and isn't part of the step" with scenarios 
 // As a file, mill-2.json comes before mill.json.
 test "lost steps are blamed on the first record in list's order, and no bad file" with scenarios {
   with_store(() => {
-    write_file("survey-store/records/barn.json", `{"version":5}`)
-    write_file("survey-store/records/byre.json/inside", "")
-    write_file("survey-store/records/.hidden.json", record(5, `{}`))
+    write_file(record_file("barn"), `{"version":5}`)
+    write_file("{record_file("byre")}/inside", "")
+    write_file("{records_folder}/.hidden.json", record(5, `{}`))
     add_steps(["remove a"])
 
-    write_file("survey-store/records/mill-2.json", record(3, `{}`))
-    write_file("survey-store/records/mill.json", record(2, `{}`))
+    write_file(record_file("mill-2"), record(3, `{}`))
+    write_file(record_file("mill"), record(2, `{}`))
     expect run_command("add-step 2 remove b") == steps_lost("mill", 2, 2)
   })
 }
@@ -276,7 +286,7 @@ fn with_steps_deleted(scene: fn()) {
     add_steps(["convert depth inch mm"])
     save("barn", 0, `{"depth":6}`)
     save("mill", 1, `{"depth":101.6}`)
-    remove_file("survey-store/steps.json")
+    remove_file(steps_file)
     scene()
   })
 }
@@ -292,7 +302,7 @@ test "the steps can be typed again with --lost, after steps.json is deleted" wit
 }
 
 // One of each command but init, and with no --lost.
-const store_commands: List<Text> = [
+const commands_needing_a_store: List<Text> = [
   "save mill",
   "read barn",
   "inspect mill",
@@ -306,10 +316,10 @@ const store_commands: List<Text> = [
 ]
 
 test "with records but no steps.json, every command says so, and changes nothing" with scenarios {
-  command = each(store_commands + ["init"])
+  command = each(commands_needing_a_store + ["init"])
   with_steps_deleted(() => {
     expect run_command(command, input: record(0, `{}`)) == steps_missing()
-    expect read_file("survey-store/steps.json") is none
+    expect read_file(steps_file) is none
     expect stored("barn") == record(0, `{"depth":6}`)
     expect stored("mill") == record(1, `{"depth":101.6}`)
   })
@@ -324,27 +334,27 @@ test "with records but no steps.json, any step with --lost answers as if there w
   command = "add-step {if is_first { 1 } else { 2 }} {step.arguments()} --lost"
   with_steps_deleted(() => {
     reply = run_command(command)
-    written = read_file("survey-store/steps.json")
-    write_file("survey-store/steps.json", no_steps)
+    written = read_file(steps_file)
+    write_file(steps_file, no_steps)
     expect reply == run_command(command)
-    expect written == if reply.exit_code == 0 { read_file("survey-store/steps.json") } else { none }
+    expect written == if reply.exit_code == 0 { read_file(steps_file) } else { none }
   })
 }
 
 test "whatever in records/ makes init refuse, --lost gets past it" with scenarios {
   name = each("mill (1).json", ".hidden", "mill.json", "folder/inside")
-  scenarios.run(main, autostart: false, () => {
-    write_file("survey-store/records/{name}", "")
+  with_machine(() => {
+    write_file("{records_folder}/{name}", "")
     for command in ["init", "list"] { expect run_command(command) == steps_missing() }
     add_steps(["remove a --lost"])
   })
 }
 
 test "with no records and no steps.json, there's no store until init makes one" with scenarios {
-  folder: Path = each("elsewhere", "survey-store", "survey-store/records")
-  scenarios.run(main, autostart: false, () => {
+  folder: Path = each("elsewhere", "survey-store", records_folder)
+  with_machine(() => {
     main_host().run_function(() => io.make_folders(folder))
-    for command in store_commands + ["add-step 1 remove a --lost"] {
+    for command in commands_needing_a_store + ["add-step 1 remove a --lost"] {
       expect run_command(command, input: record(0, `{}`))
         == failed(1, "there's no store at survey-store (init makes one)")
     }
@@ -357,13 +367,13 @@ test "a misspelled field is warned of, while its step can still be withdrawn" wi
   with_store(() => {
     save("mill-lane", 0, `{"loft":{"depth":4}}`)
     save("flat", 0, `{"loft":null}`)
-    write_file("survey-store/records/cut-short.json", `{"version":0,"fie`)
+    write_file(record_file("cut-short"), `{"version":0,"fie`)
     expect run_command("add-step 1 convert loft.dpeth inch mm --if-present") == CommandResult {
       stdout: "registered step 1: convert loft.dpeth from inch to mm, if present\n",
       stderr: warning(1, "loft.dpeth"),
     }
 
-    remove_file("survey-store/records/cut-short.json")
+    remove_file(record_file("cut-short"))
     expect run_command("withdraw-step 1") == printed("withdrew step 1\n")
     expect run_command("add-step 1 convert loft.depth inch mm --if-present")
       == printed("registered step 1: convert loft.depth from inch to mm, if present\n")
@@ -417,7 +427,7 @@ test "there's no warning of a repeat, a lost step, or one that's refused" with s
       == printed("step 1 was already registered: remove b, if present\n")
 
     // The first record settles the warning either way, but the later ones still have to be seen.
-    write_file("survey-store/records/yard.json", record(2, `{}`))
+    write_file(record_file("yard"), record(2, `{}`))
     expect run_command("add-step 2 remove {each("a", "b")} --if-present")
       == steps_lost("yard", 2, 2)
   })
@@ -436,16 +446,15 @@ test "any JSON value can be a default" with scenarios {
   })
 }
 
-fn nested_lists(levels: Size) -> Text { "[".repeat(levels) + "]".repeat(levels) }
-
 test "a default can't make a record too deep to read back" with scenarios {
+  lists = nested([false], 99, around: "")
   with_store(() => {
     save("mill", 0, `{}`)
-    expect run_command("add-step 1 default x {nested_lists(100)}")
+    expect run_command("add-step 1 default x [{lists}]")
       == failed(2, "the value would be nested too deeply")
-    add_steps(["default x {nested_lists(99)}"])
+    add_steps(["default x {lists}"])
 
-    deepest = printed(record(1, "\{\"x\":{nested_lists(99)}}"))
+    deepest = printed(record(1, "\{\"x\":{lists}}"))
     expect run_command("read mill") == deepest
     expect run_command("inspect mill") == deepest
   })
@@ -455,7 +464,7 @@ const too_deep = "the fields are nested over 100 levels deep"
 
 test "a record that's nested too deeply is refused, and says so" with scenarios {
   with_store(() => {
-    expect run_command("save deep", input: record(0, `{"a":`.repeat(101) + "1" + "}".repeat(101)))
+    expect run_command("save deep", input: record(0, nested([true], 101)))
       == failed(2, "that isn't a record: {too_deep}")
     expect stored("deep") is none
   })
@@ -464,10 +473,10 @@ test "a record that's nested too deeply is refused, and says so" with scenarios 
 // Each `true` is a level that's an object, and each `false` a list. They repeat as often as needed.
 type Shape = List<Bool> where it.size > 0
 
-fn nested(shape: Shape, levels: Size) -> Text {
+fn nested(shape: Shape, levels: Size, around: Str = "1") -> Text {
   is_object = List.filled_by(levels, level => shape[level % shape.size])
   is_object.map(it => if it { `{"a":` } else { "[" }).join("")
-    + "1"
+    + around
     + is_object.reversed().map(it => if it { "}" } else { "]" }).join("")
 }
 
@@ -479,14 +488,14 @@ test "wherever JSON is read, too many levels are given as the reason" (shape: Sh
   text = record(0, "\{\"a\":{value}}")
   with_store(() => {
     saved = run_command("save deep", input: text)
-    write_file("survey-store/records/deep.json", text)
+    write_file(record_file("deep"), text)
     inspected = run_command("inspect deep")
     added = run_command("add-step 1 default a '{value}'")
     if levels <= 100 {
       expect saved.exit_code == 0 and inspected == printed(text) and added.exit_code == 0
     } else {
       expect saved == failed(2, "that isn't a record: {too_deep}")
-      expect inspected == failed(4, "survey-store/records/deep.json is damaged: {too_deep}")
+      expect inspected == failed(4, "{record_file("deep")} is damaged: {too_deep}")
       expect added == failed(2, "the value would be nested too deeply")
     }
   })
@@ -526,9 +535,9 @@ test "a repeat is refused whatever its TO, its options and the steps in between"
   with_store(() => {
     save("mill", 0, `{"depth":4,"width":10}`)
     add_steps(["convert depth inch mm", "convert width foot m", "remove depth", "default depth 4"])
-    steps_before = read_file("survey-store/steps.json")
+    steps_before = read_file(steps_file)
     expect run_command("add-step 5 convert {step}") == converted_already(1, "depth", "inch")
-    expect read_file("survey-store/steps.json") == steps_before
+    expect read_file(steps_file) == steps_before
   })
 }
 
@@ -565,7 +574,7 @@ test "--again lifts no other refusal" with scenarios {
   option = each("", "--again")
   with_store(() => {
     add_steps(["convert a inch mm"])
-    write_file("survey-store/records/mill.json", record(2, `{}`))
+    write_file(record_file("mill"), record(2, `{}`))
     expect run_command("add-step 1 convert a inch cm {option}")
       == failed(1, "step 1 is already registered, as: convert a from inch to mm")
     expect run_command("add-step 3 convert a inch mm {option}")
@@ -601,7 +610,7 @@ test "list says where each record stands, and upgrades none" with scenarios {
     add_steps(["rename a b"])
     save("mill-2", 1, `{"b":1}`)
     save("mill", 0, `{"a":1}`)
-    write_file("survey-store/records/.half-written.json", `{`)
+    write_file("{records_folder}/.half-written.json", `{`)
     readable = "mill is at version 0 of 1\nmill-2 is at version 1 of 1\n"
     expect run_command("list") == printed(readable)
     expect stored("mill") == record(0, `{"a":1}`)
@@ -610,8 +619,8 @@ test "list says where each record stands, and upgrades none" with scenarios {
     stuck = "yard is left at version 0: step 1 (rename a to b) failed: a is missing\n"
     expect run_command("list") == CommandResult { exit_code: 3, stdout: readable + stuck }
 
-    write_file("survey-store/records/barn.json", `{"version":0}`)
-    damaged = "survey-store/records/barn.json is damaged: \"fields\": is needed\n"
+    write_file(record_file("barn"), `{"version":0}`)
+    damaged = "{lacks_fields("barn")}\n"
     expect run_command("list") == CommandResult { exit_code: 4, stdout: damaged + readable + stuck }
   })
 }
@@ -631,9 +640,8 @@ test "a mistaken step can be withdrawn, until a record has been through it" with
     expect run_command("withdraw-step 2")
       == failed(1, "step 2 has to stay, since a record has been through it")
 
-    write_file("survey-store/records/mill.json", `{"version":2}`)
-    expect run_command("withdraw-step 2")
-      == failed(4, `survey-store/records/mill.json is damaged: "fields": is needed`)
+    write_file(record_file("mill"), `{"version":2}`)
+    expect run_command("withdraw-step 2") == failed(4, lacks_fields("mill"))
     expect run_command("steps") == printed("1: default wall to 0\n2: rename depth to depth_mm\n")
   })
 }
@@ -661,9 +669,9 @@ test "values leaves out the records that it can't take to that step, and saves n
     save("old", 0, `{"d":1}`)
     save("stuck", 1, `{"depth":"6"}`)
     save("new", 2, `{"depth":25.4}`)
-    write_file("survey-store/records/ahead.json", record(3, `{"depth":3}`))
-    write_file("survey-store/records/cut-short.json", `{"version":0,"fie`)
-    write_file("survey-store/records/folder.json/inside", "")
+    write_file(record_file("ahead"), record(3, `{"depth":3}`))
+    write_file(record_file("cut-short"), `{"version":0,"fie`)
+    write_file("{record_file("folder")}/inside", "")
     expect run_command("values depth") == printed_lines(["2 25.4", "records left out: 4"])
     expect run_command("values depth --before 2")
       == printed_lines([`1 "6"`, "1 1", "records left out: 4"])
@@ -784,9 +792,9 @@ test "a remedy that's refused or repeated changes nothing" with scenarios {
     ("4 true '[0]'", failed(2, model.not_scalar)),
   )
   with_store(() => {
-    write_file("survey-store/steps.json", remedied_steps)
+    write_file(steps_file, remedied_steps)
     expect run_command("add-remedy {remedy}") == reply
-    expect read_file("survey-store/steps.json") == remedied_steps
+    expect read_file(steps_file) == remedied_steps
   })
 }
 
@@ -808,16 +816,16 @@ test "remedies outlast a repeat of their step, and are withdrawn with it" with s
 
 test "a steps.json is damaged if it has a remedy that isn't a conversion's" with scenarios {
   with_store(() => {
-    write_file("survey-store/steps.json", remedied_steps.replace("[[2", each("[[0", "[[1", "[[4")))
+    write_file(steps_file, remedied_steps.replace("[[2", each("[[0", "[[1", "[[4")))
     expect run_command("steps")
-      == failed(4, `survey-store/steps.json is damaged: breaks a rule on "steps" and "remedies"`)
+      == failed(4, "{steps_file} is damaged: " + `breaks a rule on "steps" and "remedies"`)
   })
 }
 
 test "a remedy can be withdrawn at any time, and what it has freed stays as it is" with scenarios {
   with_store(() => {
     add_steps(["convert a mm inch"])
-    without_remedies = read_file("survey-store/steps.json")
+    without_remedies = read_file(steps_file)
     add_remedies(["1 -1 0.0", "1 true 254", "1 false 127"])
     for id in ["barn", "mill"] { save(id, 0, `{"a":-1}`) }
     expect run_command("read mill") == printed(record(1, `{"a":0}`))
@@ -838,7 +846,7 @@ test "a remedy can be withdrawn at any time, and what it has freed stays as it i
       expect run_command("withdraw-remedy 1 {value}").exit_code == 0
     }
 
-    expect read_file("survey-store/steps.json") == without_remedies
+    expect read_file(steps_file) == without_remedies
   })
 }
 
@@ -859,7 +867,7 @@ test "what surveyors typed is seen, remedied and replaced, in an older store" wi
     + `null with "unknown", if present`
   with_store(() => {
     write_file(
-      "survey-store/steps.json",
+      steps_file,
       `{"steps": [{"field": "walls[].depth", `
         + `"change": {"convert": {"from": "inch", "to": "mm"}}, "if_present": true}]}`,
     )
@@ -869,7 +877,7 @@ test "what surveyors typed is seen, remedied and replaced, in an older store" wi
       `{"walls":[{"type":"cav","depth":"6"},{"type":1.0,"depth":"none"},`
         + `{"type":2,"depth":2},{"type":"1"}]}`,
     )
-    write_file("survey-store/records/cut-short.json", `{"version":0,"fie`)
+    write_file(record_file("cut-short"), `{"version":0,"fie`)
     save("flat", 0, `{"walls":[{"type":"Cav","depth":"6"},{}]}`)
     save("lodge", 0, `{"walls":[{"type":"cav","depth":"6"},{"type":"cob","depth":"thin"}]}`)
     save("mill-lane", 1, `{"walls":[{"type":"cav","depth":101.6},{"type":null}]}`)
@@ -990,21 +998,23 @@ fn with_old_record(scene: fn()) {
   })
 }
 
-table StoreCommand | arguments: Str {
-  read             | "read mill"
-  replace          | "save mill new.json"
-  add              | "save barn new.json"
-  add_step         | "add-step 3 convert depth cm m"
-  withdraw_step    | "withdraw-step 2"
-  list             | "list"
+// Commands to cut off or to race, in the store that `with_old_record` makes.
+table OldRecordCommand | arguments: Str {
+  read                 | "read mill"
+  save_over            | "save mill new.json"
+  save_new             | "save barn new.json"
+  add_step             | "add-step 3 convert depth cm m"
+  withdraw_step        | "withdraw-step 2"
+  list                 | "list"
 }
 
-const state: List<Text> = ["steps", "list", "inspect mill"]
+// The commands whose replies show what a store holds.
+const looks: List<Text> = ["steps", "list", "inspect mill"]
 
 test "whatever fails, a command happens completely or not at all" with scenarios {
   set_time_limit(120s)
-  command: StoreCommand = each(:read, :replace, :add, :add_step, :withdraw_step)
-  with_old_record(() => check_all_or_nothing(command.arguments, reads: state))
+  command: OldRecordCommand = each(:read, :save_over, :save_new, :add_step, :withdraw_step)
+  with_old_record(() => check_all_or_nothing(command.arguments, reads: looks))
 }
 
 // Runs a test on a store with two records that don't fit its step. One of them has a remedy.
@@ -1024,7 +1034,7 @@ test "whatever fails, a remedy is added, withdrawn or used completely or not at 
     with scenarios {
   set_time_limit(120s)
   command = each(remedy_commands + ["read mill", "withdraw-step 1"])
-  with_stuck_records(() => check_all_or_nothing(command, reads: state))
+  with_stuck_records(() => check_all_or_nothing(command, reads: looks))
 }
 
 test "a remedy's command that was cut off can be repeated, and then outlasts a power cut"
@@ -1044,7 +1054,7 @@ test "a remedy's command and another at once act as if one ran after the other" 
   set_time_limit(120s)
   first = each(remedy_commands)
   second = each("add-remedy 1 null 1", "withdraw-step 1", "read mill", "values depth")
-  with_stuck_records(() => check_concurrent(first, second, reads: state))
+  with_stuck_records(() => check_concurrent(first, second, reads: looks))
 }
 
 test "whatever fails while three runs read a record, a nested value is in just one place"
@@ -1065,7 +1075,7 @@ test "whatever fails while three runs read a record, a nested value is in just o
 }
 
 test "whatever fails in init, running it again makes a store" with scenarios {
-  scenarios.run(main, autostart: false, () => check_all_or_nothing("init", reads: ["list"]))
+  with_machine(() => check_all_or_nothing("init", reads: ["list"]))
 }
 
 const retyped_step = "add-step 1 convert depth inch mm --lost"
@@ -1078,21 +1088,21 @@ test "making steps.json with --lost and another command at once act as if in tur
   set_time_limit(120s)
   other = each("add-step 1 remove depth --lost", "add-step 1 remove depth", "init", "read barn")
   (first, second) = each((retyped_step, other), (other, retyped_step))
-  with_steps_deleted(() => check_concurrent(first, second, reads: state))
+  with_steps_deleted(() => check_concurrent(first, second, reads: looks))
 }
 
 test "two commands at once act as if one ran after the other" with scenarios {
   set_time_limit(120s)
-  first = each(StoreCommand.all)
-  second = each(StoreCommand.all)
-  with_old_record(() => check_concurrent(first.arguments, second.arguments, reads: state))
+  first = each(OldRecordCommand.all)
+  second = each(OldRecordCommand.all)
+  with_old_record(() => check_concurrent(first.arguments, second.arguments, reads: looks))
 }
 
 test "a conversion and its repeat at once act as if one ran after the other" with scenarios {
   (first, second) = each((3, 4), (4, 3))
   step = "convert depth cm m"
   with_old_record(() => {
-    check_concurrent("add-step {first} {step}", "add-step {second} {step}", reads: state)
+    check_concurrent("add-step {first} {step}", "add-step {second} {step}", reads: looks)
   })
 }
 
@@ -1148,12 +1158,12 @@ test "a saved record never outlasts a step whose registration was cut off" with 
 test "what a command shows after one that was cut off outlasts a power cut" with scenarios {
   set_time_limit(120s)
   (cut_off, look) = each(
-    (StoreCommand.add_step, "steps"),
-    (StoreCommand.withdraw_step, "steps"),
-    (StoreCommand.replace, "inspect mill"),
-    (StoreCommand.replace, "read mill"),
-    (StoreCommand.add, "list"),
-    (StoreCommand.read, "inspect mill"),
+    (OldRecordCommand.add_step, "steps"),
+    (OldRecordCommand.withdraw_step, "steps"),
+    (OldRecordCommand.save_over, "inspect mill"),
+    (OldRecordCommand.save_over, "read mill"),
+    (OldRecordCommand.save_new, "list"),
+    (OldRecordCommand.read, "inspect mill"),
   )
   with_old_record(() => {
     _ = simulate(() => run_command(cut_off.arguments))
@@ -1171,15 +1181,15 @@ test "a store can be looked at on a disk that can't sync a folder" with scenario
 }
 
 test "an init that waited for another, which was cut off, leaves a lasting store" with scenarios {
-  scenarios.run(main, autostart: false, () => {
+  with_machine(() => {
     // This plays the other init, which is killed between its rename and its last sync.
     waiting = main_host().run_function(() => {
-      io.make_folders("survey-store/records")
+      io.make_folders(records_folder)
       _lock = io.lock("survey-store/")
       second = start_command("init")
       wait(1s)
-      io.save("survey-store/steps.json", `{"steps":[]}`, durable: false)
-      io.sync("survey-store/steps.json")
+      io.save(steps_file, `{"steps":[]}`, durable: false)
+      io.sync(steps_file)
       second
     })
 
@@ -1190,7 +1200,7 @@ test "an init that waited for another, which was cut off, leaves a lasting store
 }
 
 test "a slow init never empties the steps that another run has registered" with scenarios {
-  scenarios.run(main, autostart: false, () => {
+  with_machine(() => {
     replies = simulate(only: [], () => tasks.map_index(3, index => {
       expect run_command("init") == CommandResult {}
       run_command("add-step 1 remove field{index}")
@@ -1246,7 +1256,7 @@ test "a step is shown on one line, and keeps a name that has a control character
 test "a step with a line break that's already in steps.json is shown on one line" with scenarios {
   with_store(() => {
     write_file(
-      "survey-store/steps.json",
+      steps_file,
       `{"steps": [{"field": "a\nb", "change": "remove", "if_present": false}]}`,
     )
     expect run_command("steps") == printed("1: remove a\u{fffd}b\n")
@@ -1320,8 +1330,8 @@ test "a file that can't be read is told from a missing record, and doesn't end a
       == failed(2, `"nowhere.json": no such file or folder`)
 
     save("mill", 0, `{}`)
-    write_file("survey-store/records/barn.json/inside", "")
-    problem = `"survey-store/records/barn.json": it's a folder`
+    write_file("{record_file("barn")}/inside", "")
+    problem = "\"{record_file("barn")}\": it's a folder"
     expect run_command("read barn") == failed(4, problem)
     expect run_command("list")
       == CommandResult { exit_code: 4, stdout: "{problem}\nmill is at version 0 of 0\n" }
@@ -1385,14 +1395,14 @@ fn Expected.target(self, house: House, steps: [ModelStep]) -> model.Value {
 // A conversion that's refused as a repeat is then tried with --again.
 fn Expected.register(edit self, step: ModelStep, is_lost: Bool, is_again: Bool = false) {
   number = @steps.size + 1
-  file = read_file("survey-store/steps.json") else panic("a store has its steps")
+  file = read_file(steps_file) else panic("a store has its steps")
   options = (if is_lost { " --lost" } else { "" }) + if is_again { " --again" } else { "" }
   reply = run_command("add-step {number} {step.arguments()}{options}")
   if step.objection() is some(objection) {
     expect reply == failed(2, objection)
   } else if not is_again and step.repeated(@steps) is some((earlier, from)) {
     expect reply == converted_already(earlier, step.field(), from.name)
-    expect read_file("survey-store/steps.json") == file
+    expect read_file(steps_file) == file
     @register(step, is_lost, is_again: true)
   } else if not is_lost and House.all.first_where(house => @is_ahead(house)) is some(house) {
     expect reply == steps_lost(house.id, @houses[house].version, number)
@@ -1421,7 +1431,7 @@ fn Expected.ahead_message(self, house: House) -> Text {
 fn Expected.put_back_steps(edit self, which: u8) {
   if @backups.is_empty() { return }
   backup = @backups[which % @backups.size]
-  write_file("survey-store/steps.json", backup.file)
+  write_file(steps_file, backup.file)
   @steps = backup.steps
 }
 
