@@ -7,53 +7,73 @@ import server/scenarios {
 import ./drawing { Draft, Sketch, SwapDraft }
 import ./model { Key, ModelRecord, ModelStep }
 
-const steps_file = "survey-store/steps.json"
-const records_folder = "survey-store/records"
+pub const steps_file = "survey-store/steps.json"
+pub const records_folder = "survey-store/records"
 
-fn record_file(id: Str) -> Text { "{records_folder}/{id}.json" }
+pub fn record_file(id: Str) -> Text { "{records_folder}/{id}.json" }
 
 // Runs a test's commands on a machine that has no store yet.
-fn with_machine(scene: fn()) { scenarios.run(main, autostart: false, scene) }
+pub fn with_machine(scene: fn()) { scenarios.run(main, autostart: false, scene) }
 
 // Runs a test's commands on a machine that has an empty store.
-fn with_store(scene: fn()) {
+pub fn with_store(scene: fn()) {
   with_machine(() => {
     expect run_command("init") == CommandResult {}
     scene()
   })
 }
 
-fn record(version: Int, fields: Str) -> Text { "\{\"version\":{version},\"fields\":{fields}}\n" }
+pub fn record(version: Int, fields: Str) -> Text {
+  "\{\"version\":{version},\"fields\":{fields}}\n"
+}
 
-fn save(id: Str, version: Int, fields: Str) {
+// Each `true` is a level that's an object, and each `false` a list. They repeat as often as needed.
+pub type Shape = List<Bool> where it.size > 0
+
+pub fn nested(shape: Shape, levels: Size, around: Str = "1") -> Text {
+  is_object = List.filled_by(levels, level => shape[level % shape.size])
+  is_object.map(it => if it { `{"a":` } else { "[" }).join("")
+    + around
+    + is_object.reversed().map(it => if it { "}" } else { "]" }).join("")
+}
+
+pub fn save(id: Str, version: Int, fields: Str) {
   expect run_command("save {id}", input: record(version, fields))
     == printed("saved {id} at version {version}\n")
 }
 
-fn add_steps(steps: [Str]) {
+pub fn add_steps(steps: [Str]) {
   for index, step in steps {
     expect run_command("add-step {index + 1} {step}").exit_code == 0
   }
 }
 
-fn add_remedies(remedies: [Str]) {
+pub fn add_remedies(remedies: [Str]) {
   for remedy in remedies { expect run_command("add-remedy {remedy}").exit_code == 0 }
 }
 
-fn stored(id: Str) -> Text? { read_file(record_file(id)) }
+pub fn stored(id: Str) -> Text? { read_file(record_file(id)) }
 
-fn printed(stdout: Str) -> CommandResult { CommandResult { stdout } }
+pub fn printed(stdout: Str) -> CommandResult { CommandResult { stdout } }
 
-fn printed_lines(lines: [Str]) -> CommandResult { printed(lines.join("\n") + "\n") }
+pub fn printed_lines(lines: [Str]) -> CommandResult { printed(lines.join("\n") + "\n") }
 
-fn failed(exit_code: Int, message: Str) -> CommandResult {
+pub fn failed(exit_code: Int, message: Str) -> CommandResult {
   CommandResult { exit_code, stderr: "surveys: {message}\n" }
 }
 
 // What's said of a record's file that has only a version.
-fn lacks_fields(id: Str) -> Text { "{record_file(id)} is damaged: \"fields\": is needed" }
+pub fn lacks_fields(id: Str) -> Text { "{record_file(id)} is damaged: \"fields\": is needed" }
 
-fn steps_lost(id: Str, version: Int, number: Int) -> CommandResult {
+pub fn steps_missing() -> CommandResult {
+  failed(
+    4,
+    "survey-store has records but no steps.json. "
+      + "Put that file back, or add each step again with --lost, from step 1",
+  )
+}
+
+pub fn steps_lost(id: Str, version: Int, number: Int) -> CommandResult {
   failed(
     1,
     "{id} is already at version {version}, so steps have been lost. "
@@ -61,7 +81,7 @@ fn steps_lost(id: Str, version: Int, number: Int) -> CommandResult {
   )
 }
 
-fn converted_already(earlier: Int, field: Str, unit: Str) -> CommandResult {
+pub fn converted_already(earlier: Int, field: Str, unit: Str) -> CommandResult {
   failed(
     1,
     "step {earlier} already converts {field} from {unit}. "
@@ -69,7 +89,7 @@ fn converted_already(earlier: Int, field: Str, unit: Str) -> CommandResult {
   )
 }
 
-fn warning(number: Int, field: Str) -> Text {
+pub fn warning(number: Int, field: Str) -> Text {
   "surveys: warning: step {number} finds no {field} to work on in any record. "
     + "If that's misspelled, run withdraw-step {number} before a record is read\n"
 }
@@ -272,14 +292,6 @@ test "lost steps are blamed on the first record in list's order, and no bad file
   })
 }
 
-fn steps_missing() -> CommandResult {
-  failed(
-    4,
-    "survey-store has records but no steps.json. "
-      + "Put that file back, or add each step again with --lost, from step 1",
-  )
-}
-
 // Runs a test on a store that has lost its steps.json, after one record went through a conversion.
 fn with_steps_deleted(scene: fn()) {
   with_store(() => {
@@ -468,16 +480,6 @@ test "a record that's nested too deeply is refused, and says so" with scenarios 
       == failed(2, "that isn't a record: {too_deep}")
     expect stored("deep") is none
   })
-}
-
-// Each `true` is a level that's an object, and each `false` a list. They repeat as often as needed.
-type Shape = List<Bool> where it.size > 0
-
-fn nested(shape: Shape, levels: Size, around: Str = "1") -> Text {
-  is_object = List.filled_by(levels, level => shape[level % shape.size])
-  is_object.map(it => if it { `{"a":` } else { "[" }).join("")
-    + around
-    + is_object.reversed().map(it => if it { "}" } else { "]" }).join("")
 }
 
 test "wherever JSON is read, too many levels are given as the reason" (shape: Shape)
@@ -1335,465 +1337,5 @@ test "a file that can't be read is told from a missing record, and doesn't end a
     expect run_command("read barn") == failed(4, problem)
     expect run_command("list")
       == CommandResult { exit_code: 4, stdout: "{problem}\nmill is at version 0 of 0\n" }
-  })
-}
-
-// These ids come close to each other's files, and to steps.json. They're in order.
-table House | id: Str {
-  mill      | "mill"
-  twin      | "mill.json"
-  barn      | "steps"
-}
-
-type Event =
-  | save(House, steps_behind: u8, fields: Map<Key, Sketch>)
-  | add_step(Draft, aimed_at: House, is_lost: Bool)
-  | add_again(which: u8, is_changed: Bool)
-  | withdraw_step(Withdrawn)
-  | put_back_steps(which: u8)
-  | read(House)
-  | inspect(House)
-  | list
-  | values(Draft, aimed_at: House, before_step: u8?)
-  | add_remedy(which: u8, SwapDraft, aimed_at: House)
-  | withdraw_remedy(which: u8, SwapDraft, aimed_at: House)
-
-type Withdrawn = last | last_but_one | next
-
-// Each event runs a command, and that takes time.
-type History = List<Event> where it.size <= 40
-
-// What the model expects a store to hold. Its methods run a command, and check the whole reply.
-type Expected {
-  steps: List<ModelStep> = [],
-  houses: Map<House, ModelRecord> = Map(),
-  backups: List<Backup> = [],
-}
-
-// A copy of steps.json from before a step was added.
-data Backup { file: Text, steps: List<ModelStep> }
-
-fn ModelRecord.line(self) -> Text { record(@version, @fields.json()) }
-
-fn Expected.save(edit self, house: House, steps_behind: u8, fields: Map<Key, Sketch>) {
-  version = max(@steps.size - steps_behind, 0)
-  saved = ModelRecord { version, fields: Sketch.object(fields).value() }
-  save(house.id, version, saved.fields.json())
-  @houses[house] = saved
-}
-
-fn Expected.add_step(edit self, draft: Draft, aimed_at: House, is_lost: Bool = false) {
-  @register(draft.aimed_at(@target(aimed_at, @steps)), is_lost)
-}
-
-// Returns the fields to aim at, which are a house's after these steps if it fits them.
-fn Expected.target(self, house: House, steps: [ModelStep]) -> model.Value {
-  was = @houses.get(house) else ModelRecord { version: 0, fields: :object(Map()) }
-  was.upgraded(steps).fields catch _ { was.fields }
-}
-
-// A conversion that's refused as a repeat is then tried with --again.
-fn Expected.register(edit self, step: ModelStep, is_lost: Bool, is_again: Bool = false) {
-  number = @steps.size + 1
-  file = read_file(steps_file) else panic("a store has its steps")
-  options = (if is_lost { " --lost" } else { "" }) + if is_again { " --again" } else { "" }
-  reply = run_command("add-step {number} {step.arguments()}{options}")
-  if step.objection() is some(objection) {
-    expect reply == failed(2, objection)
-  } else if not is_again and step.repeated(@steps) is some((earlier, from)) {
-    expect reply == converted_already(earlier, step.field(), from.name)
-    expect read_file(steps_file) == file
-    @register(step, is_lost, is_again: true)
-  } else if not is_lost and House.all.first_where(house => @is_ahead(house)) is some(house) {
-    expect reply == steps_lost(house.id, @houses[house].version, number)
-  } else {
-    is_warned = not is_lost and step.is_in_vain(@steps, @houses.values())
-    expect reply == CommandResult {
-      stdout: "registered step {number}: {step.described()}\n",
-      stderr: if is_warned { warning(number, step.field()) } else { "" },
-    }
-
-    @backups.push(Backup { file, steps: @steps })
-    @steps.push(step)
-  }
-}
-
-// Whether a house has been through a step that the store doesn't have.
-fn Expected.is_ahead(self, house: House) -> Bool {
-  @houses.get(house) is some(saved) and saved.version > @steps.size
-}
-
-fn Expected.ahead_message(self, house: House) -> Text {
-  "{house.id} is at version {@houses[house].version}, "
-    + "but the store's latest version is {@steps.size}"
-}
-
-fn Expected.put_back_steps(edit self, which: u8) {
-  if @backups.is_empty() { return }
-  backup = @backups[which % @backups.size]
-  write_file(steps_file, backup.file)
-  @steps = backup.steps
-}
-
-fn Expected.add_again(self, which: u8, is_changed: Bool) {
-  if @steps.is_empty() { return }
-  number = which % @steps.size + 1
-  step = @steps[number - 1]
-  again = ModelStep { ..step, if_present: step.if_present != is_changed }
-  expect run_command("add-step {number} {again.arguments()}")
-    == if is_changed {
-      failed(1, "step {number} is already registered, as: {step.described()}")
-    } else {
-      printed("step {number} was already registered: {step.described()}\n")
-    }
-}
-
-fn Expected.withdraw_step(edit self, which: Withdrawn) {
-  latest = @steps.size
-  number = match which {
-    :last => max(latest, 1)
-    :last_but_one => max(latest - 1, 1)
-    :next => latest + 1
-  }
-
-  reply = run_command("withdraw-step {number}")
-  if number > latest {
-    expect reply == failed(1, "there's no step {number}")
-  } else if number < latest {
-    expect reply == failed(1, "only the last step, which is {latest}, can be withdrawn")
-  } else if @houses.any((_, house) => house.version >= latest) {
-    expect reply == failed(1, "step {number} has to stay, since a record has been through it")
-  } else {
-    expect reply == printed("withdrew step {number}\n")
-    _ = @steps.pop()
-  }
-}
-
-fn Expected.add_remedy(edit self, which: u8, draft: SwapDraft, aimed_at: House) {
-  if @steps.is_empty() { return }
-  index = which % @steps.size
-  remedy = draft.aimed_at(@target(aimed_at, @steps[..index]), @steps[index].path)
-  reply = run_command("add-remedy {index + 1} {remedy.arguments()}")
-  edit step = @steps[index]
-  if not (remedy.was.is_scalar() and remedy.now.is_scalar()) {
-    expect reply == failed(2, model.not_scalar)
-  } else if step.remedy_objection(index + 1, remedy) is some(objection) {
-    expect reply == failed(1, objection)
-  } else {
-    earlier = step.remedy_for(remedy.was)
-    expect reply == printed("step {index + 1} now {(earlier else remedy).as_remedy()}\n")
-    if earlier is none { step.remedies.push(remedy) }
-  }
-}
-
-fn Expected.withdraw_remedy(edit self, which: u8, draft: SwapDraft, aimed_at: House) {
-  if @steps.is_empty() { return }
-  index = which % @steps.size
-  value = draft.aimed_at(@target(aimed_at, @steps[..index]), @steps[index].path).was
-  reply = run_command("withdraw-remedy {index + 1} '{value.json()}'")
-  if not value.is_scalar() {
-    expect reply == failed(2, model.not_scalar)
-  } else if @steps[index].remedy_for(value) is some(remedy) {
-    expect reply == printed("step {index + 1} no longer {remedy.as_remedy()}\n")
-    @steps[index].remedies.retain(other => other != remedy)
-  } else {
-    expect reply == failed(1, "step {index + 1} has no remedy for {value.json()}")
-  }
-}
-
-fn Expected.inspect(self, house: House) {
-  expect run_command("inspect {house.id}") == match @houses.get(house) {
-    some(saved) => printed(saved.line())
-    none => failed(1, "there's no record {house.id}")
-  }
-}
-
-fn Expected.list(self) {
-  var listed = CommandResult {}
-  for house in House.all {
-    saved = @houses.get(house) else continue
-    if @is_ahead(house) {
-      listed.stdout.add("{@ahead_message(house)}\n")
-      listed.exit_code = max(listed.exit_code, 1)
-      continue
-    }
-
-    _ = saved.upgraded(@steps) catch misfit {
-      listed.stdout.add("{house.id} is left at version {saved.version}: {misfit.text}\n")
-      listed.exit_code = 3
-      continue
-    }
-
-    listed.stdout.add("{house.id} is at version {saved.version} of {@steps.size}\n")
-  }
-
-  expect run_command("list") == listed
-}
-
-fn Expected.values(self, draft: Draft, aimed_at: House, before_step: u8?) {
-  version = if before_step is some(which) { which % (@steps.size + 1) } else { @steps.size }
-  option = if before_step is none { "" } else { "--before {version + 1}" }
-  step = draft.aimed_at(@target(aimed_at, @steps[..version]))
-  expect run_command("values '{step.field()}' {option}")
-    == if before_step is not none and version == @steps.size {
-      failed(1, "there's no step {version + 1}")
-    } else {
-      printed(model.value_lines(step.path, @steps[..version], @houses.values()))
-    }
-}
-
-fn Expected.check_steps(self) {
-  var lines = ""
-  for index, step in @steps {
-    lines.add("{index + 1}: {step.described()}\n")
-    for remedy in step.remedies { lines.add("  {remedy.as_remedy()}\n") }
-  }
-
-  expect run_command("steps") == printed(lines)
-}
-
-fn Expected.read(edit self, house: House) {
-  reply = run_command("read {house.id}")
-  if @is_ahead(house) {
-    expect reply == failed(1, @ahead_message(house))
-    return
-  }
-
-  edit was = @houses.get(house) else {
-    expect reply == failed(1, "there's no record {house.id}")
-    return
-  }
-
-  was = was.upgraded(@steps) catch misfit {
-    expect reply == failed(3, "{house.id} is left at version {was.version}: {misfit.text}")
-    return
-  }
-
-  expect reply == printed(was.line())
-}
-
-fn check_history(events: [Event]) {
-  with_store(() => {
-    var expected = Expected {}
-    for event in events + [Event.list] + House.all.map(house => Event.read(house)) {
-      match event {
-        :save(house, steps_behind, fields) => expected.save(house, steps_behind, fields)
-        :add_step(draft, aimed_at, is_lost) => expected.add_step(draft, aimed_at, is_lost)
-        :add_again(which, is_changed) => expected.add_again(which, is_changed)
-        :withdraw_step(which) => expected.withdraw_step(which)
-        :put_back_steps(which) => expected.put_back_steps(which)
-        :read(house) => expected.read(house)
-        :inspect(house) => expected.inspect(house)
-        :list => expected.list()
-        :add_remedy(which, draft, aimed_at) => expected.add_remedy(which, draft, aimed_at)
-        :withdraw_remedy(which, draft, aimed_at) => expected.withdraw_remedy(which, draft, aimed_at)
-        :values(draft, aimed_at, before_step) => expected.values(draft, aimed_at, before_step)
-      }
-
-      expected.check_steps()
-      for house in House.all {
-        expect stored(house.id) == expected.houses.get(house).map(it => it.line())
-      }
-    }
-  })
-}
-
-test "any history of commands matches the model" (first: Map<Key, Sketch>, history: History)
-    with scenarios {
-  set_time_limit(120s)
-  check_history(House.all.first_items(2).map(house => Event.save(house, 0, first)) + history)
-}
-
-type Drafts = List<Draft> where it.size <= 12
-
-// In a history, one misfit holds up all the later steps. Here each step is tried as it's added.
-test "any run of steps matches the model, if those that don't fit are withdrawn" (
-  fields: Map<Key, Sketch>,
-  drafts: Drafts,
-) with scenarios {
-  set_time_limit(120s)
-  with_store(() => {
-    var expected = Expected {}
-    expected.save(:mill, 0, fields)
-    expected.save(:twin, 0, fields)
-    for draft in drafts {
-      expected.add_step(draft, :mill)
-      expected.read(:mill)
-      expected.withdraw_step(:last)
-    }
-
-    // Going through all the steps at once comes to the same.
-    expected.read(:twin)
-    expect stored(House.twin.id) == stored(House.mill.id)
-  })
-}
-
-type FewSteps = u8 where it <= 3
-type Retyped = List<(Draft, Bool)> where it.size <= 12  // Each is with --lost or without.
-
-// Left to chance, a history hardly ever loses a step that a record has been through.
-test "any steps that are added after some were lost match the model" (
-  before: Drafts,
-  steps_behind: Map<House, FewSteps>,
-  backup: u8,
-  after: Retyped,
-) with scenarios {
-  set_time_limit(120s)
-  check_history(
-    before.map(draft => Event.add_step(draft, :mill, false))
-      + steps_behind.map((house, behind) => Event.save(house, behind, Map()))
-      + [Event.put_back_steps(backup)]
-      + after.map(((draft, is_lost)) => Event.add_step(draft, :mill, is_lost))
-  )
-}
-
-// A conversion of one of a few fields. Without its units, it's a step that renames the field.
-data Typed {
-  key: Key,
-  is_list: Bool,
-  units: (model.Measure, model.Measure)?,
-  round: model.RoundTo?,
-  if_present: Bool,
-  is_lost: Bool,
-  is_again: Bool,
-}
-
-type TypedSteps = List<Typed> where it.size <= 30
-
-// Left to chance, a history hardly ever converts one field twice.
-test "any conversions are refused as repeats just when the model says" (typed: TypedSteps)
-    with scenarios {
-  set_time_limit(120s)
-  with_store(() => {
-    var expected = Expected {}
-    for step in typed + typed.reversed() {
-      Typed { key, is_list, units, round, if_present, is_lost, is_again } = step
-      path: List<model.Turn> = if is_list { [:into(key), :each_item] } else { [:into(key)] }
-      action: model.Action = if units is some((from, to)) {
-        :convert(from, to, round)
-      } else {
-        :rename(:b)
-      }
-
-      expected.register(ModelStep { path, action, if_present }, is_lost, is_again)
-    }
-
-    expected.check_steps()
-  })
-}
-
-// The steps are aimed at fields that aren't stored, so they often find nothing.
-test "any steps with --if-present are warned of as the model says" (
-  imagined: Map<Key, Sketch>,
-  houses: Map<House, Map<Key, Sketch>>,
-  drafts: Drafts,
-) with scenarios {
-  set_time_limit(120s)
-  with_store(() => {
-    var expected = Expected {}
-    for house, fields in houses { expected.save(house, 0, fields) }
-    for draft in drafts {
-      step = Draft { ..draft, if_present: true }.aimed_at(Sketch.object(imagined).value())
-      expected.register(step, is_lost: false)
-    }
-  })
-}
-
-type Mends = List<(SwapDraft, Mend)> where it.size <= 12
-type Mend = add | add_and_read | withdraw
-
-// Left to chance, a history hardly ever has a remedy that frees a record.
-test "any remedies for a stuck conversion match the model" (
-  stuck: drawing.Atom,
-  other: Sketch,
-  to: model.Measure,
-  if_present: Bool,
-  mends: Mends,
-) with scenarios {
-  set_time_limit(120s)
-  fields = Map.of_pairs([(Key.a, Sketch.list([:atom(stuck), other]))])
-  convert = Draft { intent: :convert_anything(:cm, to), pick: 1, overshoot: none, if_present }
-  var events: List<Event> = [:save(:mill, 0, fields), :add_step(convert, :mill, false)]
-  for (draft, mend) in mends {
-    events.push(
-      if mend is :withdraw {
-        :withdraw_remedy(0, draft, :mill)
-      } else {
-        :add_remedy(0, draft, :mill)
-      }
-    )
-    if mend is :add_and_read { events.append([:save(:twin, 1, fields), :read(:twin)]) }
-    events.push(:values(convert, :mill, none))
-  }
-
-  check_history(events)
-}
-
-// Here there's always a list of values for the OLDs to be drawn from.
-test "any replace step on a list matches the model" (
-  numbers: List<i16>,
-  other: Sketch,
-  swaps: drawing.SwapDrafts,
-  if_present: Bool,
-) with scenarios {
-  set_time_limit(120s)
-  items = [Sketch.atom(:null), other] + numbers.map(number => Sketch.hundredths(number))
-  draft = Draft { intent: :replace(swaps), pick: 0, overshoot: none, if_present }
-  check_history([
-    :save(:mill, 0, Map.of_pairs([(Key.a, Sketch.list(items))])),
-    :add_step(draft, :mill, false),
-    :values(draft, :mill, none),
-  ])
-}
-
-// A drawn replace has few pairs, since more would seldom have OLDs that all differ.
-test "a failed replace of each length is named as the model says" with scenarios {
-  swaps = List.filled_by(each(1..=6), n => model.Swap { was: :number("{n}"), now: :atom("true") })
-  step = ModelStep {
-    path: [:into(:a), :each_item],
-    action: :replace(swaps),
-    if_present: each(false, true),
-  }
-
-  with_store(() => {
-    var expected = Expected {}
-    expected.save(:mill, 0, Map.of_pairs([(Key.a, Sketch.whole(0))]))
-    expected.register(step, is_lost: false)
-    expected.read(:mill)
-    expected.list()
-    expected.check_steps()
-  })
-}
-
-// A wall may have a flat field, and an object beside it with any of the names.
-data Wall { flat: Sketch?, object: Map<Key, Sketch>?, is_object_first: Bool }
-
-type Walls = List<Wall> where it.size <= 4
-
-fn Wall.sketch(self) -> Sketch {
-  var members = List<(Key, Sketch)>()
-  if @flat is some(value) { members.push((:a, value)) }
-  members.push((:b, :whole(0)))
-  if @object is some(inside) { members.push((:dotted, :object(inside))) }
-  if @is_object_first { members.reverse() }
-  :object(Map.of_pairs(members))
-}
-
-// Left to chance, a nest step hardly ever finds its object there already.
-test "any nest step on a list of walls matches the model" (
-  walls: Walls,
-  name: Key,
-  if_present: Bool,
-) with scenarios {
-  set_time_limit(120s)
-  path: List<model.Turn> = [:into(:a), :each_item, :into(:a)]
-  with_store(() => {
-    var expected = Expected {}
-    expected.save(:mill, 0, Map.of_pairs([(Key.a, Sketch.list(walls.map(wall => wall.sketch())))]))
-    expected.register(ModelStep { path, action: :nest(:dotted, name), if_present }, is_lost: false)
-    expected.read(:mill)
-    expected.add_again(0, is_changed: false)
-    expected.withdraw_step(:last)
-    expected.read(:mill)
   })
 }
