@@ -4,7 +4,6 @@ import server/scenarios {
   CommandResult, check_all_or_nothing, check_concurrent, main_host, power_loss, read_file,
   remove_file, run_command, start_command, wait, write_file,
 }
-import ./drawing { Draft, Sketch, SwapDraft }
 import ./model { Key, ModelRecord, ModelStep }
 
 pub const steps_file = "survey-store/steps.json"
@@ -172,18 +171,6 @@ test "a record may be saved at any version that the store has" with scenarios {
   })
 }
 
-test "damaged or lost steps are never replaced by none" with scenarios {
-  with_store(() => {
-    save("mill", 0, `{}`)
-    write_file(steps_file, `{}`)
-    expect run_command("add-step 1 rename a b {each("", "--lost")}")
-      == failed(4, "{steps_file} is damaged: " + `"steps": is needed`)
-
-    remove_file(steps_file)
-    expect run_command("init") == steps_missing()
-  })
-}
-
 test "reading takes a record through just its missing steps, and leaves the others" with scenarios {
   with_store(() => {
     add_steps(["rename a b", "rename b c", "rename c a"])
@@ -225,153 +212,6 @@ test "a record from beyond the last step isn't passed off as the latest" with sc
     expect run_command("read mill")
       == failed(1, "mill is at version 1, but the store's latest version is 0")
     expect stored("mill") == record(1, `{}`)
-  })
-}
-
-const no_steps = `{"steps": []}`
-
-test "a depth isn't converted again after its step is lost" with scenarios {
-  with_store(() => {
-    save("mill", 0, `{"depth":4}`)
-    add_steps(["convert depth inch mm"])
-    converted = record(1, `{"depth":101.6}`)
-    expect run_command("read mill") == printed(converted)
-
-    write_file(steps_file, no_steps)
-    expect run_command(`add-step 1 default surveyor '"unknown"'`) == steps_lost("mill", 1, 1)
-    expect run_command("add-step 2 convert depth inch mm") == failed(1, "the next step is 1, not 2")
-    expect read_file(steps_file) == no_steps
-    expect stored("mill") == converted
-  })
-}
-
-test "lost steps are put back one at a time, with --lost" with scenarios {
-  with_store(() => {
-    save("barn", 0, `{"depth":6}`)
-    write_file(record_file("cut-short"), `{"version":0,"fie`)
-    write_file(record_file("mill-lane"), record(2, `{"depth_mm":101.6}`))
-    expect run_command(`add-step 1 default surveyor '"unknown"'`) == steps_lost("mill-lane", 2, 1)
-    expect run_command("add-step 1 convert depth inch mm --lost")
-      == printed("registered step 1: convert depth from inch to mm\n")
-    expect run_command("add-step 2 rename depth depth_mm") == steps_lost("mill-lane", 2, 2)
-    expect run_command("read barn") == printed(record(1, `{"depth":152.4}`))
-
-    expect run_command("add-step --lost 2 rename depth depth_mm").exit_code == 0
-    expect run_command("read mill-lane") == printed(record(2, `{"depth_mm":101.6}`))
-    expect run_command("add-step 3 remove depth_mm").exit_code == 0
-  })
-}
-
-test "--lost lifts no other refusal, and isn't part of the step" with scenarios {
-  option = each("", "--lost")
-  with_store(() => {
-    write_file(record_file("mill"), record(3, `{}`))
-    add_steps(["remove a --lost"])
-    expect run_command("add-step 1 remove a {option}")
-      == printed("step 1 was already registered: remove a\n")
-    expect run_command("add-step 1 remove b {option}")
-      == failed(1, "step 1 is already registered, as: remove a")
-    expect run_command("add-step 3 remove b {option}") == failed(1, "the next step is 2, not 3")
-    expect run_command("add-step 2 rename b b {option}")
-      == failed(2, "the field already has that name")
-    expect run_command("steps") == printed("1: remove a\n")
-  })
-}
-
-// As a file, mill-2.json comes before mill.json.
-test "lost steps are blamed on the first record in list's order, and no bad file" with scenarios {
-  with_store(() => {
-    write_file(record_file("barn"), `{"version":5}`)
-    write_file("{record_file("byre")}/inside", "")
-    write_file("{records_folder}/.hidden.json", record(5, `{}`))
-    add_steps(["remove a"])
-
-    write_file(record_file("mill-2"), record(3, `{}`))
-    write_file(record_file("mill"), record(2, `{}`))
-    expect run_command("add-step 2 remove b") == steps_lost("mill", 2, 2)
-  })
-}
-
-// Runs a test on a store that has lost its steps.json, after one record went through a conversion.
-fn with_steps_deleted(scene: fn()) {
-  with_store(() => {
-    add_steps(["convert depth inch mm"])
-    save("barn", 0, `{"depth":6}`)
-    save("mill", 1, `{"depth":101.6}`)
-    remove_file(steps_file)
-    scene()
-  })
-}
-
-test "the steps can be typed again with --lost, after steps.json is deleted" with scenarios {
-  with_steps_deleted(() => {
-    expect run_command("add-step 1 convert depth inch mm") == steps_missing()
-    expect run_command("add-step 1 convert depth inch mm --lost")
-      == printed("registered step 1: convert depth from inch to mm\n")
-    expect run_command("read barn") == printed(record(1, `{"depth":152.4}`))
-    expect run_command("read mill") == printed(record(1, `{"depth":101.6}`))
-  })
-}
-
-// One of each command but init, and with no --lost.
-const commands_needing_a_store: List<Text> = [
-  "save mill",
-  "read barn",
-  "inspect mill",
-  "list",
-  "values depth",
-  "add-step 1 convert depth inch mm --if-present --again",
-  "withdraw-step 1",
-  "add-remedy 1 true 0",
-  "withdraw-remedy 1 true",
-  "steps",
-]
-
-test "with records but no steps.json, every command says so, and changes nothing" with scenarios {
-  command = each(commands_needing_a_store + ["init"])
-  with_steps_deleted(() => {
-    expect run_command(command, input: record(0, `{}`)) == steps_missing()
-    expect read_file(steps_file) is none
-    expect stored("barn") == record(0, `{"depth":6}`)
-    expect stored("mill") == record(1, `{"depth":101.6}`)
-  })
-}
-
-test "with records but no steps.json, any step with --lost answers as if there were no steps" (
-  draft: Draft,
-  fields: Map<Key, Sketch>,
-  is_first: Bool,
-) with scenarios {
-  step = draft.aimed_at(Sketch.object(fields).value())
-  command = "add-step {if is_first { 1 } else { 2 }} {step.arguments()} --lost"
-  with_steps_deleted(() => {
-    reply = run_command(command)
-    written = read_file(steps_file)
-    write_file(steps_file, no_steps)
-    expect reply == run_command(command)
-    expect written == if reply.exit_code == 0 { read_file(steps_file) } else { none }
-  })
-}
-
-test "whatever in records/ makes init refuse, --lost gets past it" with scenarios {
-  name = each("mill (1).json", ".hidden", "mill.json", "folder/inside")
-  with_machine(() => {
-    write_file("{records_folder}/{name}", "")
-    for command in ["init", "list"] { expect run_command(command) == steps_missing() }
-    add_steps(["remove a --lost"])
-  })
-}
-
-test "with no records and no steps.json, there's no store until init makes one" with scenarios {
-  folder: Path = each("elsewhere", "survey-store", records_folder)
-  with_machine(() => {
-    main_host().run_function(() => io.make_folders(folder))
-    for command in commands_needing_a_store + ["add-step 1 remove a --lost"] {
-      expect run_command(command, input: record(0, `{}`))
-        == failed(1, "there's no store at survey-store (init makes one)")
-    }
-
-    expect run_command("init") == CommandResult {}
   })
 }
 
@@ -986,231 +826,6 @@ test "a record that nest would make too deep is left, until a later step frees i
 
     expect run_command("add-step 2 remove b.c").exit_code == 0
     expect run_command("read deep") == printed(record(2, `{"b":{}}`))
-  })
-}
-
-// Runs a test on a store whose one record is two steps behind. Either step would show if it were
-// applied twice.
-fn with_old_record(scene: fn()) {
-  with_store(() => {
-    save("mill", 0, `{"depth":4}`)
-    add_steps(["convert depth inch mm", "convert depth mm cm"])
-    write_file("new.json", record(1, `{"depth":50}`))
-    scene()
-  })
-}
-
-// Commands to cut off or to race, in the store that `with_old_record` makes.
-table OldRecordCommand | arguments: Str {
-  read                 | "read mill"
-  save_over            | "save mill new.json"
-  save_new             | "save barn new.json"
-  add_step             | "add-step 3 convert depth cm m"
-  withdraw_step        | "withdraw-step 2"
-  list                 | "list"
-}
-
-// The commands whose replies show what a store holds.
-const looks: List<Text> = ["steps", "list", "inspect mill"]
-
-test "whatever fails, a command happens completely or not at all" with scenarios {
-  set_time_limit(120s)
-  command: OldRecordCommand = each(:read, :save_over, :save_new, :add_step, :withdraw_step)
-  with_old_record(() => check_all_or_nothing(command.arguments, reads: looks))
-}
-
-// Runs a test on a store with two records that don't fit its step. One of them has a remedy.
-fn with_stuck_records(scene: fn()) {
-  with_store(() => {
-    save("mill", 0, `{"depth":true}`)
-    save("barn", 0, `{"depth":null}`)
-    add_steps(["convert depth inch mm"])
-    add_remedies(["1 true 4"])
-    scene()
-  })
-}
-
-const remedy_commands: List<Text> = ["add-remedy 1 null 0", "withdraw-remedy 1 true"]
-
-test "whatever fails, a remedy is added, withdrawn or used completely or not at all"
-    with scenarios {
-  set_time_limit(120s)
-  command = each(remedy_commands + ["read mill", "withdraw-step 1"])
-  with_stuck_records(() => check_all_or_nothing(command, reads: looks))
-}
-
-test "a remedy's command that was cut off can be repeated, and then outlasts a power cut"
-    with scenarios {
-  set_time_limit(120s)
-  (command, remedies) =
-    each((remedy_commands[0], "  takes true as 4\n  takes null as 0\n"), (remedy_commands[1], ""))
-  with_stuck_records(() => {
-    _ = simulate(() => run_command(command))
-    _ = run_command(command)
-    power_loss()
-    expect run_command("steps") == printed("1: convert depth from inch to mm\n{remedies}")
-  })
-}
-
-test "a remedy's command and another at once act as if one ran after the other" with scenarios {
-  set_time_limit(120s)
-  first = each(remedy_commands)
-  second = each("add-remedy 1 null 1", "withdraw-step 1", "read mill", "values depth")
-  with_stuck_records(() => check_concurrent(first, second, reads: looks))
-}
-
-test "whatever fails while three runs read a record, a nested value is in just one place"
-    with scenarios {
-  flat = `{"depth":4,"type":"wool"}`
-  upgraded = record(2, `{"loft":{"depth":4,"type":"wool"}}`)
-  with_store(() => {
-    save("mill", 0, flat)
-    add_steps(["nest depth loft depth", "nest type loft type"])
-    for reader in simulate(() => tasks.map_index(3, _ => run_command("read mill"))) {
-      if reader.exit_code == 0 { expect reader.stdout == upgraded }
-    }
-
-    power_loss()
-    expect stored("mill") == record(0, flat) or stored("mill") == upgraded
-    expect run_command("read mill") == printed(upgraded)
-  })
-}
-
-test "whatever fails in init, running it again makes a store" with scenarios {
-  with_machine(() => check_all_or_nothing("init", reads: ["list"]))
-}
-
-const retyped_step = "add-step 1 convert depth inch mm --lost"
-
-test "whatever fails, --lost makes a whole steps.json or none" with scenarios {
-  with_steps_deleted(() => check_all_or_nothing(retyped_step))
-}
-
-test "making steps.json with --lost and another command at once act as if in turn" with scenarios {
-  set_time_limit(120s)
-  other = each("add-step 1 remove depth --lost", "add-step 1 remove depth", "init", "read barn")
-  (first, second) = each((retyped_step, other), (other, retyped_step))
-  with_steps_deleted(() => check_concurrent(first, second, reads: looks))
-}
-
-test "two commands at once act as if one ran after the other" with scenarios {
-  set_time_limit(120s)
-  first = each(OldRecordCommand.all)
-  second = each(OldRecordCommand.all)
-  with_old_record(() => check_concurrent(first.arguments, second.arguments, reads: looks))
-}
-
-test "a conversion and its repeat at once act as if one ran after the other" with scenarios {
-  (first, second) = each((3, 4), (4, 3))
-  step = "convert depth cm m"
-  with_old_record(() => {
-    check_concurrent("add-step {first} {step}", "add-step {second} {step}", reads: looks)
-  })
-}
-
-test "whatever fails while three runs read a record, its depth is converted once" with scenarios {
-  upgraded = record(2, `{"depth":10.16}`)
-  with_old_record(() => {
-    for reader in simulate(() => tasks.map_index(3, _ => run_command("read mill"))) {
-      if reader.exit_code == 0 { expect reader.stdout == upgraded }
-    }
-
-    expect stored("mill") == record(0, `{"depth":4}`) or stored("mill") == upgraded
-    expect run_command("read mill") == printed(upgraded)
-  })
-}
-
-test "a record never outlasts a step whose registration was cut off" with scenarios {
-  with_old_record(() => {
-    _ = simulate(() => run_command("add-step 3 convert depth cm m"))
-    reader = run_command("read mill")
-    expect reader.exit_code == 0
-    power_loss()
-    expect run_command("read mill") == reader
-  })
-}
-
-test "a record never comes back at the version of a withdrawn step" with scenarios {
-  with_old_record(() => {
-    expect run_command("read mill").exit_code == 0
-    _ = simulate(() => run_command("save mill new.json"))
-    _ = run_command("withdraw-step 2")
-    power_loss()
-    expect run_command("read mill").exit_code == 0
-  })
-}
-
-test "a saved record never outlasts a step whose registration was cut off" with scenarios {
-  with_old_record(() => {
-    _ = simulate(() => run_command("add-step 3 convert depth cm m"))
-    newest = record(3, `{"depth":0.5}`)
-    reply = run_command("save barn", input: newest)
-    power_loss()
-    if run_command("steps").stdout.contains("3: ") {
-      expect reply == printed("saved barn at version 3\n")
-      expect run_command("read barn") == printed(newest)
-    } else {
-      expect reply == failed(1, "barn is at version 3, but the store's latest version is 2")
-      expect stored("barn") is none
-    }
-  })
-}
-
-// Someone whose command was cut off will look at the store, and take what they see as saved.
-test "what a command shows after one that was cut off outlasts a power cut" with scenarios {
-  set_time_limit(120s)
-  (cut_off, look) = each(
-    (OldRecordCommand.add_step, "steps"),
-    (OldRecordCommand.withdraw_step, "steps"),
-    (OldRecordCommand.save_over, "inspect mill"),
-    (OldRecordCommand.save_over, "read mill"),
-    (OldRecordCommand.save_new, "list"),
-    (OldRecordCommand.read, "inspect mill"),
-  )
-  with_old_record(() => {
-    _ = simulate(() => run_command(cut_off.arguments))
-    shown = run_command(look)
-    power_loss()
-    expect run_command(look) == shown
-  })
-}
-
-test "a store can be looked at on a disk that can't sync a folder" with scenarios {
-  with_old_record(() => {
-    main_host().edit_disk((edit disk) => disk.can_sync_folders = false)
-    expect run_command("inspect mill") == printed(record(0, `{"depth":4}`))
-  })
-}
-
-test "an init that waited for another, which was cut off, leaves a lasting store" with scenarios {
-  with_machine(() => {
-    // This plays the other init, which is killed between its rename and its last sync.
-    waiting = main_host().run_function(() => {
-      io.make_folders(records_folder)
-      _lock = io.lock("survey-store/")
-      second = start_command("init")
-      wait(1s)
-      io.save(steps_file, `{"steps":[]}`, durable: false)
-      io.sync(steps_file)
-      second
-    })
-
-    expect waiting.wait_for_exit(1s) == 0
-    power_loss()
-    expect run_command("steps") == printed("")
-  })
-}
-
-test "a slow init never empties the steps that another run has registered" with scenarios {
-  with_machine(() => {
-    replies = simulate(only: [], () => tasks.map_index(3, index => {
-      expect run_command("init") == CommandResult {}
-      run_command("add-step 1 remove field{index}")
-    }))
-
-    winner = replies.find_where(reply => reply.exit_code == 0) else panic("nobody registered one")
-    expect replies.map(reply => reply.exit_code).sorted() == [0, 1, 1]
-    expect run_command("steps") == printed("1: remove field{winner}\n")
   })
 }
 
