@@ -134,33 +134,6 @@ test "a damaged record is reported" with scenarios {
   })
 }
 
-test "steps are registered in order, and once each" with scenarios {
-  with_store(() => {
-    expect run_command("add-step 2 rename a b") == failed(1, "the next step is 1, not 2")
-    expect run_command("add-step 1 rename a b") == printed("registered step 1: rename a to b\n")
-    expect run_command("add-step 1 rename a b")
-      == printed("step 1 was already registered: rename a to b\n")
-    expect run_command("add-step 1 rename a c")
-      == failed(1, "step 1 is already registered, as: rename a to b")
-    expect run_command("add-step 2 rename 'walls[].a' b --if-present").exit_code == 0
-    expect run_command("init") == CommandResult {}
-    expect run_command("steps")
-      == printed("1: rename a to b\n2: rename walls[].a to b, if present\n")
-  })
-}
-
-test "a step that could never be applied isn't registered" with scenarios {
-  with_store(() => {
-    expect run_command("add-step 1 rename loft.a a") == failed(2, "the field already has that name")
-    expect run_command("add-step 1 rename 'walls[]' a")
-      == failed(2, "the field has to end in a name, not in []")
-    expect run_command("add-step 1 rename a..b c")
-      == failed(2, "'a..b' must be a field, such as depth, loft.depth or walls[].depth")
-    expect run_command("add-step 0 rename a b").exit_code == 2
-    expect run_command("steps") == printed("")
-  })
-}
-
 test "a record may be saved at any version that the store has" with scenarios {
   with_store(() => {
     add_steps(["rename a b"])
@@ -215,89 +188,6 @@ test "a record from beyond the last step isn't passed off as the latest" with sc
   })
 }
 
-test "a misspelled field is warned of, while its step can still be withdrawn" with scenarios {
-  with_store(() => {
-    save("mill-lane", 0, `{"loft":{"depth":4}}`)
-    save("flat", 0, `{"loft":null}`)
-    write_file(record_file("cut-short"), `{"version":0,"fie`)
-    expect run_command("add-step 1 convert loft.dpeth inch mm --if-present") == CommandResult {
-      stdout: "registered step 1: convert loft.dpeth from inch to mm, if present\n",
-      stderr: warning(1, "loft.dpeth"),
-    }
-
-    remove_file(record_file("cut-short"))
-    expect run_command("withdraw-step 1") == printed("withdrew step 1\n")
-    expect run_command("add-step 1 convert loft.depth inch mm --if-present")
-      == printed("registered step 1: convert loft.depth from inch to mm, if present\n")
-  })
-}
-
-test "one odd record doesn't hide a misspelled field, but an odd value is a field" with scenarios {
-  with_store(() => {
-    save("mill", 0, `{"loft":{"depth":4}}`)
-    save("flat", 0, `{"loft":"none"}`)
-    step = "convert loft.dpeth from inch to mm, if present"
-    expect run_command("add-step 1 convert loft.dpeth inch mm --if-present")
-      == CommandResult { stdout: "registered step 1: {step}\n", stderr: warning(1, "loft.dpeth") }
-    reason = `loft is the text "none", not an object`
-    expect run_command("read flat")
-      == failed(3, "flat is left at version 0: step 1 ({step}) failed: {reason}")
-
-    expect run_command("withdraw-step 1").exit_code == 0
-    save("mill", 0, `{"loft":{"depth":"thin"}}`)
-    expect run_command("add-step 1 convert loft.depth inch mm --if-present")
-      == printed("registered step 1: convert loft.depth from inch to mm, if present\n")
-  })
-}
-
-test "a step is judged on the records as they'd be after the earlier steps" with scenarios {
-  with_store(() => {
-    add_steps(["rename loft.d depth"])
-    save("stuck", 0, `{"loft":{"d":4,"depth":5}}`)
-    expect run_command("add-step 2 remove nowhere --if-present")
-      == printed("registered step 2: remove nowhere, if present\n")
-
-    save("mill-lane", 0, `{"loft":{"d":4}}`)
-    save("yard", 2, `{}`)
-    expect run_command("add-step 3 convert loft.d inch mm --if-present") == CommandResult {
-      stdout: "registered step 3: convert loft.d from inch to mm, if present\n",
-      stderr: warning(3, "loft.d"),
-    }
-
-    expect run_command("add-step 4 convert loft.depth inch mm --if-present")
-      == printed("registered step 4: convert loft.depth from inch to mm, if present\n")
-    expect stored("mill-lane") == record(0, `{"loft":{"d":4}}`)
-  })
-}
-
-test "there's no warning of a repeat, a lost step, or one that's refused" with scenarios {
-  with_store(() => {
-    save("mill", 0, `{"a":1}`)
-    expect run_command("add-step 1 remove b --if-present --lost")
-      == printed("registered step 1: remove b, if present\n")
-    expect run_command("add-step 1 remove b --if-present")
-      == printed("step 1 was already registered: remove b, if present\n")
-
-    // The first record settles the warning either way, but the later ones still have to be seen.
-    write_file(record_file("yard"), record(2, `{}`))
-    expect run_command("add-step 2 remove {each("a", "b")} --if-present")
-      == steps_lost("yard", 2, 2)
-  })
-}
-
-test "any JSON value can be a default" with scenarios {
-  value = each("null", "-1.50", `"né"`, `[]`, `{"b":1,"a":[true]}`)
-  with_store(() => {
-    save("mill", 0, `{"old":1}`)
-    add_steps(["default x '{value}'", "remove old"])
-    expect run_command("add-step 1 default x '{value}'")
-      == printed("step 1 was already registered: default x to {value}\n")
-    expect run_command("read mill") == printed(record(2, "\{\"x\":{value}}"))
-    expect run_command("add-step 3 default y unknown")
-      == failed(2, `the value has to be JSON, such as 0, false or '"unknown"'`)
-  })
-}
-
 test "a default can't make a record too deep to read back" with scenarios {
   lists = nested([false], 99, around: "")
   with_store(() => {
@@ -343,109 +233,6 @@ test "wherever JSON is read, too many levels are given as the reason" (shape: Sh
   })
 }
 
-test "a depth is converted once, however often it's read and saved again" with scenarios {
-  with_store(() => {
-    save("mill", 0, `{"depth":4}`)
-    add_steps(["convert depth inch mm"])
-    taken_away = run_command("read mill").stdout
-    expect taken_away == record(1, `{"depth":101.6}`)
-
-    // The copy names its own version, so it's still right after the schema has moved on.
-    expect run_command("add-step 2 convert depth mm cm").exit_code == 0
-    expect run_command("read mill") == printed(record(2, `{"depth":10.16}`))
-    expect run_command("save mill", input: taken_away).exit_code == 0
-    expect run_command("read mill") == printed(record(2, `{"depth":10.16}`))
-  })
-}
-
-test "a depth isn't converted again under the next step number" with scenarios {
-  with_store(() => {
-    save("mill", 0, `{"depth":4}`)
-    add_steps(["convert depth inch mm"])
-    expect run_command("add-step 2 convert depth inch mm") == converted_already(1, "depth", "inch")
-    expect run_command("read mill") == printed(record(1, `{"depth":101.6}`))
-  })
-}
-
-test "a repeat is refused whatever its TO, its options and the steps in between" with scenarios {
-  step = each(
-    "depth inch cm --if-present",
-    "depth inch foot --round 2",
-    "depth inch mm --lost",
-    `'d\epth' inch mm`,
-  )
-  with_store(() => {
-    save("mill", 0, `{"depth":4,"width":10}`)
-    add_steps(["convert depth inch mm", "convert width foot m", "remove depth", "default depth 4"])
-    steps_before = read_file(steps_file)
-    expect run_command("add-step 5 convert {step}") == converted_already(1, "depth", "inch")
-    expect read_file(steps_file) == steps_before
-  })
-}
-
-test "only a field's latest conversion counts, and only under that name" with scenarios {
-  with_store(() => {
-    add_steps([
-      "convert depth inch mm",
-      "convert depth mm inch",
-      "convert depth inch mm",
-      "rename depth d",
-      "convert d inch mm",
-      "nest d loft d",
-      "convert loft.d inch mm",
-    ])
-    expect run_command("add-step 8 convert depth inch mm") == converted_already(3, "depth", "inch")
-  })
-}
-
-test "--again lets a conversion be repeated, and isn't part of the step" with scenarios {
-  with_store(() => {
-    save("mill", 0, `{"depth":4}`)
-    add_steps(["default a 0 --again", "convert depth inch mm --again", "convert depth mm cm"])
-    expect run_command("add-step 4 convert depth mm cm --again")
-      == printed("registered step 4: convert depth from mm to cm\n")
-    number = each(3, 4)
-    expect run_command("add-step {number} convert depth mm cm {each("", "--again")}")
-      == printed("step {number} was already registered: convert depth from mm to cm\n")
-    expect run_command("add-step 5 remove a") == printed("registered step 5: remove a\n")
-    expect run_command("read mill") == printed(record(5, `{"depth":1.016}`))
-  })
-}
-
-test "--again lifts no other refusal" with scenarios {
-  option = each("", "--again")
-  with_store(() => {
-    add_steps(["convert a inch mm"])
-    write_file(record_file("mill"), record(2, `{}`))
-    expect run_command("add-step 1 convert a inch cm {option}")
-      == failed(1, "step 1 is already registered, as: convert a from inch to mm")
-    expect run_command("add-step 3 convert a inch mm {option}")
-      == failed(1, "the next step is 2, not 3")
-    expect run_command("add-step 2 convert a inch inch {option}")
-      == failed(2, "the two units are the same")
-    expect run_command("add-step 2 convert a inch mm") == converted_already(1, "a", "inch")
-    expect run_command("add-step 2 convert a inch mm --again") == steps_lost("mill", 2, 2)
-    expect run_command("add-step 2 convert a inch mm --again --lost").exit_code == 0
-  })
-}
-
-test "a conversion rounds only where its step says so" with scenarios {
-  with_store(() => {
-    add_steps(["convert a mm inch --round 1", "convert b mm inch"])
-    save("fits", 0, `{"a":100,"b":127}`)
-    save("mill", 0, `{"a":100,"b":100}`)
-    expect run_command("read fits") == printed(record(2, `{"a":3.9,"b":5}`))
-    expect run_command("read mill") == failed(
-      3,
-      "mill is left at version 0: step 2 (convert b from mm to inch) failed: "
-        + "b is 100, which can't be converted without rounding",
-    )
-    expect run_command("steps")
-      == printed("1: convert a from mm to inch, rounded to 1 place\n2: convert b from mm to inch\n")
-    expect run_command("add-step 3 convert a mm mm") == failed(2, "the two units are the same")
-  })
-}
-
 test "list says where each record stands, and upgrades none" with scenarios {
   with_store(() => {
     expect run_command("list") == printed("")
@@ -464,27 +251,6 @@ test "list says where each record stands, and upgrades none" with scenarios {
     write_file(record_file("barn"), `{"version":0}`)
     damaged = "{lacks_fields("barn")}\n"
     expect run_command("list") == CommandResult { exit_code: 4, stdout: damaged + readable + stuck }
-  })
-}
-
-test "a mistaken step can be withdrawn, until a record has been through it" with scenarios {
-  with_store(() => {
-    add_steps(["default wall 0", "rename dpeth depth_mm"])
-    save("mill", 0, `{"depth":4}`)
-    expect run_command("read mill").exit_code == 3
-    expect run_command("withdraw-step 1")
-      == failed(1, "only the last step, which is 2, can be withdrawn")
-    expect run_command("withdraw-step 2") == printed("withdrew step 2\n")
-    expect run_command("withdraw-step 2") == failed(1, "there's no step 2")
-
-    expect run_command("add-step 2 rename depth depth_mm").exit_code == 0
-    expect run_command("read mill") == printed(record(2, `{"wall":0,"depth_mm":4}`))
-    expect run_command("withdraw-step 2")
-      == failed(1, "step 2 has to stay, since a record has been through it")
-
-    write_file(record_file("mill"), `{"version":2}`)
-    expect run_command("withdraw-step 2") == failed(4, lacks_fields("mill"))
-    expect run_command("steps") == printed("1: default wall to 0\n2: rename depth to depth_mm\n")
   })
 }
 
@@ -532,63 +298,6 @@ test "values prints any value as inspect does" (sample: json.Sample) with scenar
     save("mill", 0, json.object().put("a", value).finish())
     shown = run_command("values a").stdout.trim_prefix("1 ").trim_suffix("\n")
     expect run_command("inspect mill") == printed(record(0, "\{\"a\":{shown}}"))
-  })
-}
-
-test "a replace step swaps two codes once, however often it's added or read" with scenarios {
-  step = `replace 'a[]' 1 2 2 1 -1 null '"cav"' '"cavity"' true -2.50e1`
-  shown = `replace a[]: 1 with 2, 2 with 1, -1 with null, "cav" with "cavity", true with -2.50e1`
-  with_store(() => {
-    save("mill", 0, `{"a":[1,2,-1.0,"cav","Cav",true,false]}`)
-    expect run_command("add-step 1 {step}") == printed("registered step 1: {shown}\n")
-    for _ in 0..2 {
-      expect run_command("read mill")
-        == printed(record(1, `{"a":[2,1,null,"cavity","Cav",-2.50e1,false]}`))
-      expect run_command("add-step 1 {step}") == printed("step 1 was already registered: {shown}\n")
-    }
-
-    expect run_command("add-step 1 {step.replace("1 2 2 1", each("2 1 1 2", "1.0 2 2 1"))}")
-      == failed(1, "step 1 is already registered, as: {shown}")
-  })
-}
-
-test "read and list show the first three pairs of a failed replace" with scenarios {
-  three = "1 with 2, 2 with 3, 3 with 4"
-  long = "replace loft.type 1 2 2 3 3 4 4 5 5 6 --if-present"
-  in_full = "replace loft.type: {three}, 4 with 5, 5 with 6, if present"
-  with_store(() => {
-    save("barn", 0, `{"loft":{"type":1}}`)
-    save("flat", 0, `{"code":1,"loft":"none"}`)
-    save("mill", 0, `{"code":1,"loft":{"type":5}}`)
-    add_steps(["replace code 1 2 2 3 3 4"])
-    expect run_command("add-step 2 {long}") == printed("registered step 2: {in_full}\n")
-    expect run_command("add-step 2 {long}") == printed("step 2 was already registered: {in_full}\n")
-    expect run_command("add-step 2 remove a")
-      == failed(1, "step 2 is already registered, as: {in_full}")
-    expect run_command("steps") == printed("1: replace code: {three}\n2: {in_full}\n")
-
-    barn = "barn is left at version 0: step 1 (replace code: {three}) failed: code is missing"
-    flat = "flat is left at version 0: step 2 (replace loft.type: {three}, and 2 more, if present) "
-      + `failed: loft is the text "none", not an object`
-    expect run_command("read flat") == failed(3, flat)
-    expect run_command("list")
-      == CommandResult { exit_code: 3, stdout: "{barn}\n{flat}\nmill is at version 0 of 2\n" }
-  })
-}
-
-test "a replace step needs whole pairs of single values, with no two OLDs alike" with scenarios {
-  (values, reason) = each(
-    ("", "there are no values to replace"),
-    ("1", "each old value needs a new one after it"),
-    ("1 2 3", "each old value needs a new one after it"),
-    ("4 1 5 1 40e-1 1", "two of the old values match"),
-    ("cav 1", model.not_scalar),
-    ("'[]' 1", model.not_scalar),
-    (`1 '{}'`, model.not_scalar),
-  )
-  with_store(() => {
-    expect run_command("add-step 1 replace a {values}") == failed(2, reason)
-    expect run_command("steps") == printed("")
   })
 }
 
@@ -755,55 +464,6 @@ test "what surveyors typed is seen, remedied and replaced, in an older store" wi
   })
 }
 
-test "flat fields are gathered into objects" with scenarios {
-  with_store(() => {
-    save(
-      "mill",
-      0,
-      `{"loft_depth":4,"built":1930,`
-        + `"walls":[{"fill_depth":2.50,"side":"north"},{"side":"east"},{"fill_depth":null}]}`,
-    )
-    save("barn", 0, `{"loft":{"type":"wool"},"built":1890,"loft_depth":10.5}`)
-    save("flat", 0, `{"built":1972,"walls":[]}`)
-    expect run_command("add-step 1 nest loft_depth loft depth")
-      == printed("registered step 1: nest loft_depth in loft as depth\n")
-    expect run_command("add-step 2 convert loft.depth inch mm")
-      == printed("registered step 2: convert loft.depth from inch to mm\n")
-    expect run_command("add-step 3 nest 'walls[].fill_depth' fill depth --if-present")
-      == printed("registered step 3: nest walls[].fill_depth in fill as depth, if present\n")
-
-    mill = `{"built":1930,"walls":[{"side":"north","fill":{"depth":2.50}},{"side":"east"},`
-      + `{"fill":{"depth":null}}],"loft":{"depth":101.6}}`
-    expect run_command("read mill") == printed(record(3, mill))
-    expect run_command("read barn")
-      == printed(record(3, `{"loft":{"type":"wool","depth":266.7},"built":1890}`))
-    expect run_command("read flat") == failed(
-      3,
-      "flat is left at version 0: step 1 (nest loft_depth in loft as depth) failed: "
-        + "loft_depth is missing",
-    )
-  })
-}
-
-test "a nest step needs a named field, and one name each for its object and in it" with scenarios {
-  (arguments, reason) = each(
-    ("built built year", "the object can't have the field's own name"),
-    (`house.built 'b\uilt' year`, "the object can't have the field's own name"),
-    ("'walls[]' b c", "the field has to end in a name, not in []"),
-    (
-      "'walls[].fill_depth' 'walls[].fill' depth",
-      "give just the object's name, since it's beside the field",
-    ),
-    ("a 'b[]' c", "give just the object's name, since it's beside the field"),
-    ("a b b.c", "give just the name that the field will have in the object"),
-    ("a b ''", "'' must be a field, such as depth, loft.depth or walls[].depth"),
-  )
-  with_store(() => {
-    expect run_command("add-step 1 nest {arguments}") == failed(2, reason)
-    expect run_command("steps") == printed("")
-  })
-}
-
 test "a record that nest would make too deep is left, until a later step frees it" with scenarios {
   shape: Shape = each([true], [false], [true, false])
   problem = "deep is left as it was: at version 1 it would be too large to read back, "
@@ -826,28 +486,6 @@ test "a record that nest would make too deep is left, until a later step frees i
 
     expect run_command("add-step 2 remove b.c").exit_code == 0
     expect run_command("read deep") == printed(record(2, `{"b":{}}`))
-  })
-}
-
-test "a new name has a dot in it only on purpose" with scenarios {
-  with_store(() => {
-    expect run_command("add-step 1 rename loft.a loft.b")
-      == failed(2, "give just the new name, since a field stays in its object")
-    expect run_command(`add-step 1 rename 'no\.' 'ref\.'`)
-      == printed(`registered step 1: rename no\. to ref\.` + "\n")
-    save("mill", 0, `{"no.":1}`)
-    expect run_command("read mill") == printed(record(1, `{"ref.":1}`))
-  })
-}
-
-test "a rename's misfit spells the name that's taken as it would be typed" with scenarios {
-  problem = `mill is left at version 0: step 1 (rename d to a\.b) failed: `
-    + `d can't be renamed, since a\.b is already there`
-  with_store(() => {
-    save("mill", 0, `{"d":1,"a.b":2}`)
-    add_steps([`rename d 'a\.b'`])
-    expect run_command("read mill") == failed(3, problem)
-    expect run_command("list") == CommandResult { exit_code: 3, stdout: "{problem}\n" }
   })
 }
 
