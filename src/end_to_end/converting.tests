@@ -103,7 +103,21 @@ test "--again lifts no other refusal" with scenarios {
     expect run_command("add-step 2 convert a inch inch {option}")
       == failed(2, "the two units are the same")
     expect run_command("add-step 2 convert a inch mm") == converted_already(1, "a", "inch")
+    expect run_command("add-step 2 convert a inch cm --again") == steps_lost("mill", 2, 2)
     expect run_command("add-step 2 convert a inch mm --again") == steps_lost("mill", 2, 2)
     expect run_command("add-step 2 convert a inch mm --again --lost").exit_code == 0
+  })
+}
+
+test "a half is rounded away from zero, and so is one that a remedy gives" with scenarios {
+  with_store(() => {
+    write_file(
+      steps_file,
+      `{"steps": [{"field": "depths[]", `
+        + `"change": {"convert": {"from": "mm", "to": "cm", "round": 0}}, "if_present": true}], `
+        + `"remedies": [[1, [{"from": "a\u007f", "to": 15.0}]]]}`,
+    )
+    save("mill", 0, `{"depths":[25,-25,-4,null,"a\u007f"]}`)
+    expect run_command("read mill") == printed(record(1, `{"depths":[3,-3,0,null,2]}`))
   })
 }

@@ -73,3 +73,18 @@ test "a record that nest would make too deep is left, until a later step frees i
     expect run_command("read deep") == printed(record(2, `{"b":{}}`))
   })
 }
+
+test "a record's depth counts at the latest version, and not just before a step" with scenarios {
+  with_store(() => {
+    for (id, levels) in [("deep", 99), ("fits", 98)] {
+      save(id, 0, "\{\"built\":1930,\"a\":{nested([false], levels, around: "")}}")
+    }
+
+    add_steps(["nest a b c", "default cavity false"])
+    lines = "deep is left as it was: at version 2 it would be too large to read back, "
+      + "with fields nested over 100 levels deep\n"
+      + "fits is at version 0 of 2\n"
+    expect run_command("list") == CommandResult { exit_code: 3, stdout: lines }
+    expect run_command("values built --before 2") == printed("2 1930\n")
+  })
+}

@@ -45,6 +45,22 @@ test "a remedy's control character is only hidden by steps" with scenarios {
   })
 }
 
+test "a refusal and list mask a control character, and other errors spell it out" with scenarios {
+  problem = "mill is left at version 0: step 1 (convert a from inch to mm) failed: "
+    + `a is the text "b*", not a number`
+  with_store(() => {
+    add_steps(["convert a inch mm"])
+    save("mill", 0, `{"a":"b\u007f"}`)
+    expect run_command(`withdraw-remedy 1 '"b\u007f"'`)
+      == failed(1, "step 1 has no remedy for \"b\u{fffd}\"")
+    expect run_command("list")
+      == CommandResult { exit_code: 3, stdout: problem.replace("*", "\u{fffd}") + "\n" }
+    expect run_command("read mill") == failed(3, problem.replace("*", `\x7f`))
+    expect run_command("values '.b\u{7f}'")
+      == failed(2, `'.b\x7f' must be a field, such as depth, loft.depth or walls[].depth`)
+  })
+}
+
 // A terminal or a script in Latin-1 spells é as the one byte E9, and ö as F6.
 test "a step that isn't in UTF-8 is refused, and not garbled" with scenarios {
   step = each(

@@ -1,8 +1,8 @@
 // The commands read and list.
 import server/scenarios { CommandResult, run_command, write_file }
 import ../main {
-  add_steps, failed, lacks_fields, printed, record, record_file, records_folder, save, stored,
-  with_store,
+  add_steps, failed, lacks_fields, printed, record, record_file, records_folder, save, steps_file,
+  stored, with_store,
 }
 
 test "reading takes a record through just its missing steps, and leaves the others" with scenarios {
@@ -82,5 +82,28 @@ test "a file that can't be read is told from a missing record, and doesn't end a
     expect run_command("read barn") == failed(4, problem)
     expect run_command("list")
       == CommandResult { exit_code: 4, stdout: "{problem}\nmill is at version 0 of 0\n" }
+  })
+}
+
+test "list gives each record's own reason, and values leaves out just those" with scenarios {
+  with_store(() => {
+    write_file(
+      steps_file,
+      `{"steps": [{"field": "loft.layers", "change": {"default": [1, 2, 3, 4, 5]}, `
+        + `"if_present": false}]}`,
+    )
+    write_file(record_file("ahead"), record(2, `{"built":1900}`))
+    write_file(record_file("barn"), `{"version":0}`)
+    save("flat", 0, `{"built":1972}`)
+    save("mill", 0, `{"built":1930,"loft":{}}`)
+    write_file("{records_folder}/yard (1).json", record(0, `{"built":1930,"loft":{}}`))
+
+    lines = "ahead is at version 2, but the store's latest version is 1\n"
+      + "{lacks_fields("barn")}\n"
+      + "flat is left at version 0: step 1 (default loft.layers to [1,2,3,4,5]) failed: "
+      + "loft is missing\n"
+      + "mill is at version 0 of 1\n"
+    expect run_command("list") == CommandResult { exit_code: 4, stdout: lines }
+    expect run_command("values built") == printed("1 1930\nrecords left out: 3\n")
   })
 }

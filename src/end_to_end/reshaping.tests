@@ -1,6 +1,6 @@
 // The steps rename, default, replace and nest, as they're typed and shown.
-import server/scenarios { CommandResult, run_command }
-import ../main { add_steps, failed, printed, record, save, with_store }
+import server/scenarios { CommandResult, run_command, write_file }
+import ../main { add_steps, failed, printed, record, save, steps_file, with_store }
 import ../model
 
 test "a new name has a dot in it only on purpose" with scenarios {
@@ -141,5 +141,23 @@ test "a nest step needs a named field, and one name each for its object and in i
   with_store(() => {
     expect run_command("add-step 1 nest {arguments}") == failed(2, reason)
     expect run_command("steps") == printed("")
+  })
+}
+
+test "a nest's misfit spells its object and its name as they would be typed" with scenarios {
+  blame =
+    `is left at version 0: step 1 (nest walls[].d in fill\.v2 as depth\[in\], if present) failed`
+  barn = `walls[1].d can't be nested, since fill\.v2 is null, not an object`
+  mill = `walls[0].d can't be nested, since fill\.v2.depth\[in\] is already there`
+  with_store(() => {
+    write_file(
+      steps_file,
+      `{"steps": [{"field": "walls[].d", `
+        + `"change": {"nest": {"object": "fill.v2", "name": "depth[in]"}}, "if_present": true}]}`,
+    )
+    save("barn", 0, `{"walls":[{},{"d":4,"fill.v2":null}]}`)
+    save("mill", 0, `{"walls":[{"d":4,"fill.v2":{"depth[in]":5}}]}`)
+    expect run_command("list")
+      == CommandResult { exit_code: 3, stdout: "barn {blame}: {barn}\nmill {blame}: {mill}\n" }
   })
 }
