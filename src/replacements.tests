@@ -1,4 +1,4 @@
-fn tree(text: Str) -> Tree { Tree.read_json(text) else panic("not JSON") }
+pub fn tree(text: Str) -> Tree { Tree.read_json(text) else panic("not JSON") }
 
 test "values match just when they're in the same group" {
   groups: List<List<Text>> = [

@@ -1,121 +1,9 @@
-import ./replacements { Pair }
-
-fn tree(text: Str) -> Tree { Tree.read_json(text) else panic("not JSON") }
+// What the tests in steps/ share.
+import ./replacements { Pair, tree }
 
 fn step(field: Str, change: Change, if_present: Bool = false) -> Step {
   Step { field: Field.read(field) else panic("not a field"), change, if_present }
 }
-
-// Returns the fields after the step, or why they don't fit it.
-fn outcome(step: Step, fields: Str, remedies: Str = "") -> Text {
-  step.apply(tree(fields), pairs(remedies)).json() catch misfit { "{misfit}" }
-}
-
-test "rename moves a value, whatever it is" {
-  value = each("4.50", "null", `"x"`, `{"a":[1]}`)
-  expect outcome(step("loft.a", :rename("b")), "\{\"loft\":\{\"a\":{value}},\"a\":1}")
-    == "\{\"loft\":\{\"b\":{value}},\"a\":1}"
-}
-
-test "rename never overwrites a field, even a null one" {
-  expect outcome(step("a", :rename("b"), if_present: each(false, true)), `{"a":1,"b":null}`)
-    == "a can't be renamed, since b is already there"
-}
-
-test "a step reaches every item of a list, and a misfit says which one it's in" {
-  rename = step("walls[].a", :rename("b"))
-  expect outcome(rename, `{"walls":[{"a":1},{"a":2}]}`) == `{"walls":[{"b":1},{"b":2}]}`
-  expect outcome(rename, `{"walls":[]}`) == `{"walls":[]}`
-  expect outcome(rename, `{"walls":[{"a":1},{}]}`) == "walls[1].a is missing"
-  expect outcome(rename, `{"walls":[null]}`) == "walls[0] is null, not an object"
-  expect outcome(rename, `{"walls":{"a":1}}`) == "walls is an object, not a list"
-  expect outcome(rename, `{}`) == "walls is missing"
-}
-
-test "if_present passes over what's missing or null, but not what's of another kind" {
-  rename = step("walls[].a", :rename("b"), if_present: true)
-  expect outcome(rename, `{"walls":[null,{},{"a":1}]}`) == `{"walls":[null,{},{"b":1}]}`
-  expect outcome(rename, `{"walls":null}`) == `{"walls":null}`
-  expect outcome(rename, `{}`) == `{}`
-  expect outcome(rename, `{"walls":"none"}`) == `walls is the text "none", not a list`
-}
-
-test "default fills a gap, and never replaces a value" {
-  default = step("walls[].cavity", :default(:bool(false)))
-  expect outcome(default, `{"walls":[{},{"cavity":true},{"cavity":null}]}`)
-    == `{"walls":[{"cavity":false},{"cavity":true},{"cavity":null}]}`
-}
-
-test "default doesn't make up the object that would hold the field" {
-  expect outcome(step("loft.boarded", :default(:null)), `{}`) == "loft is missing"
-  expect outcome(step("loft.boarded", :default(:null), if_present: true), `{}`) == `{}`
-}
-
-test "remove drops just its field" {
-  expect outcome(step("loft.a", :remove), `{"a":1,"loft":{"a":2,"b":3}}`)
-    == `{"a":1,"loft":{"b":3}}`
-  expect outcome(step("a", :remove), `{"b":1}`) == "a is missing"
-  expect outcome(step("a", :remove, if_present: true), `{"b":1}`) == `{"b":1}`
-}
-
-const inches_to_mm = Change.convert(Conversion { from: :inch, to: :mm })
-
-test "convert changes a length where it stands, or each one in a list" {
-  expect outcome(step("a", inches_to_mm), `{"a":3,"b":3}`) == `{"a":76.2,"b":3}`
-  expect outcome(step("a[]", inches_to_mm), `{"a":[1,10]}`) == `{"a":[25.4,254]}`
-  expect outcome(step("a[]", inches_to_mm, if_present: true), `{"a":[null,10]}`)
-    == `{"a":[null,254]}`
-}
-
-test "convert doesn't guess a length" {
-  convert = step("a", inches_to_mm)
-  expect outcome(convert, `{"a":"4"}`) == `a is the text "4", not a number`
-  expect outcome(convert, `{"a":null}`) == "a is null, not a number"
-  expect outcome(convert, `{"a":[4]}`) == "a is a list, not a number"
-  expect outcome(convert, `{}`) == "a is missing"
-  expect outcome(convert, `{"a":1e9999}`)
-    == "a has more than 1000 digits, or an exponent beyond that"
-}
-
-fn finds_nothing(field: Str, change: Change, fields: Str) -> Bool {
-  step(field, change, if_present: true).finds_nothing(tree(fields))
-}
-
-test "every step passes over a missing or null holder, and an empty list has no places" {
-  change = each(Change.rename("b"), Change.default(:null), Change.remove, inches_to_mm)
-  fields = each(`{}`, `{"walls":null}`, `{"walls":[]}`, `{"walls":[null,null]}`)
-  expect finds_nothing("walls[].a", change, fields)
-}
-
-fn every_change() -> List<Change> {
-  [:rename("b"), :default(:null), :remove, inches_to_mm, :replace(pairs("1 2")), into_loft]
-}
-
-test "a holder of the wrong kind has nothing to work on, and still doesn't fit" {
-  change = each(every_change())
-  (fields, misfit) = each(
-    (`{"walls":[null,4]}`, "walls[1] is 4, not an object"),
-    (`{"walls":[[{"a":1}]]}`, "walls[0] is a list, not an object"),
-    (`{"walls":{}}`, "walls is an object, not a list"),
-  )
-  expect finds_nothing("walls[].a", change, fields)
-  expect outcome(step("walls[].a", change, if_present: true), fields) == misfit
-}
-
-test "every step finds its field, whether or not that fits" {
-  change = each(every_change())
-  fields = each(`{"walls":[null,{"a":0}]}`, `{"walls":[{"a":"4","b":1}]}`, `{"walls":[4,{"a":0}]}`)
-  expect not finds_nothing("walls[].a", change, fields)
-}
-
-test "only a default works on a missing field, and only a conversion passes over a null one" {
-  change = each(Change.rename("b"), Change.default(:null), Change.remove, inches_to_mm)
-  expect finds_nothing("a", change, `{}`) == (change is not :default(_))
-  expect finds_nothing("a", change, `{"a":null}`) == (change is :convert(_))
-}
-
-expect finds_nothing("a[]", inches_to_mm, each(`{"a":[]}`, `{"a":[null]}`))
-expect not finds_nothing("a[]", inches_to_mm, `{"a":[null,0]}`)
 
 // Reads values that are typed as on the command line, as in `1 2 2 1`.
 fn pairs(typed: Str) -> Replacements {
@@ -123,123 +11,11 @@ fn pairs(typed: Str) -> Replacements {
   Replacements.from_pairs(given) else panic("two OLDs match")
 }
 
-test "replace changes each matching value once, where it stands" {
-  expect outcome(step("a", :replace(pairs("1 2 2 3"))), `{"a":1.0,"b":1}`) == `{"a":2,"b":1}`
-  expect outcome(step("a[]", :replace(pairs("1 2 2 1"))), `{"a":[1,20e-1,"1",3.0,[1],{"a":1}]}`)
-    == `{"a":[2,1,"1",3.0,[1],{"a":1}]}`
+// Returns the fields after the step, or why they don't fit it.
+fn outcome(step: Step, fields: Str, remedies: Str = "") -> Text {
+  step.apply(tree(fields), pairs(remedies)).json() catch misfit { "{misfit}" }
 }
 
-test "to replace, a null field is a value, but a null holder isn't" {
-  if_present = each(false, true)
-  expect outcome(step("a", :replace(pairs("1 2")), if_present), `{"a":null}`) == `{"a":null}`
-
-  change = Change.replace(pairs("null 0"))
-  expect outcome(step("a", change, if_present), `{"a":null}`) == `{"a":0}`
-  expect outcome(step("a[]", change, if_present), `{"a":[null]}`) == `{"a":[0]}`
-  expect outcome(step("a[]", change, if_present), `{"a":null}`)
-    == if if_present { `{"a":null}` } else { "a is null, not a list" }
-  expect outcome(step("a", change, if_present), `{}`)
-    == if if_present { `{}` } else { "a is missing" }
-}
-
-test "replace never passes over a field that's there, whether or not it matches" {
-  change = Change.replace(pairs("1 2"))
-  expect not finds_nothing("a", change, each(`{"a":null}`, `{"a":3}`, `{"a":[]}`))
-  expect not finds_nothing("a[]", change, each(`{"a":[null]}`, `{"a":[3]}`))
-  expect finds_nothing("a[]", change, each(`{}`, `{"a":null}`, `{"a":[]}`))
-}
-
+const inches_to_mm = Change.convert(Conversion { from: :inch, to: :mm })
 const mm_to_inches = Change.convert(Conversion { from: :mm, to: :inch })
-
-test "a remedy stands in for a length that doesn't fit, whatever is wrong with it" {
-  remedies = `"25.4" 25.4 100 101.6 1e9999 0 null 254 true 2.54`
-  expect outcome(step("a[]", mm_to_inches), `{"a":["25.4",1e2,1e9999,null,true,127]}`, remedies)
-    == `{"a":[1,4,0,10,0.1,5]}`
-  expect outcome(step("a", mm_to_inches, if_present: true), `{"a":"none"}`, `"none" null`)
-    == `{"a":null}`
-}
-
-test "a remedy is only for a length, and not for a missing one or what would hold one" {
-  convert = step("a[].b", inches_to_mm)
-  remedies = `"none" 0 null 0`
-  expect outcome(convert, `{"a":"none"}`, remedies) == `a is the text "none", not a list`
-  expect outcome(convert, `{"a":[null]}`, remedies) == "a[0] is null, not an object"
-  expect outcome(convert, `{"a":[{"b":null},{}]}`, remedies) == "a[1].b is missing"
-  expect outcome(convert, `{"a":[{"b":"none"},{"b":"None"}]}`, remedies)
-    == `a[1].b is the text "None", not a number`
-}
-
-// Only a steps.json that was edited by hand could have these remedies.
-test "a remedy never touches a length that fits, and never leads to another" {
-  expect outcome(step("a", inches_to_mm), `{"a":1}`, "1 2") == `{"a":25.4}`
-  expect outcome(step("a", inches_to_mm, if_present: true), `{"a":null}`, "null 2") == `{"a":null}`
-  expect outcome(step("a", inches_to_mm), `{"a":"x"}`, `"x" "y" "y" 1`)
-    == `a is the text "y", not a number`
-}
-
 const into_loft = Change.nest(Nesting { object: "loft", name: "depth" })
-
-test "nest moves any value to the end of its object, which is made last if it's missing" {
-  nest = step("a", into_loft, if_present: each(false, true))
-  value = each("4.50", "1E+9999", "null", `"x"`, `{"z":[1],"a":{}}`)
-  (before, after) = each(
-    (`{"a":*,"b":1}`, `{"b":1,"loft":{"depth":*}}`),
-    (`{"loft":{"z":2},"b":1,"a":*}`, `{"loft":{"z":2,"depth":*},"b":1}`),
-    (`{"a":*,"loft":{},"depth":1}`, `{"loft":{"depth":*},"depth":1}`),
-  )
-  expect outcome(nest, before.replace("*", value)) == after.replace("*", value)
-}
-
-test "nest never overwrites a value, even a null one" {
-  (loft, reason) = each(
-    (`{"depth":4}`, "loft.depth is already there"),
-    (`{"depth":null}`, "loft.depth is already there"),
-    ("null", "loft is null, not an object"),
-    ("[]", "loft is a list, not an object"),
-    (`"none"`, `loft is the text "none", not an object`),
-  )
-  expect outcome(step("a", into_loft, if_present: each(false, true)), "\{\"a\":4,\"loft\":{loft}}")
-    == "a can't be nested, since {reason}"
-}
-
-test "nest gives each item its own object, and a misfit says which item it's in" {
-  nest = step("wings[].depth", into_loft)
-  expect outcome(nest, `{"wings":[{"depth":1},{"depth":2}],"loft":0}`)
-    == `{"wings":[{"loft":{"depth":1}},{"loft":{"depth":2}}],"loft":0}`
-  expect outcome(nest, `{"wings":[{"depth":1},{"loft":{"depth":2}}]}`)
-    == "wings[1].depth is missing"
-  expect outcome(nest, `{"wings":[{"depth":1},{"depth":2,"loft":0}]}`)
-    == "wings[1].depth can't be nested, since loft is 0, not an object"
-}
-
-test "nest passes over what a rename would, whatever its object is, and makes none there" {
-  fields = each(
-    `{}`,
-    `{"wings":null}`,
-    `{"wings":[]}`,
-    `{"wings":[null,{},{"loft":0},{"loft":{"depth":1}}]}`,
-  )
-  expect outcome(step("wings[].a", into_loft, if_present: true), fields) == fields
-  expect finds_nothing("wings[].a", into_loft, fields)
-}
-
-expect not finds_nothing("a", into_loft, each(`{"a":null}`, `{"a":1,"loft":null}`))
-expect finds_nothing("wings[].a", into_loft, each(`{"wings":{}}`, `{"wings":[4]}`))
-
-test "whatever name a misfit gives, typing it names that very field" (start: Name, end: Text) {
-  name: Name = "{start}{each(".", "[]", `\`, "x")}{end}"
-  field = Field { hops: [:member(name)] }
-  (tried, fields, message) = each(
-    (Step { field, change: :remove }, `{}`, "* is missing"),
-    (Step { field, change: mm_to_inches }, `{*:true}`, "* is true, not a number"),
-    (step("a", :rename(name)), `{"a":1,*:2}`, "a can't be renamed, since * is already there"),
-    (nest_a(name, "b"), `{"a":1,*:2}`, "a can't be nested, since * is 2, not an object"),
-    (nest_a(name, "b"), `{"a":1,*:{"b":2}}`, "a can't be nested, since *.b is already there"),
-    (nest_a("b", name), `{"a":1,"b":{*:2}}`, "a can't be nested, since b.* is already there"),
-  )
-  (lead, some(rest)) = message.cut('*') else panic("each message has a * for the name")
-  told = outcome(tried, fields.replace("*", Tree.text(name).json()))
-  expect Field.read(told.trim_prefix(lead).trim_suffix(rest)) == field
-}
-
-fn nest_a(object: Name, name: Name) -> Step { step("a", :nest(Nesting { object, name })) }
