@@ -54,6 +54,9 @@ pub fn member_place(parent: Str, name: Str) -> Text {
   place
 }
 
+// Spells one name as it's typed, with a backslash before each `.`, `[`, `]` or `\` in it.
+pub fn spell_name(name: Str) -> Text { member_place("", name) }
+
 fn is_punctuation(char: Char) -> Bool { char is '.' | '[' | ']' }
 
 // Returns the name that the text begins with, and what follows it.

@@ -1,6 +1,6 @@
 // A schema step, and the ways that a record may not fit it.
 import json { Json, Tree }
-import ./fields { Field, Hop, Name, member_place, place_of_member }
+import ./fields { Field, Hop, Name, member_place, place_of_member, spell_name }
 import ./lengths { Conversion, Unit }
 import ./records { max_levels }
 import ./replacements { Replacements }

@@ -10,7 +10,7 @@ pub fn Step.summary(self) -> Text { @spelled(max_pairs: 3) }
 
 fn Step.spelled(self, max_pairs: Size?) -> Text {
   action = match @change {
-    :rename(to) => "rename {@field} to {member_place("", to)}"
+    :rename(to) => "rename {@field} to {spell_name(to)}"
     :default(value) => "default {@field} to {value.json()}"
     :remove => "remove {@field}"
     :convert(conversion) => "convert {@field} {conversion}"
@@ -21,7 +21,7 @@ fn Step.spelled(self, max_pairs: Size?) -> Text {
       if shown.size < pairs.size { parts.push("and {pairs.size - shown.size} more") }
       "replace {@field}: {parts.join(", ")}"
     }
-    :nest(to) => "nest {@field} in {member_place("", to.object)} as {member_place("", to.name)}"
+    :nest(to) => "nest {@field} in {spell_name(to.object)} as {spell_name(to.name)}"
   }
 
   if @if_present { "{action}, if present" } else { action }
@@ -32,14 +32,13 @@ pub Misfit is Shown {
     match @reason {
       :missing => "{@place} is missing"
       :wrong_kind(expected, found) => "{@place} is {found}, not {expected}"
-      :name_taken(name) =>
-        "{@place} can't be renamed, since {member_place("", name)} is already there"
+      :name_taken(name) => "{@place} can't be renamed, since {spell_name(name)} is already there"
       :nested_name_taken(to) => {
-        taken = member_place(member_place("", to.object), to.name)
+        taken = member_place(spell_name(to.object), to.name)
         "{@place} can't be nested, since {taken} is already there"
       }
       :not_an_object(name, found) =>
-        "{@place} can't be nested, since {member_place("", name)} is {found}, not an object"
+        "{@place} can't be nested, since {spell_name(name)} is {found}, not an object"
       :inexact(length) => "{@place} is {length}, which can't be converted without rounding"
       :too_long => "{@place} has more than {lengths.max_digits} digits, or an exponent beyond that"
     }
