@@ -32,17 +32,22 @@ pub fn Step.apply(self, take fields: Tree, remedies: Replacements) -> Tree {
 
 // Follows the remaining hops down from `value`, which is at `place`.
 fn Step.apply_below(self, edit value: Tree, place: Str, hops: [Hop], remedies: Replacements) {
-  proved require hops.is_empty() or hops.last() == @field.hops.last()
+  // The other steps change the object that holds the field, so they stop in `apply_to_member`.
+  // They can't get here from a list either, since `flaw` has their field end in a name.
+  proved require if hops.is_empty() {
+    @change is :replace(_) | :convert(_)
+  } else {
+    hops.last() == @field.hops.last()
+  }
+
   claim if succeeds { @keeps_the_rest(old value, value, hops, remedies) }
   claim succeeds == @fits(old value, hops, remedies)
   claim if fails misfit { @is_first_misfit(misfit, old value, place, hops, remedies) }
 
-  if hops.is_empty() and @change is :replace(replacements) {
-    if replacements.find(value) is some(pair) { value = pair.to }
-    return
-  }
+  hop = hops.first() else return @change_value(edit value, place, remedies)
 
-  hop = hops.first() else return @convert_with_remedies(edit value, place, remedies)
+  // This null is in place of an object or a list on the way. One at the field itself is a value,
+  // which a `replace` may match, so it has to have been dealt with above.
   if @if_present and value is :null { return }
   match hop {
     :each_item => {
@@ -113,6 +118,15 @@ fn nest(edit holder: Tree, name: Str, to: Nesting, place: Str) {
     if object.get(to.name) is not none { fail Misfit { place, reason: :nested_name_taken(to) } }
     object.put(to.name, replace(edit value, :null))  // A closure would otherwise copy the value.
   })
+}
+
+// Changes the field's own value, where it stands.
+fn Step.change_value(self, edit value: Tree, place: Str, remedies: Replacements) {
+  match @change {
+    :replace(replacements) => if replacements.find(value) is some(pair) { value = pair.to }
+    :convert(_) => @convert_with_remedies(edit value, place, remedies)
+    :rename(_) | :default(_) | :remove | :nest(_) => panic("these stop at the field's object")
+  }
 }
 
 // A remedy is only looked for once the stored length has failed.
