@@ -4,7 +4,10 @@ part of steps
 // Returns the fields as they are after this step, or fails with the first Misfit. Where a
 // conversion finds a length that doesn't fit, it goes on with the NEW of a remedy that matches it.
 pub fn Step.apply(self, take fields: Tree, remedies: Replacements) -> Tree {
-  claim if succeeds { @keeps_the_rest(old fields, result, @field.hops, remedies) }
+  claim if succeeds {
+    @changes_just_the_field(old fields, result, @field.hops, remedies)
+  }
+
   claim succeeds == @fits(old fields, @field.hops, remedies)
   claim if fails misfit {
     @is_first_misfit(misfit, old fields, "", @field.hops, remedies)
@@ -12,7 +15,7 @@ pub fn Step.apply(self, take fields: Tree, remedies: Replacements) -> Tree {
 
   // Fields that fit without the remedies still fit, and each length is converted as it was stored.
   claim if @fits(old fields, @field.hops, no_remedies) {
-    succeeds and @keeps_the_rest(old fields, result, @field.hops, no_remedies)
+    succeeds and @changes_just_the_field(old fields, result, @field.hops, no_remedies)
   }
 
   spec stored = fields
@@ -22,7 +25,7 @@ pub fn Step.apply(self, take fields: Tree, remedies: Replacements) -> Tree {
 
   @apply_below(edit fields, "", @field.hops, remedies)
   prove if @fits(stored, @field.hops, no_remedies) {
-    @keeps_the_rest(stored, fields, @field.hops, no_remedies)
+    @changes_just_the_field(stored, fields, @field.hops, no_remedies)
   } by {
     remedies_are_unused(self, stored, fields, @field.hops, remedies)
   }
@@ -40,7 +43,7 @@ fn Step.apply_below(self, edit value: Tree, place: Str, hops: [Hop], remedies: R
     hops.last() == @field.hops.last()
   }
 
-  claim if succeeds { @keeps_the_rest(old value, value, hops, remedies) }
+  claim if succeeds { @changes_just_the_field(old value, value, hops, remedies) }
   claim succeeds == @fits(old value, hops, remedies)
   claim if fails misfit { @is_first_misfit(misfit, old value, place, hops, remedies) }
 
@@ -82,7 +85,7 @@ fn Step.apply_to_member(
   }
 
   claim if succeeds {
-    @keeps_other_members(old object, object, name, below, remedies)
+    @changes_just_the_member(old object, object, name, below, remedies)
   }
 
   claim succeeds == @member_fits(old object, name, below, remedies)

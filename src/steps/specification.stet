@@ -4,7 +4,7 @@ part of steps
 
 // Whether the field at the end of `hops` has changed as the step says, and all else that the value
 // held is still there.
-spec fn Step.keeps_the_rest(
+spec fn Step.changes_just_the_field(
   self,
   before: Tree,
   after: Tree,
@@ -20,11 +20,11 @@ spec fn Step.keeps_the_rest(
   hop = hops.first() else return @is_converted(@remedied(before, remedies), after)
   if before is :null { return after is :null }
   match hop {
-    :member(name) => @keeps_other_members(before, after, name, hops[1..], remedies)
+    :member(name) => @changes_just_the_member(before, after, name, hops[1..], remedies)
     :each_item => before is :list(was)
       and after is :list(now)
       and was.size == now.size
-      and every i in 0..was.size { @keeps_the_rest(was[i], now[i], hops[1..], remedies) }
+      and every i in 0..was.size { @changes_just_the_field(was[i], now[i], hops[1..], remedies) }
   }
 }
 
@@ -52,8 +52,9 @@ spec fn Step.is_converted(self, before: Tree, after: Tree) -> Bool {
     and conversion.gives(was, now)
 }
 
-// The same of an object, where the way to the field goes through its member `name`.
-spec fn Step.keeps_other_members(
+// The same as `changes_just_the_field`, of an object whose member `name` is the field or leads to
+// it. If the step moves the field, the member that it moves to changes too.
+spec fn Step.changes_just_the_member(
   self,
   before: Tree,
   after: Tree,
@@ -65,7 +66,9 @@ spec fn Step.keeps_other_members(
 
   was = before.member_named(name)
   now = after.member_named(name)
-  new_name = match @change {
+
+  // The member that the value ends up in: a rename's new name, a nest's OBJECT, or its own.
+  destination = match @change {
     :rename(to) if below.is_empty() and was is not none => to[..]
     :nest(to) if below.is_empty() and was is not none => to.object[..]
     else => name
@@ -73,7 +76,9 @@ spec fn Step.keeps_other_members(
 
   after is :object(_)
     and (every other: Text {
-      other == name or other == new_name or after.member_named(other) == before.member_named(other)
+      other == name
+        or other == destination
+        or after.member_named(other) == before.member_named(other)
     })
     and match @change {
       :default(value) if below.is_empty() => now == if was is none { some(value) } else { was }
@@ -90,7 +95,7 @@ spec fn Step.keeps_other_members(
       :remove if below.is_empty() => now is none
       else => was is some(inner)
         and now is some(changed)
-        and @keeps_the_rest(inner, changed, below, remedies)
+        and @changes_just_the_field(inner, changed, below, remedies)
     }
 }
 
@@ -164,7 +169,7 @@ spec fn leads_to(sought: Sought, value: Tree, hops: [Hop]) -> Bool {
 
 // Whether a value fits the step, and is already as the step would leave it.
 spec fn Step.is_idle(self, value: Tree, hops: [Hop]) -> Bool {
-  @fits(value, hops, no_remedies) and @keeps_the_rest(value, value, hops, no_remedies)
+  @fits(value, hops, no_remedies) and @changes_just_the_field(value, value, hops, no_remedies)
 }
 
 // Whether a misfit gives the first place that doesn't fit, at or below `place`, and what's wrong
@@ -245,8 +250,8 @@ proof fn remedies_are_unused(
   require step.fits(before, hops, no_remedies)
   decreases hops.size
   claim step.fits(before, hops, remedies)
-  claim if step.keeps_the_rest(before, after, hops, remedies) {
-    step.keeps_the_rest(before, after, hops, no_remedies)
+  claim if step.changes_just_the_field(before, after, hops, remedies) {
+    step.changes_just_the_field(before, after, hops, no_remedies)
   }
 
   hop = hops.first() else return
@@ -261,9 +266,9 @@ proof fn remedies_are_unused(
       remedies_are_unused(step, was[i], was[i], hops[1..], remedies)
     }
 
-    if after is :list(now) and step.keeps_the_rest(before, after, hops, remedies) {
+    if after is :list(now) and step.changes_just_the_field(before, after, hops, remedies) {
       prove every i in 0..was.size {
-        step.keeps_the_rest(was[i], now[i], hops[1..], no_remedies)
+        step.changes_just_the_field(was[i], now[i], hops[1..], no_remedies)
       } by {
         remedies_are_unused(step, was[i], now[i], hops[1..], remedies)
       }
