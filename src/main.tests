@@ -75,7 +75,7 @@ pub fn steps_lost(id: Str, version: Int, number: Int) -> CommandResult {
   )
 }
 
-pub fn converted_already(earlier: Int, field: Str, unit: Str) -> CommandResult {
+pub fn reconversion(earlier: Int, field: Str, unit: Str) -> CommandResult {
   failed(
     1,
     "step {earlier} already converts {field} from {unit}. "

@@ -143,8 +143,8 @@ fn objection_to(swaps: [Swap]) -> Text? {
   if is_ambiguous { "two of the old values match" } else { none }
 }
 
-// Returns the number of the conversion that this step would repeat after `earlier`, and its FROM.
-pub fn ModelStep.repeated(self, earlier: [ModelStep]) -> (Int, Measure)? {
+// If this step would be a reconversion after `earlier`, returns that conversion's number and FROM.
+pub fn ModelStep.reconversion_of(self, earlier: [ModelStep]) -> (Int, Measure)? {
   var latest = Map<Text, (Int, Measure)>()
   for index, step in earlier {
     if step.action is :convert(from, _, _) { latest[step.field()] = (index + 1, from) }

@@ -29,7 +29,7 @@ pub type Registration = added | added_in_vain | already_there
 pub type Refusal =
   | number_taken(number: StepNumber, by: Step)
   | out_of_order(number: StepNumber, next: StepNumber)
-  | already_converted(earlier: StepNumber, field: Field, from: Unit)
+  | reconversion(earlier: StepNumber, field: Field, from: Unit)
   | steps_lost(number: StepNumber, id: Id, version: Version)
   | no_step(number: Int)
   | not_last(number: StepNumber, latest: Version)
@@ -45,7 +45,7 @@ pub Refusal is Shown {
     match self {
       :number_taken(number, by) => "step {number} is already registered, as: {by}"
       :out_of_order(number, next) => "the next step is {next}, not {number}"
-      :already_converted(earlier, field, from) =>
+      :reconversion(earlier, field, from) =>
         "step {earlier} already converts {field} from {from.name}. "
           + "If you mean to convert it from {from.name} again, add this step with --again"
       :steps_lost(number, id, version) =>
@@ -92,12 +92,12 @@ pub fn Schema.short_of(self, number: Int) -> Schema {
   Schema { steps: @steps[..number - 1], remedies: @remedies.filter((at, _) => at < number) }
 }
 
-// The caller gives the number, so that a registration which may have been cut off can be repeated
-// without adding the step again.
+// The caller gives the number, so that a registration which may have been cut off can be retried
+// without adding the step twice.
 pub fn Schema.register(edit self, number: StepNumber, step: Step, is_again: Bool) -> Registration {
   claim succeeds
     == if number == old @steps.size + 1 {
-      is_again or not (old self).is_repeat(step)
+      is_again or not (old self).is_reconversion(step)
     } else {
       (old @steps).get(number - 1) == step
     }
@@ -116,18 +116,19 @@ pub fn Schema.register(edit self, number: StepNumber, step: Step, is_again: Bool
   }
 
   if number != @latest() + 1 { fail Refusal.out_of_order(number, @latest() + 1) }
-  if not is_again { @check_not_converted(step) }
+  if not is_again { @check_not_reconversion(step) }
   @steps.push(step)
   :added
 }
 
-// Refuses to convert a field from the unit that its latest conversion took it out of.
-fn Schema.check_not_converted(self, step: Step) {
+// A reconversion is a new step that converts a field from the unit that its latest conversion took
+// it out of. Unlike a retry, which has the same number, it would convert each length twice.
+fn Schema.check_not_reconversion(self, step: Step) {
   from = step.converts_from() else return
   index =
     @steps.find_last_where(it => it.field == step.field and it.change is :convert(_)) else return
   if @steps[index].converts_from() == from {
-    fail Refusal.already_converted(index + 1, step.field, from)
+    fail Refusal.reconversion(index + 1, step.field, from)
   }
 }
 
@@ -151,7 +152,7 @@ pub fn Schema.withdraw(edit self, number: StepNumber, versions: [Version]) {
   @steps.truncate(number - 1)
 }
 
-// Returns the remedy as it was first given, if this only repeats it.
+// Returns the remedy as it was first given, if this is only a retry.
 pub fn Schema.add_remedy(edit self, number: Int, remedy: Pair) -> Pair? {
   claim succeeds == (old self).allows_remedy(number, remedy)
   claim if succeeds { result == (old self).remedies_for(number).find(remedy.from) }
@@ -230,12 +231,12 @@ pub fn Schema.upgrade(self, record: Record) -> Record {
   Record { version: @latest(), fields }
 }
 
-pub spec fn Schema.is_repeat(self, step: Step) -> Bool {
-  any index in 0..@steps.size { @is_repeat_of(index + 1, step) }
+pub spec fn Schema.is_reconversion(self, step: Step) -> Bool {
+  any index in 0..@steps.size { @is_reconversion_of(index + 1, step) }
 }
 
 // Whether that number's step is the latest conversion of this one's field, and from the same unit.
-pub spec fn Schema.is_repeat_of(self, number: Int, step: Step) -> Bool {
+pub spec fn Schema.is_reconversion_of(self, number: Int, step: Step) -> Bool {
   earlier = @steps.get(number - 1) else return false
   earlier.field == step.field
     and earlier.change is :convert(first)

@@ -176,12 +176,12 @@ pub fn Store.add_step(
   // Without `is_again`, no new step converts a field from the unit that its latest conversion took
   // it out of. Just such a step gets this refusal, which names that conversion.
   claim before write_schema(_, _) {
-    is_again or number <= @schema.latest() or not @schema.is_repeat(step)
+    is_again or number <= @schema.latest() or not @schema.is_reconversion(step)
   }
 
-  claim (fails Refusal.already_converted(_, _, _))
-    == (not is_again and number == @schema.latest() + 1 and @schema.is_repeat(step))
-  claim if fails Refusal.already_converted(earlier, _, _) { @schema.is_repeat_of(earlier, step) }
+  claim (fails Refusal.reconversion(_, _, _))
+    == (not is_again and number == @schema.latest() + 1 and @schema.is_reconversion(step))
+  claim if fails Refusal.reconversion(earlier, _, _) { @schema.is_reconversion_of(earlier, step) }
 
   // So a retry that works out the next number afresh never adds its conversion a second time.
   claim before write_schema(_, _) {
@@ -252,7 +252,7 @@ pub fn Store.withdraw_step(take self, number: StepNumber) {
   write_schema(@folder, @schema)
 }
 
-// Returns the remedy as it was first given. A repeat has nothing to save, even after a run that was
+// Returns the remedy as it was first given. A retry has nothing to save, even after a run that was
 // cut off, since opening the store has synced it.
 pub fn Store.add_remedy(take self, number: Int, remedy: Pair) -> Pair {
   claim before write_schema(at, saved) {

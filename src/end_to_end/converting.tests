@@ -1,7 +1,7 @@
 // The convert step, and what keeps it from being applied twice.
 import server/scenarios { read_file, run_command, write_file }
 import ../main {
-  add_steps, converted_already, failed, printed, record, record_file, save, steps_file, steps_lost,
+  add_steps, failed, printed, reconversion, record, record_file, save, steps_file, steps_lost,
   with_store,
 }
 
@@ -41,12 +41,13 @@ test "a depth isn't converted again under the next step number" with scenarios {
   with_store(() => {
     save("mill", 0, `{"depth":4}`)
     add_steps(["convert depth inch mm"])
-    expect run_command("add-step 2 convert depth inch mm") == converted_already(1, "depth", "inch")
+    expect run_command("add-step 2 convert depth inch mm") == reconversion(1, "depth", "inch")
     expect run_command("read mill") == printed(record(1, `{"depth":101.6}`))
   })
 }
 
-test "a repeat is refused whatever its TO, its options and the steps in between" with scenarios {
+test "a reconversion is refused whatever its TO, its options and the steps in between"
+    with scenarios {
   step = each(
     "depth inch cm --if-present",
     "depth inch foot --round 2",
@@ -57,7 +58,7 @@ test "a repeat is refused whatever its TO, its options and the steps in between"
     save("mill", 0, `{"depth":4,"width":10}`)
     add_steps(["convert depth inch mm", "convert width foot m", "remove depth", "default depth 4"])
     steps_before = read_file(steps_file)
-    expect run_command("add-step 5 convert {step}") == converted_already(1, "depth", "inch")
+    expect run_command("add-step 5 convert {step}") == reconversion(1, "depth", "inch")
     expect read_file(steps_file) == steps_before
   })
 }
@@ -73,11 +74,11 @@ test "only a field's latest conversion counts, and only under that name" with sc
       "nest d loft d",
       "convert loft.d inch mm",
     ])
-    expect run_command("add-step 8 convert depth inch mm") == converted_already(3, "depth", "inch")
+    expect run_command("add-step 8 convert depth inch mm") == reconversion(3, "depth", "inch")
   })
 }
 
-test "--again lets a conversion be repeated, and isn't part of the step" with scenarios {
+test "--again allows a reconversion, and isn't part of the step" with scenarios {
   with_store(() => {
     save("mill", 0, `{"depth":4}`)
     add_steps(["default a 0 --again", "convert depth inch mm --again", "convert depth mm cm"])
@@ -102,7 +103,7 @@ test "--again lifts no other refusal" with scenarios {
       == failed(1, "the next step is 2, not 3")
     expect run_command("add-step 2 convert a inch inch {option}")
       == failed(2, "the two units are the same")
-    expect run_command("add-step 2 convert a inch mm") == converted_already(1, "a", "inch")
+    expect run_command("add-step 2 convert a inch mm") == reconversion(1, "a", "inch")
     expect run_command("add-step 2 convert a inch cm --again") == steps_lost("mill", 2, 2)
     expect run_command("add-step 2 convert a inch mm --again") == steps_lost("mill", 2, 2)
     expect run_command("add-step 2 convert a inch mm --again --lost").exit_code == 0

@@ -63,7 +63,7 @@ test "whatever fails while three runs read a record, a nested value is in just o
   })
 }
 
-test "a remedy's command that was cut off can be repeated, and then outlasts a power cut"
+test "a remedy's command that was cut off can be retried, and then outlasts a power cut"
     with scenarios {
   set_time_limit(120s)
   (command, remedies) =

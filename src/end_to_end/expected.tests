@@ -2,8 +2,7 @@
 import server/scenarios { CommandResult, read_file, run_command, write_file }
 import ../drawing { Draft, Sketch, SwapDraft }
 import ../main {
-  converted_already, failed, printed, record, save, steps_file, steps_lost, stored, warning,
-  with_store,
+  failed, printed, reconversion, record, save, steps_file, steps_lost, stored, warning, with_store,
 }
 import ../model { Key, ModelRecord, ModelStep }
 
@@ -17,7 +16,7 @@ pub table House | id: Str {
 pub type Event =
   | save(House, steps_behind: u8, fields: Map<Key, Sketch>)
   | add_step(Draft, aimed_at: House, is_lost: Bool)
-  | add_again(which: u8, is_changed: Bool)
+  | retry_step(which: u8, is_changed: Bool)
   | withdraw_step(Withdrawn)
   | put_back_steps(which: u8)
   | read(House)
@@ -60,7 +59,7 @@ fn Expected.target(self, house: House, steps: [ModelStep]) -> model.Value {
   was.upgraded(steps).fields catch _ { was.fields }
 }
 
-// A conversion that's refused as a repeat is then tried with --again.
+// A reconversion that's refused is then tried with --again.
 pub fn Expected.register(edit self, step: ModelStep, is_lost: Bool, is_again: Bool = false) {
   number = @steps.size + 1
   file = read_file(steps_file) else panic("a store has its steps")
@@ -68,8 +67,8 @@ pub fn Expected.register(edit self, step: ModelStep, is_lost: Bool, is_again: Bo
   reply = run_command("add-step {number} {step.arguments()}{options}")
   if step.objection() is some(objection) {
     expect reply == failed(2, objection)
-  } else if not is_again and step.repeated(@steps) is some((earlier, from)) {
-    expect reply == converted_already(earlier, step.field(), from.name)
+  } else if not is_again and step.reconversion_of(@steps) is some((earlier, from)) {
+    expect reply == reconversion(earlier, step.field(), from.name)
     expect read_file(steps_file) == file
     @register(step, is_lost, is_again: true)
   } else if not is_lost and House.all.first_where(house => @is_ahead(house)) is some(house) {
@@ -103,12 +102,12 @@ fn Expected.put_back_steps(edit self, which: u8) {
   @steps = backup.steps
 }
 
-pub fn Expected.add_again(self, which: u8, is_changed: Bool) {
+pub fn Expected.retry_step(self, which: u8, is_changed: Bool) {
   if @steps.is_empty() { return }
   number = which % @steps.size + 1
   step = @steps[number - 1]
-  again = ModelStep { ..step, if_present: step.if_present != is_changed }
-  expect run_command("add-step {number} {again.arguments()}")
+  retried = ModelStep { ..step, if_present: step.if_present != is_changed }
+  expect run_command("add-step {number} {retried.arguments()}")
     == if is_changed {
       failed(1, "step {number} is already registered, as: {step.described()}")
     } else {
@@ -247,7 +246,7 @@ pub fn check_history(events: [Event]) {
       match event {
         :save(house, steps_behind, fields) => expected.save(house, steps_behind, fields)
         :add_step(draft, aimed_at, is_lost) => expected.add_step(draft, aimed_at, is_lost)
-        :add_again(which, is_changed) => expected.add_again(which, is_changed)
+        :retry_step(which, is_changed) => expected.retry_step(which, is_changed)
         :withdraw_step(which) => expected.withdraw_step(which)
         :put_back_steps(which) => expected.put_back_steps(which)
         :read(house) => expected.read(house)

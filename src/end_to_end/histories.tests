@@ -71,7 +71,7 @@ data Typed {
 type TypedSteps = List<Typed> where it.size <= 30
 
 // Left to chance, a history hardly ever converts one field twice.
-test "any conversions are refused as repeats just when the model says" (typed: TypedSteps)
+test "any steps are refused as reconversions just when the model says" (typed: TypedSteps)
     with scenarios {
   set_time_limit(120s)
   with_store(() => {
@@ -202,7 +202,7 @@ test "any nest step on a list of walls matches the model" (
     expected.save(:mill, 0, Map.of_pairs([(Key.a, Sketch.list(walls.map(wall => wall.sketch())))]))
     expected.register(ModelStep { path, action: :nest(:dotted, name), if_present }, is_lost: false)
     expected.read(:mill)
-    expected.add_again(0, is_changed: false)
+    expected.retry_step(0, is_changed: false)
     expected.withdraw_step(:last)
     expected.read(:mill)
   })

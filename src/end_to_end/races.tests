@@ -14,7 +14,7 @@ test "two commands at once act as if one ran after the other" with scenarios {
   with_old_record(() => check_concurrent(first.arguments, second.arguments, reads: looks))
 }
 
-test "a conversion and its repeat at once act as if one ran after the other" with scenarios {
+test "a conversion and its reconversion at once act as if in turn" with scenarios {
   (first, second) = each((3, 4), (4, 3))
   step = "convert depth cm m"
   with_old_record(() => {

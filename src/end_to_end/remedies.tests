@@ -31,7 +31,7 @@ const remedied_steps = `{"steps": [{"field": "a", "change": "remove"},`
   + `{"field": "c", "change": {"convert": {"from": "mm", "to": "cm"}}, "if_present": true}],`
   + `"remedies": [[2, [{"from": -1, "to": 0}]]]}`
 
-test "a remedy that's refused or repeated changes nothing" with scenarios {
+test "a remedy that's refused or retried changes nothing" with scenarios {
   (remedy, reply) = each(
     ("2 -1.0 0e3", printed("step 2 now takes -1 as 0\n")),
     ("2 -10e-1 254", failed(1, "step 2 already takes -1 as 0")),
@@ -54,7 +54,7 @@ test "a remedy that's refused or repeated changes nothing" with scenarios {
   })
 }
 
-test "remedies outlast a repeat of their step, and are withdrawn with it" with scenarios {
+test "remedies outlast a retry of their step, and are withdrawn with it" with scenarios {
   conversions: List<Str> = ["convert a inch mm", "convert b inch mm"]
   first = "1: convert a from inch to mm\n  takes null as 0\n  takes false as 1\n"
   second = "2: convert b from inch to mm\n"

@@ -59,7 +59,7 @@ test "a step is judged on the records as they'd be after the earlier steps" with
   })
 }
 
-test "there's no warning of a repeat, a lost step, or one that's refused" with scenarios {
+test "there's no warning of a retry, a lost step, or one that's refused" with scenarios {
   with_store(() => {
     save("mill", 0, `{"a":1}`)
     expect run_command("add-step 1 remove b --if-present --lost")
