@@ -8,9 +8,9 @@ import ./fields { Field, Name }
 import ./lengths { Conversion, Places, Unit }
 import ./records { Id }
 import ./replacements { Pair, Replacements, Scalar }
-import ./schema { Registration, Schema, StepNumber, describe_remedy }
+import ./schema { Schema, StepNumber, describe_remedy }
 import ./steps { Change, Nesting, Step }
-import ./store
+import ./store { Assurances, Registration }
 
 // A file only changes by an atomic save, and a run makes at most one, so no crash comes between
 // two.
@@ -113,12 +113,12 @@ fn run(folder: Path, command: Command) -> Reply {
     store.Store.withdraw_remedy,
   ]
   claim before store.init(at) { command is :init and at == folder }
-  claim before store.Store.add_step(_, number, step, is_lost, is_again) {
+  claim before store.Store.add_step(_, number, step, assured) {
     command is :add_step(named, described)
       and number == named
       and identical(step, described.step())
-      and is_lost == described.lost
-      and is_again == described.again
+      and assured.is_lost == described.lost
+      and assured.is_again == described.again
   }
 
   claim before store.Store.withdraw_step(_, number) {
@@ -163,8 +163,8 @@ fn run(folder: Path, command: Command) -> Reply {
     }
     :add_step(number, described) => {
       step = described.step()
-      surveys = store.open(folder, described.lost)
-      registration = surveys.add_step(number, step, described.lost, described.again)
+      assured = Assurances { is_lost: described.lost, is_again: described.again }
+      registration = store.open(folder, assured.is_lost).add_step(number, step, assured)
       return add_step_reply(number, step, registration)
     }
     :withdraw_step(number) => {

@@ -23,9 +23,6 @@ pub Schema is Json {
   omits_defaults = true
 }
 
-// A step is added in vain if it finds nothing to work on in the stored records.
-pub type Registration = added | added_in_vain | already_there
-
 pub type Refusal =
   | number_taken(number: StepNumber, by: Step)
   | out_of_order(number: StepNumber, next: StepNumber)
@@ -93,8 +90,8 @@ pub fn Schema.short_of(self, number: Int) -> Schema {
 }
 
 // The caller gives the number, so that a registration which may have been cut off can be retried
-// without adding the step twice.
-pub fn Schema.register(edit self, number: StepNumber, step: Step, is_again: Bool) -> Registration {
+// without adding the step twice. Returns true if the step is new, and false for such a retry.
+pub fn Schema.register(edit self, number: StepNumber, step: Step, is_again: Bool) -> Bool {
   claim succeeds
     == if number == old @steps.size + 1 {
       is_again or not (old self).is_reconversion(step)
@@ -112,13 +109,13 @@ pub fn Schema.register(edit self, number: StepNumber, step: Step, is_again: Bool
 
   if @steps.get(number - 1) is some(registered) {
     if registered != step { fail Refusal.number_taken(number, registered) }
-    return :already_there
+    return false
   }
 
   if number != @latest() + 1 { fail Refusal.out_of_order(number, @latest() + 1) }
   if not is_again { @check_not_reconversion(step) }
   @steps.push(step)
-  :added
+  true
 }
 
 // A reconversion is a new step that converts a field from the unit that its latest conversion took

@@ -11,7 +11,7 @@ import json
 import ./fields { Field }
 import ./records { Id, Record, Version, max_levels }
 import ./replacements { Pair }
-import ./schema { Refusal, Registration, Schema, StepNumber, Stuck }
+import ./schema { Refusal, Schema, StepNumber, Stuck }
 import ./steps { Step }
 import ./tallies { Tally }
 
@@ -45,6 +45,15 @@ pub Problem is Shown {
     }
   }
 }
+
+// What the user vouches for in adding a step. Each lifts one refusal, and isn't part of the step.
+pub data Assurances {
+  is_lost: Bool = false,   // It's the very step that had this number, before steps were lost.
+  is_again: Bool = false,  // If it's a reconversion, that's meant.
+}
+
+// A step is added in vain if it finds nothing to work on in the stored records.
+pub type Registration = added | added_in_vain | already_there
 
 // What reading a record would come to.
 pub type Status = readable(Version) | unreadable(Problem)
@@ -82,15 +91,12 @@ pub fn init(folder: Path) {
 
 // With `is_lost`, a folder that has records but no steps.json opens as a store with no steps.
 pub fn open(folder: Path, is_lost: Bool = false) -> Store {
-  // It takes the lock, then syncs both folders, and only then reads the steps.
+  // It takes the lock, then syncs both folders, and only then reads any file.
   claim before io.sync(_) { is_locked(folder) }
-  claim before io.read(_, _) {
-    io.sync(folder) returned _ and io.sync(records_folder(folder)) returned _
-  }
+  claim before io.read(_, _) { is_synced(folder) }
 
-  claim before read_schema(_) {
-    io.sync(folder) returned _ and io.sync(records_folder(folder)) returned _
-  }
+  // With `is_lost` it may read no file at all, and has to have synced the folders all the same.
+  claim before read_schema(_) { is_synced(folder) }
 
   // The steps are the file's, unless they're said to be lost and there's no such file.
   claim if succeeds { result.folder == folder and read_schema returned _ }
@@ -141,15 +147,12 @@ fn read_schema(folder: Path) -> Schema? {
   }
 }
 
-// Registers a step. No record changes until it's read. With `is_lost`, the caller vouches that it's
-// the very step that had this number, so the records aren't looked at. With `is_again`, the caller
-// means to convert a field from the unit that it was last converted from.
+// Registers a step. No record changes until it's read.
 pub fn Store.add_step(
   take self,
   number: StepNumber,
   step: Step,
-  is_lost: Bool = false,
-  is_again: Bool = false,
+  assured: Assurances = Assurances {},
 ) -> Registration {
   // All that's saved is the steps that were there, with this one added if its number is new.
   claim before write_schema(at, saved) {
@@ -165,7 +168,7 @@ pub fn Store.add_step(
   // A new step never gets a number that a record has been through. Each record that was listed has
   // been found not to have reached it, or couldn't be inspected.
   claim before write_schema(_, _) {
-    is_lost
+    assured.is_lost
       or number <= @schema.latest()
       or (last Store.ids returned ids and every id in ids {
         (any Store.inspect(_, seen) returned record { seen == id and record.version < number })
@@ -173,26 +176,27 @@ pub fn Store.add_step(
       })
   }
 
-  // Without `is_again`, no new step converts a field from the unit that its latest conversion took
-  // it out of. Just such a step gets this refusal, which names that conversion.
+  // Without `is_again`, no new step is a reconversion. Just such a step gets this refusal, which
+  // names the earlier conversion.
   claim before write_schema(_, _) {
-    is_again or number <= @schema.latest() or not @schema.is_reconversion(step)
+    assured.is_again or number <= @schema.latest() or not @schema.is_reconversion(step)
   }
 
   claim (fails Refusal.reconversion(_, _, _))
-    == (not is_again and number == @schema.latest() + 1 and @schema.is_reconversion(step))
+    == (not assured.is_again and number == @schema.latest() + 1 and @schema.is_reconversion(step))
   claim if fails Refusal.reconversion(earlier, _, _) { @schema.is_reconversion_of(earlier, step) }
 
-  // So a retry that works out the next number afresh never adds its conversion a second time.
+  // This is the likeliest reconversion: the last step, typed once more under the next number. The
+  // claims above only cover it if `is_reconversion` is right, and this one doesn't rely on that.
   claim before write_schema(_, _) {
     if step.change is :convert(_) and @schema.steps.last() == step {
-      is_again or number <= @schema.latest()
+      assured.is_again or number <= @schema.latest()
     }
   }
 
   // Steps are only said to be lost on the evidence of a record, and only of a new step.
   claim if fails Refusal.steps_lost(_, id, version) {
-    not is_lost
+    not assured.is_lost
       and number == @schema.latest() + 1
       and last Store.inspect(id: id) returned record
       and record.version == version
@@ -204,30 +208,38 @@ pub fn Store.add_step(
 
   // The schema's own refusals come before any talk of lost steps.
   var updated = copy @schema
-  registration = updated.register(number, step, is_again)
-  is_new = registration is :added
-  rehearsal: Rehearsal = if is_new and not is_lost { @rehearse(step) } else { :none_judged }
-  write_schema(@folder, updated)
-  if rehearsal is :finds_nothing { :added_in_vain } else { registration }
-}
+  is_new = updated.register(number, step, assured.is_again)
 
-type Rehearsal = none_judged | finds_nothing | finds_work
-
-// Tries the next step on the records, and saves nothing. It fails if one has reached that number,
-// since that record has been through a lost step with the same number, and would skip this one.
-fn Store.rehearse(self, step: Step) -> Rehearsal {
-  number = @schema.latest() + 1
-  var found = Rehearsal.none_judged
-  for id in @ids() {
-    stored = @inspect(id) catch _ { continue }  // One bad file mustn't stop every new step.
-    if stored.version >= number { fail Refusal.steps_lost(number, id, stored.version) }
-    if step.if_present and found is not :finds_work {
-      ready = @schema.upgrade(stored) catch _ { continue }
-      found = if step.finds_nothing(ready.fields) { :finds_nothing } else { :finds_work }
+  // The check for lost steps and the search behind the warning share one reading of the records.
+  var search = Search.none_judged
+  if is_new and not assured.is_lost {
+    for id in @ids() {
+      stored = @inspect(id) catch _ { continue }  // One bad file mustn't stop every new step.
+      check_no_steps_lost(number, id, stored)
+      search = @search_for_work(search, step, stored)
     }
   }
 
-  found
+  write_schema(@folder, updated)
+  if not is_new { return :already_there }
+  if search is :found_nothing { :added_in_vain } else { :added }
+}
+
+// A record that has reached a new step's number has been through a lost step with that number, and
+// would skip the new one.
+fn check_no_steps_lost(number: StepNumber, id: Id, stored: Record) {
+  if stored.version >= number { fail Refusal.steps_lost(number, id, stored.version) }
+}
+
+// Whether a new step has anything to work on, in the records that have been judged so far.
+type Search = none_judged | found_nothing | found_work
+
+// Carries the search on to one more record, as it would be just before the new step. Only a step
+// with `if_present` needs this, since any other one shows a misspelled field by not fitting.
+fn Store.search_for_work(self, so_far: Search, step: Step, stored: Record) -> Search {
+  if not step.if_present or so_far is :found_work { return so_far }
+  ready = @schema.upgrade(stored) catch _ { return so_far }
+  if step.finds_nothing(ready.fields) { :found_nothing } else { :found_work }
 }
 
 // Fails if any record can't be inspected, since that one may have been through the step.
@@ -434,6 +446,10 @@ fn write_schema(folder: Path, schema: Schema) {
 
 spec fn is_locked(folder: Path) -> Bool {
   any io.lock(path, _, is_shared) returned _ { path == lock_path(folder) and not is_shared }
+}
+
+spec fn is_synced(folder: Path) -> Bool {
+  io.sync(folder) returned _ and io.sync(records_folder(folder)) returned _
 }
 
 pub spec fn has_read_steps(folder: Path) -> Bool { io.read(steps_file(folder)) returned _ }

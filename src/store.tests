@@ -84,7 +84,7 @@ test "any steps that are registered read back the same" (drawn_steps: List<Drawn
     if steps.flaw(field, change) is not none { continue }
     step = Step { field, change, if_present: drawn.if_present }
     registered.push(step)
-    expect open(store).add_step(registered.size, step, is_again: true) == :added
+    expect open(store).add_step(registered.size, step, Assurances { is_again: true }) == :added
     expect open(store).add_step(registered.size, step) == :already_there
     expect open(store).schema.steps == registered
   }
