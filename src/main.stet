@@ -271,7 +271,7 @@ fn one_name(argument: Str, reason: Str) -> Name {
 fn parse_value(argument: Str) -> json.Tree {
   text = as_typed(argument)
   json.decode_strict<json.Tree>(text) catch e {
-    if e.cause is :invalid and records.is_deeper_than(records.max_levels, text) {
+    if e.cause is :invalid and records.is_text_deeper_than(text, records.max_levels) {
       fail BadInput { reason: steps.value_too_deep }
     }
 
@@ -324,7 +324,7 @@ fn one_line(text: Str) -> Text { "{printf.replace_control_chars(text)}\n" }
 fn exit_for(problem: store.Problem) -> Exit {
   match problem {
     :not_a_store(_) | :no_record(_) | :unknown_version(_, _, _) => :refused
-    :stuck(_, _, _, _) | :too_large(_, _, _) => :misfit
+    :stuck(_, _, _, _) | :too_large(_, _) | :too_deep(_, _) => :misfit
     :steps_missing(_) | :inaccessible(_) | :damaged(_, _) => :storage
   }
 }

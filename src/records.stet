@@ -27,13 +27,13 @@ fn is_id(text: Str) -> Bool {
 pub fn parse(text: [u8]) -> Record {
   json.decode_strict<Record>(text) catch e {
     // The record itself is one more level.
-    if e.path != "fields" or not is_deeper_than(max_levels + 1, text) { fail e }
+    if e.path != "fields" or not is_text_deeper_than(text, max_levels + 1) { fail e }
     fail json.Error { path: "", reason: "the fields are nested over {max_levels} levels deep" }
   }
 }
 
 // Of a Tree with too many levels, decoding only says that it isn't valid, so this parses it again.
-pub fn is_deeper_than(levels: Int, text: [u8]) -> Bool {
+pub fn is_text_deeper_than(text: [u8], levels: Int) -> Bool {
   options = json.Options { max_depth: levels, allow_duplicates: true }
   _ = json.parse_with(text, options) catch e { return e.cause is :too_deep }
   false
@@ -42,16 +42,17 @@ pub fn is_deeper_than(levels: Int, text: [u8]) -> Bool {
 // JSON is written whatever its size, but is only read within these limits.
 pub fn Record.is_readable(self) -> Bool { @fields.is_within(json.max_size, max_levels) }
 
-pub fn Record.is_too_deep(self) -> Bool { has_more_levels(@fields, max_levels) }
+// Of a record that isn't readable, this says whether its depth is to blame.
+pub fn Record.exceeds_max_levels(self) -> Bool { is_tree_deeper_than(@fields, max_levels) }
 
-fn has_more_levels(value: Tree, levels: Size) -> Bool {
+fn is_tree_deeper_than(value: Tree, levels: Size) -> Bool {
   inside = match value {
     :list(items) => items[..]
     :object(members) => members.values[..]
     else => return false
   }
 
-  levels == 0 or inside.any(item => has_more_levels(item, levels - 1))
+  levels == 0 or inside.any(item => is_tree_deeper_than(item, levels - 1))
 }
 
 pub fn Record.line(self) -> Text { "{json.encode(self)}\n" }

@@ -23,7 +23,8 @@ pub type Problem =
   | damaged(file: Text, reason: Text)
   | unknown_version(id: Id, version: Version, latest: Version)
   | stuck(id: Id, version: Version, at: Stuck, summary: Text)
-  | too_large(id: Id, version: Version, is_too_deep: Bool)
+  | too_large(id: Id, version: Version)
+  | too_deep(id: Id, version: Version)
 
 pub Problem is Shown {
   fn text(self) -> Text {
@@ -38,10 +39,10 @@ pub Problem is Shown {
         "{id} is at version {version}, but the store's latest version is {latest}"
       :stuck(id, version, at, summary) =>
         "{id} is left at version {version}: step {at.number} ({summary}) failed: {at.misfit}"
-      :too_large(
-        id, version, is_too_deep,
-      ) => "{id} is left as it was: at version {version} it would be too large to read back"
-        + if is_too_deep { ", with fields nested over {max_levels} levels deep" } else { "" }
+      :too_large(id, version) =>
+        "{id} is left as it was: at version {version} it would be too large to read back"
+      :too_deep(id, version) =>
+        "{Problem.too_large(id, version)}, with fields nested over {max_levels} levels deep"
     }
   }
 }
@@ -416,9 +417,9 @@ fn Store.check_version(self, id: Id, record: Record) {
 // A small record can grow without limit, as when a long default goes into each item of a list.
 // Each `nest` step can also make it a level deeper.
 fn check_readable(id: Id, record: Record) {
-  if not record.is_readable() {
-    fail Problem.too_large(id, record.version, record.is_too_deep())
-  }
+  if record.is_readable() { return }
+  if record.exceeds_max_levels() { fail Problem.too_deep(id, record.version) }
+  fail Problem.too_large(id, record.version)
 }
 
 fn Store.write_record(self, id: Id, record: Record) {

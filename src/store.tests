@@ -154,10 +154,6 @@ test "a default is refused just when its field and its value together nest too d
 test "a record that's too deep to read back isn't saved" {
   init(store)
   fields = holding(:null, List.filled(101, Hop.member("in")))
-  expect open(store).save("mill", Record { version: 0, fields }) fails Problem.too_large(
-    "mill",
-    0,
-    true,
-  )
+  expect open(store).save("mill", Record { version: 0, fields }) fails Problem.too_deep("mill", 0)
   expect open(store).ids().is_empty()
 }
