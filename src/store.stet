@@ -14,6 +14,7 @@ import ./replacements { Pair }
 import ./schema { Refusal, Schema, StepNumber, Stuck }
 import ./steps { Step }
 import ./tallies { Tally }
+import ./trials { Goal, try_steps }
 
 pub type Problem =
   | not_a_store(folder: Text)
@@ -239,7 +240,7 @@ type Search = none_judged | found_nothing | found_work
 // with `if_present` needs this, since any other one shows a misspelled field by not fitting.
 fn Store.search_for_work(self, so_far: Search, step: Step, stored: Record) -> Search {
   if not step.if_present or so_far is :found_work { return so_far }
-  ready = @schema.upgrade(stored) catch _ { return so_far }
+  :reached(ready) = try_steps(@schema, stored, :before_a_step) else return so_far
   if step.finds_nothing(ready.fields) { :found_nothing } else { :found_work }
 }
 
@@ -302,8 +303,8 @@ pub fn Store.withdraw_remedy(take self, number: Int, value: json.Tree) -> Pair {
 pub fn Store.save(self, id: Id, record: Record) {
   claim if succeeds { Store.write_record(id: id, record: record) returned _ }
 
-  @check_version(id, record)
-  check_readable(id, record)
+  if record.version > @schema.latest() { fail @version_problem(id, record) }
+  if not record.is_readable() { fail limit_problem(id, record) }
   @write_record(id, record)
 }
 
@@ -379,11 +380,12 @@ pub fn Store.status(self, id: Id) -> Status {
 // Counts what a field would hold at the latest version, or just before a step, and saves nothing.
 pub fn Store.values(self, field: Field, before_step: Int?) -> Tally {
   schema = if before_step is some(number) { @schema.short_of(number) } else { @schema }
+  goal: Goal = if before_step is none { :latest_version } else { :before_a_step }
   var tally = Tally.new()
   for id in @ids() {
-    // A record's size only matters at the latest version, since it never rests short of that.
-    if @preview(id, schema) is some(record) and (before_step is not none or record.is_readable()) {
-      tally.count(record.fields, field.hops)
+    stored = some(@inspect(id)) catch _ { none }
+    if stored is some(record) and try_steps(schema, record, goal) is :reached(ready) {
+      tally.count(ready.fields, field.hops)
     } else {
       tally.leave_out_record()
     }
@@ -392,34 +394,28 @@ pub fn Store.values(self, field: Field, before_step: Int?) -> Tally {
   tally
 }
 
-// Returns a record as it would be after the schema's last step, or none if it can't be had there.
-fn Store.preview(self, id: Id, schema: Schema) -> Record? {
-  stored = @inspect(id) catch _ { return none }
-  if stored.version > schema.latest() { return none }
-  schema.upgrade(stored) catch _ { return none }
-}
-
+// Returns a record as it would be at the latest version, or fails with what `read` and `list` say.
 fn Store.upgrade(self, id: Id, stored: Record) -> Record {
-  @check_version(id, stored)
-  upgraded = @schema.upgrade(stored) catch at {
-    fail Problem.stuck(id, stored.version, at, @schema.steps[at.number - 1].summary())
+  match try_steps(@schema, stored, :latest_version) {
+    :reached(upgraded) => upgraded
+    :already_beyond => fail @version_problem(id, stored)
+    :stuck(at) => fail Problem.stuck(id, stored.version, at, @schema.steps[at.number - 1].summary())
+    :over_a_limit(upgraded) => fail limit_problem(id, upgraded)
   }
-
-  check_readable(id, upgraded)
-  upgraded
 }
 
-fn Store.check_version(self, id: Id, record: Record) {
-  latest = @schema.latest()
-  if record.version > latest { fail Problem.unknown_version(id, record.version, latest) }
+fn Store.version_problem(self, id: Id, record: Record) -> Problem {
+  :unknown_version(id, record.version, @schema.latest())
 }
 
 // A small record can grow without limit, as when a long default goes into each item of a list.
 // Each `nest` step can also make it a level deeper.
-fn check_readable(id: Id, record: Record) {
-  if record.is_readable() { return }
-  if record.exceeds_max_levels() { fail Problem.too_deep(id, record.version) }
-  fail Problem.too_large(id, record.version)
+fn limit_problem(id: Id, record: Record) -> Problem {
+  if record.exceeds_max_levels() {
+    :too_deep(id, record.version)
+  } else {
+    :too_large(id, record.version)
+  }
 }
 
 fn Store.write_record(self, id: Id, record: Record) {
