@@ -1,16 +1,13 @@
 // The command that drives the store.
 import cli
 import io
-import json
 import printf
 import system
-import ./fields { Field, Name }
-import ./lengths { Conversion, Places, Unit }
+import ./arguments { BadInput, NewStep, parse_field, parse_pair, parse_scalar }
 import ./records { Id }
-import ./replacements { Pair, Replacements, Scalar }
 import ./schema { Schema, StepNumber, describe_remedy }
-import ./steps { Change, Nesting, Step }
-import ./store { Assurances, Registration }
+import ./steps { Step }
+import ./store { Registration }
 
 // A file only changes by an atomic save, and a run makes at most one, so no crash comes between
 // two.
@@ -42,32 +39,8 @@ data Stage {
   before: Int?,  // take each record as it would be just before step N, not at the latest version
 }
 
-data NewStep {
-  if_present: Bool,  // pass over a record or an item that doesn't have the field
-  lost: Bool,        // this is the very step that had this number, before steps were lost
-  again: Bool,       // convert a field from the unit that it was last converted from
-  kind: StepKind,
-}
-
-type StepKind =
-  | rename(field: Text, to: Text)  // give a field another name
-  | default(field: Text, value: Text)  // set a field, where it's missing, to a JSON value
-  | remove(field: Text)  // drop a field
-  | convert(field: Text, from: Unit, to: Unit, Rounding)  // change a length's unit
-  | replace(field: Text, old_and_new: List<Text>)  // change each OLD value to the NEW after it
-  | nest(field: Text, object: Text, name: Text)  // move a field into the OBJECT beside it, as NAME
-
-data Rounding {
-  round: Places?,  // round to this many decimal places; without it, a result has to be exact
-}
-
 Options is cli.Cli { store as "--store DIR", command as "COMMAND" }
 Stage is cli.Cli { before as "--before N" }
-NewStep is cli.Cli { kind as "COMMAND" }
-Rounding is cli.Cli { round as "--round PLACES" }
-
-// What the user gave isn't a record, or isn't a step that could ever be applied.
-data BadInput { reason: Text }
 
 table Exit  | code: u8 {
   success   | 0
@@ -163,7 +136,7 @@ fn run(folder: Path, command: Command) -> Reply {
     }
     :add_step(number, described) => {
       step = described.step()
-      assured = Assurances { is_lost: described.lost, is_again: described.again }
+      assured = described.assurances()
       registration = store.open(folder, assured.is_lost).add_step(number, step, assured)
       return add_step_reply(number, step, registration)
     }
@@ -227,83 +200,6 @@ fn list(surveys: store.Store) -> Reply {
   }
 
   reply
-}
-
-fn NewStep.step(self) -> Step {
-  (argument, change) = match @kind {
-    :rename(field, to) => (field, Change.rename(new_name(to)))
-    :default(field, value) => (field, Change.default(parse_value(value)))
-    :remove(field) => (field, Change.remove)
-    :convert(field, from, to, rounding) =>
-      (field, Change.convert(Conversion { from, to, round: rounding.round }))
-    :replace(field, old_and_new) => (field, Change.replace(parse_replacements(old_and_new)))
-    :nest(field, object, name) => (field, Change.nest(parse_nesting(object, name)))
-  }
-
-  field = parse_field(argument)
-  if steps.flaw(field, change) is some(reason) { fail BadInput { reason } }
-  Step { field, change, if_present: @if_present }
-}
-
-fn parse_field(argument: Str) -> Field {
-  text = as_typed(argument)
-  Field.read(text) else fail BadInput { reason: "'{text}' {Field.misfit}" }
-}
-
-// Taken as it's typed, the second half of `rename loft.a loft.b` would name a field "loft.b".
-fn new_name(argument: Str) -> Name {
-  one_name(argument, "give just the new name, since a field stays in its object")
-}
-
-fn parse_nesting(object: Str, name: Str) -> Nesting {
-  Nesting {
-    object: one_name(object, "give just the object's name, since it's beside the field"),
-    name: one_name(name, "give just the name that the field will have in the object"),
-  }
-}
-
-// `reason` is given for a field that's more than one name.
-fn one_name(argument: Str, reason: Str) -> Name {
-  [:member(name)] = parse_field(argument).hops else fail BadInput { reason }
-  name
-}
-
-fn parse_value(argument: Str) -> json.Tree {
-  text = as_typed(argument)
-  json.decode_strict<json.Tree>(text) catch e {
-    if e.cause is :invalid and records.is_text_deeper_than(text, records.max_levels) {
-      fail BadInput { reason: steps.value_too_deep }
-    }
-
-    fail BadInput { reason: `the value has to be JSON, such as 0, false or '"unknown"'` }
-  }
-}
-
-fn parse_replacements(arguments: [Text]) -> Replacements {
-  pairs = arguments.chunks(2).map(chunk => {
-    [from, to] = chunk else fail BadInput { reason: "each old value needs a new one after it" }
-    parse_pair(from, to)
-  })
-
-  Replacements.from_pairs(pairs) else fail BadInput { reason: "two of the old values match" }
-}
-
-fn parse_pair(from: Str, to: Str) -> Pair {
-  Pair { from: parse_scalar(from), to: parse_scalar(to) }
-}
-
-fn parse_scalar(argument: Str) -> Scalar {
-  text = as_typed(argument)
-  reason = `each value has to be a JSON text, such as '"cav"', or a number, true, false or null`
-  value = json.decode_strict<json.Tree>(text) catch _ { fail BadInput { reason } }
-  Scalar.of(value) else fail BadInput { reason }
-}
-
-// An argument arrives with private-use characters in place of any bytes that aren't UTF-8. That
-// suits a file's name, but a step would write them into every record.
-fn as_typed(argument: Str) -> Text {
-  system.raw_name_bytes(argument).into_text()
-    else fail BadInput { reason: "a step's names and values have to be in UTF-8" }
 }
 
 fn step_lines(registered: Schema) -> Text {
