@@ -31,7 +31,7 @@ pub data Rounding {
 pub NewStep is cli.Cli { kind as "COMMAND" }
 pub Rounding is cli.Cli { round as "--round PLACES" }
 
-// What the user gave isn't a record, or isn't a step that could ever be applied.
+// What the user gave isn't a record, a field, a value, or a step that could ever be applied.
 pub data BadInput { reason: Text }
 
 pub fn NewStep.step(self) -> Step {

@@ -1,13 +1,11 @@
 // The command that drives the store.
 import cli
 import io
-import printf
-import system
 import ./arguments { BadInput, NewStep, parse_field, parse_pair, parse_scalar }
 import ./records { Id }
-import ./schema { Schema, StepNumber, describe_remedy }
-import ./steps { Step }
-import ./store { Registration }
+import ./replies { Complaint, Reply }
+import ./schema { StepNumber, describe_remedy }
+import ./store
 
 // A file only changes by an atomic save, and a run makes at most one, so no crash comes between
 // two.
@@ -41,16 +39,6 @@ data Stage {
 
 Options is cli.Cli { store as "--store DIR", command as "COMMAND" }
 Stage is cli.Cli { before as "--before N" }
-
-table Exit  | code: u8 {
-  success   | 0
-  refused   | 1
-  bad_input | 2
-  misfit    | 3
-  storage   | 4
-}
-
-data Reply { output: Text, warning: Text? = none, exit: Exit = :success }
 
 // The store is only held in here, and never while waiting for input or for a reader, so one run can
 // be piped into another.
@@ -129,7 +117,7 @@ fn run(folder: Path, command: Command) -> Reply {
     }
     :read(id) => store.open(folder).read(id).line()
     :inspect(id) => store.open(folder).inspect(id).line()
-    :list => return list(store.open(folder))
+    :list => return replies.for_list(store.open(folder))
     :values(argument, stage) => {
       field = parse_field(argument)
       store.open(folder).values(field, stage.before).lines()
@@ -138,7 +126,7 @@ fn run(folder: Path, command: Command) -> Reply {
       step = described.step()
       assured = described.assurances()
       registration = store.open(folder, assured.is_lost).add_step(number, step, assured)
-      return add_step_reply(number, step, registration)
+      return replies.for_registration(number, step, registration)
     }
     :withdraw_step(number) => {
       store.open(folder).withdraw_step(number)
@@ -154,7 +142,7 @@ fn run(folder: Path, command: Command) -> Reply {
       remedy = store.open(folder).withdraw_remedy(number, value)
       "step {number} no longer {describe_remedy(remedy)}\n"
     }
-    :steps => step_lines(store.open(folder).schema)
+    :steps => return replies.for_steps(store.open(folder).schema)
   }
 
   Reply { output }
@@ -171,80 +159,28 @@ fn input_record(file: Path?) -> records.Record {
   }
 }
 
-fn add_step_reply(number: StepNumber, step: Step, registration: Registration) -> Reply {
-  registered = one_line("registered step {number}: {step}")
-  match registration {
-    :added => Reply { output: registered }
-    :added_in_vain => Reply {
-      output: registered,
-      warning: "step {number} finds no {step.field} to work on in any record. "
-        + "If that's misspelled, run withdraw-step {number} before a record is read",
-    }
-    :already_there => Reply { output: one_line("step {number} was already registered: {step}") }
-  }
-}
-
-// Goes on past a record that can't be read, and ends with the gravest exit code.
-fn list(surveys: store.Store) -> Reply {
-  var reply = Reply { output: "" }
-  for id in surveys.ids() {
-    line = match surveys.status(id) {
-      :readable(version) => "{id} is at version {version} of {surveys.schema.latest()}"
-      :unreadable(problem) => {
-        if exit_for(problem).code > reply.exit.code { reply.exit = exit_for(problem) }
-        "{problem}"
-      }
-    }
-
-    reply.output.add(one_line(line))
-  }
-
-  reply
-}
-
-fn step_lines(registered: Schema) -> Text {
-  var lines = ""
-  for index, step in registered.steps {
-    lines.add(one_line("{index + 1}: {step}"))
-    for remedy in registered.remedies_for(index + 1).pairs {
-      lines.add(one_line("  {describe_remedy(remedy)}"))
-    }
-  }
-
-  lines
-}
-
-// A field's name may have a line break or another control character in it.
-fn one_line(text: Str) -> Text { "{printf.replace_control_chars(text)}\n" }
-
-fn exit_for(problem: store.Problem) -> Exit {
-  match problem {
-    :not_a_store(_) | :no_record(_) | :unknown_version(_, _, _) => :refused
-    :stuck(_, _, _, _) | :too_large(_, _) | :too_deep(_, _) => :misfit
-    :steps_missing(_) | :inaccessible(_) | :damaged(_, _) => :storage
-  }
-}
-
-fn report(exit: Exit, message: Str) -> u8 {
-  io.report(exit.code, "surveys: {system.unquoted_line(message)}")
+fn report(complaint: Complaint) -> u8 {
+  io.report(complaint.exit.code, replies.error_line(complaint.message))
 }
 
 fn main() -> u8 {
   options = cli.read<Options>("surveys") catch e { return cli.report(e) }
   folder: Path = if options.store is some(named) { named.path() } else { "survey-store" }
   reply = run(folder, options.command) catch failure {
-    return match failure {
-      store.Problem(problem) => report(exit_for(problem), "{problem}")
-      schema.Refusal(refusal) => report(:refused, printf.replace_control_chars("{refusal}"))
-      BadInput(e) => report(:bad_input, e.reason)
-      io.Error(e) => report(:storage, "{e}")
+    complaint = match failure {
+      store.Problem(problem) => replies.for_problem(problem)
+      schema.Refusal(refusal) => replies.for_refusal(refusal)
+      BadInput(e) => Complaint { exit: :bad_input, message: e.reason }
+      io.Error(e) => Complaint { exit: :storage, message: "{e}" }
     }
+
+    return report(complaint)
   }
 
-  if reply.warning is some(warning) {
-    Log.line("surveys: warning: {system.unquoted_line(printf.replace_control_chars(warning))}")
+  if reply.warning is some(warning) { Log.line(replies.warning_line(warning)) }
+  io.write_stdout(reply.output) catch e {
+    return report(Complaint { exit: :storage, message: "the output was lost: {e}" })
   }
 
-  io.write_stdout(reply.output) catch e { return report(:storage, "the output was lost: {e}") }
   reply.exit.code
 }
