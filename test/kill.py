@@ -7,17 +7,14 @@ import subprocess
 import time
 from decimal import Decimal
 
-PROGRAM = os.environ["PROGRAM"]
+from helpers import PROGRAM, run
+
 WALLS = 10_000
 KILLS = 60
 
 
-def run(*arguments, stdin=None):
-    return subprocess.run([PROGRAM, *arguments], input=stdin, capture_output=True, check=True).stdout
-
-
 def record(command):
-    return json.loads(run(command, "mill"), parse_float=Decimal)
+    return json.loads(run(command, "mill").output, parse_float=Decimal)
 
 
 # The long note gives a kill more time to land inside the write.
@@ -25,7 +22,7 @@ note = "x" * 2_000_000
 old = {"version": 0, "fields": {"note": note, "walls": [{"depth": n} for n in range(WALLS)]}}
 new_walls = [{"depth_mm": n * Decimal("25.4")} for n in range(WALLS)]
 new = {"version": 2, "fields": {"note": note, "walls": new_walls}}
-old_json = json.dumps(old).encode()
+old_json = json.dumps(old)
 
 run("init")
 run("add-step", "1", "convert", "walls[].depth", "inch", "mm")

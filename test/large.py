@@ -1,17 +1,12 @@
 #!/usr/bin/env python3
 """Runs the built program, $PROGRAM, on many records and steps, and on one very large record."""
 import json
-import os
-import subprocess
 
-PROGRAM = os.environ["PROGRAM"]
+from helpers import run, write_records
+
 RECORDS = 50_000
 STEPS = 50
 WALLS = 200_000
-
-
-def run(*arguments, stdin=None):
-    return subprocess.run([PROGRAM, *arguments], input=stdin, capture_output=True, check=True).stdout
 
 
 def house(version, depths):
@@ -24,13 +19,9 @@ for number in range(1, STEPS + 1):
     units = ("inch", "mm") if number % 2 else ("mm", "inch")
     run("add-step", str(number), "convert", "walls[].depth", *units)
 
-# These are written directly, since a durable save of each would take minutes.
-for n in range(RECORDS):
-    with open(f"survey-store/records/house-{n}.json", "w") as file:
-        json.dump(house(0, [n]), file)
-
-assert json.loads(run("read", "house-7")) == house(STEPS, [7])
-lines = run("list").decode().splitlines()
+write_records({f"house-{n}": house(0, [n])["fields"] for n in range(RECORDS)})
+assert json.loads(run("read", "house-7").output) == house(STEPS, [7])
+lines = run("list").output.splitlines()
 assert len(lines) == RECORDS
 assert [line for line in lines if " version 0 " not in line] == [
     f"house-7 is at version {STEPS} of {STEPS}"
@@ -40,10 +31,9 @@ run("add-step", str(STEPS + 1), "remove", "walls")
 run("withdraw-step", str(STEPS + 1))
 
 # To warn of this one, add-step has to take every record through all of its missing steps.
-misspelled = [PROGRAM, "add-step", str(STEPS + 1), "remove", "walls[].dpeth", "--if-present"]
-warning = subprocess.run(misspelled, capture_output=True, check=True).stderr.decode()
+warning = run("add-step", str(STEPS + 1), "remove", "walls[].dpeth", "--if-present").errors
 assert warning.startswith("surveys: warning:") and warning.count("\n") == 1, warning
 run("withdraw-step", str(STEPS + 1))
 
-run("save", "estate", stdin=json.dumps(house(STEPS - 2, range(WALLS))).encode())
-assert json.loads(run("read", "estate")) == house(STEPS, range(WALLS))
+run("save", "estate", stdin=json.dumps(house(STEPS - 2, range(WALLS))))
+assert json.loads(run("read", "estate").output) == house(STEPS, range(WALLS))

@@ -2,9 +2,9 @@
 """Checks that a long step costs the built program, $PROGRAM, no more when records don't fit it."""
 import json
 import os
-import subprocess
 
-PROGRAM = os.environ["PROGRAM"]
+from helpers import run, write_records
+
 RECORDS = 50_000
 LENGTH = 20_000
 
@@ -15,25 +15,24 @@ LONG_STEPS = {
 }
 
 
-def run(*arguments, exit_code=0):
+def timed(*arguments, exit_code=0):
     """Returns the output and the processor time, which a busy machine hardly changes."""
     before = os.times()
-    done = subprocess.run([PROGRAM, *arguments], capture_output=True, text=True)
+    output = run(*arguments, exit_code=exit_code).output
     after = os.times()
-    assert done.returncode == exit_code, done.stderr
     seconds = after.children_user + after.children_system
-    return done.stdout, seconds - before.children_user - before.children_system
+    return output, seconds - before.children_user - before.children_system
 
 
 def timed_commands(kind, fits):
     """Runs each command that takes every record through the step, and yields its time."""
     run("add-step", "1", kind, "loft.code" if fits else "lfot.code", *LONG_STEPS[kind])
 
-    output, seconds = run("values", "depth")
+    output, seconds = timed("values", "depth")
     assert output == (f"{RECORDS} 4\n" if fits else f"records left out: {RECORDS}\n")
     yield "values", seconds
 
-    yield "add-step", run("add-step", "2", "remove", "nowhere", "--if-present")[1]
+    yield "add-step", timed("add-step", "2", "remove", "nowhere", "--if-present")[1]
     run("withdraw-step", "2")
 
     # A failed default is shown whole, so there the list itself is long.
@@ -42,18 +41,15 @@ def timed_commands(kind, fits):
             "is left at version 0: step 1 (replace lfot.code: 1 with 2, 2 with 3, 3 with 4, "
             "and 19997 more) failed: lfot is missing"
         )
-        output, seconds = run("list", exit_code=0 if fits else 3)
+        output, seconds = timed("list", exit_code=0 if fits else 3)
         assert output == "".join(f"house-{n:05} {status}\n" for n in range(RECORDS))
         yield "list", seconds
 
     run("withdraw-step", "1")
 
 
-# These are written directly, since a durable save of each would take minutes.
 run("init")
-for n in range(RECORDS):
-    with open(f"survey-store/records/house-{n:05}.json", "w") as file:
-        json.dump({"version": 0, "fields": {"depth": 4, "loft": {"code": 1}}}, file)
+write_records({f"house-{n:05}": {"depth": 4, "loft": {"code": 1}} for n in range(RECORDS)})
 
 for kind in LONG_STEPS:
     fitting = dict(timed_commands(kind, fits=True))

@@ -1,20 +1,15 @@
 #!/usr/bin/env python3
 """Has the built program, $PROGRAM, count, remedy and replace the values in a large store."""
 import json
-import os
-import subprocess
 from collections import Counter
 
-PROGRAM = os.environ["PROGRAM"]
+from helpers import run, write_records
+
 HOUSES = 20_000
 ESTATE_WALLS = 200_000
 CODES = 20_000
 DEPTHS = [4, 5, "6", "none", True, 7, 4]
 REMEDIES = {'"6"': 6, '"none"': 0, "true": 1}
-
-
-def run(*arguments):
-    return subprocess.run([PROGRAM, *arguments], capture_output=True, check=True, text=True).stdout
 
 
 def tally(values):
@@ -31,27 +26,25 @@ def reversed_code(code):
     return CODES - 1 - code if code < CODES else code
 
 
-# These are written directly, since a durable save of each would take minutes.
 run("init")
 houses = [[wall(n)] for n in range(HOUSES)] + [[wall(n) for n in range(ESTATE_WALLS)]]
-for n, house in enumerate(houses):
-    with open(f"survey-store/records/house-{n}.json", "w") as file:
-        json.dump({"version": 0, "fields": {"walls": house}}, file)
+write_records({f"house-{n}": {"walls": house} for n, house in enumerate(houses)})
 
 walls = [each for house in houses for each in house]
 depths = [each["depth"] for each in walls]
 run("add-step", "1", "convert", "walls[].depth", "cm", "mm")
-assert run("values", "walls[].depth", "--before", "1") == tally(depths)
+assert run("values", "walls[].depth", "--before", "1").output == tally(depths)
 for old, new in REMEDIES.items():
     run("add-remedy", "1", old, str(new))
-assert run("values", "walls[].depth") == tally(
+assert run("values", "walls[].depth").output == tally(
     10 * REMEDIES.get(json.dumps(depth), depth) for depth in depths
 )
 
 pairs = [value for code in range(CODES) for value in (f"{code}.0", str(reversed_code(code)))]
 run("add-step", "2", "replace", "walls[].code", *pairs)
-assert run("values", "walls[].code") == tally(reversed_code(each["code"]) for each in walls)
+codes = [reversed_code(each["code"]) for each in walls]
+assert run("values", "walls[].code").output == tally(codes)
 
 run("withdraw-remedy", "1", '"6"')
 stuck = sum(any(each["depth"] == "6" for each in house) for house in houses)
-assert run("values", "nowhere") == f"records left out: {stuck}\n"
+assert run("values", "nowhere").output == f"records left out: {stuck}\n"
