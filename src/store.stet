@@ -238,7 +238,7 @@ type Search = none_judged | found_nothing | found_work
 
 // Carries the search on to one more record, as it would be just before the new step. Only a step
 // with `if_present` needs this, since any other one shows a misspelled field by not fitting.
-fn Store.search_for_work(self, so_far: Search, step: Step, stored: Record) -> Search {
+fn Store.search_for_work(self, so_far: Search, step: Step, take stored: Record) -> Search {
   if not step.if_present or so_far is :found_work { return so_far }
   :reached(ready) = try_steps(@schema, stored, :before_a_step) else return so_far
   if step.finds_nothing(ready.fields) { :found_nothing } else { :found_work }
@@ -303,7 +303,7 @@ pub fn Store.withdraw_remedy(take self, number: Int, value: json.Tree) -> Pair {
 pub fn Store.save(self, id: Id, record: Record) {
   claim if succeeds { Store.write_record(id: id, record: record) returned _ }
 
-  if record.version > @schema.latest() { fail @version_problem(id, record) }
+  if record.version > @schema.latest() { fail @version_problem(id, record.version) }
   if not record.is_readable() { fail limit_problem(id, record) }
   @write_record(id, record)
 }
@@ -338,8 +338,9 @@ pub fn Store.read(self, id: Id) -> Record {
   claim if fails Problem.stuck(_, _, _, _) { Schema.upgrade failed _ }
 
   stored = @inspect(id)
+  version = stored.version
   upgraded = @upgrade(id, stored)
-  if upgraded.version != stored.version { @write_record(id, upgraded) }
+  if upgraded.version != version { @write_record(id, upgraded) }
   upgraded
 }
 
@@ -373,8 +374,9 @@ pub fn Store.ids(self) -> List<Id> {
 // Tries a record's missing steps, and saves nothing.
 pub fn Store.status(self, id: Id) -> Status {
   stored = @inspect(id) catch problem { return :unreadable(problem) }
+  version = stored.version
   _ = @upgrade(id, stored) catch problem { return :unreadable(problem) }
-  :readable(stored.version)
+  :readable(version)
 }
 
 // Counts what a field would hold at the latest version, or just before a step, and saves nothing.
@@ -383,9 +385,8 @@ pub fn Store.values(self, field: Field, before_step: Int?) -> Tally {
   goal: Goal = if before_step is none { :latest_version } else { :before_a_step }
   var tally = Tally.new()
   for id in @ids() {
-    stored = some(@inspect(id)) catch _ { none }
-    if stored is some(record) and try_steps(schema, record, goal) is :reached(ready) {
-      tally.count(ready.fields, field.hops)
+    if @record_at(goal, id, schema) is some(record) {
+      tally.count(record.fields, field.hops)
     } else {
       tally.leave_out_record()
     }
@@ -394,18 +395,26 @@ pub fn Store.values(self, field: Field, before_step: Int?) -> Tally {
   tally
 }
 
+// Returns none for whatever keeps a record from the goal, since `values` gives no reasons.
+fn Store.record_at(self, goal: Goal, id: Id, schema: Schema) -> Record? {
+  stored = @inspect(id) catch _ { return none }
+  :reached(record) = try_steps(schema, stored, goal) else return none
+  record
+}
+
 // Returns a record as it would be at the latest version, or fails with what `read` and `list` say.
-fn Store.upgrade(self, id: Id, stored: Record) -> Record {
+fn Store.upgrade(self, id: Id, take stored: Record) -> Record {
+  version = stored.version
   match try_steps(@schema, stored, :latest_version) {
     :reached(upgraded) => upgraded
-    :already_beyond => fail @version_problem(id, stored)
-    :stuck(at) => fail Problem.stuck(id, stored.version, at, @schema.steps[at.number - 1].summary())
+    :already_beyond => fail @version_problem(id, version)
+    :stuck(at) => fail Problem.stuck(id, version, at, @schema.steps[at.number - 1].summary())
     :over_a_limit(upgraded) => fail limit_problem(id, upgraded)
   }
 }
 
-fn Store.version_problem(self, id: Id, record: Record) -> Problem {
-  :unknown_version(id, record.version, @schema.latest())
+fn Store.version_problem(self, id: Id, version: Version) -> Problem {
+  :unknown_version(id, version, @schema.latest())
 }
 
 // A small record can grow without limit, as when a long default goes into each item of a list.

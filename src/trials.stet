@@ -11,7 +11,7 @@ pub type Goal = latest_version | before_a_step
 pub type Trial = reached(Record) | already_beyond | stuck(Stuck) | over_a_limit(Record)
 
 // `schema` has the steps up to the goal, and no more.
-pub fn try_steps(schema: Schema, stored: Record, goal: Goal) -> Trial {
+pub fn try_steps(schema: Schema, take stored: Record, goal: Goal) -> Trial {
   if stored.version > schema.latest() { return :already_beyond }
   upgraded = schema.upgrade(stored) catch at { return :stuck(at) }
   if goal is :latest_version and not upgraded.is_readable() { return :over_a_limit(upgraded) }
