@@ -13,7 +13,8 @@
    overwrites another. Nothing is rounded unless that was asked for. A value is only exchanged for
    another where a `replace` step or a remedy names both, and then only once.
 5. Only `read` and `save` change a record, and only the one that they name, so records that nobody
-   reads stay as they are. A command that refuses changes nothing.
+   reads stay as they are. When `add-step`, `add-remedy`, `withdraw-remedy` or `values` refuses, it
+   changes nothing at all.
 6. No command changes a step while any record in the store has been through it, and retrying a
    registration under the same number never registers the step twice.
 7. Without `--lost`, nothing writes to a folder that has records but no steps.json, and no new step
